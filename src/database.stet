@@ -1,0 +1,23 @@
+// The tables, and the rules that the database keeps about them.
+import server/db
+import server/idempotency_sql
+
+pub type Migrations {}
+
+// At startup the server runs any of these that it hasn't run before. To change a table, add a step
+// at the end, and never edit one that has run.
+pub Migrations is db.Schema {
+  steps = [
+    db.app_id("8a3d41f8552fd9a2"),
+    idempotency_sql.create_table,
+    db.step(
+      "create_farm",
+      """
+        create table farm (
+          id bigserial primary key,
+          supplier_number text not null unique,
+          name text not null)
+        """,
+    ),
+  ]
+}
