@@ -19,5 +19,18 @@ pub Migrations is db.Schema {
           name text not null)
         """,
     ),
+    db.step(
+      "create_account",
+      """
+        create table account (
+          id bigserial primary key,
+          name text not null,
+          role text not null,
+          farm_id bigint references farm,
+          token_hash bytea unique,
+          constraint only_farmers_have_farms check ((role = 'farmer') = (farm_id is not null)));
+        insert into account (name, role) values ('admin', 'manager')
+        """,
+    ),
   ]
 }

@@ -1,6 +1,6 @@
 import keys { KeyChecks }
 import server/scenarios { anonymous }
-import ./scene { new_farm, admin, with_server }
+import ./scene { admin, new_farm, new_user, with_server }
 
 with scenarios, Keys, KeyChecks = scene.fake_keys()
 
@@ -12,5 +12,14 @@ test "a manager adds a farm, under a supplier number of its own" {
     expect admin().post("/farms", farm).text_at("name") == "Ó Súilleabháin"
     expect admin().post("/farms", farm).text_at("code") == "supplier_number_taken"
     expect admin().post("/farms", `{"supplier_number":"103","name":" "}`).status() == 400
+  })
+}
+
+test "a driver sees every farm, and a farmer only their own" {
+  with_server(() => {
+    (_, farm_id) = (new_farm("101"), new_farm("102"))
+    expect new_user("dara", :driver).get("/farms").int_at("items.size") == 2
+    seen = new_user("aoife", :farmer, farm_id).get("/farms")
+    expect seen.int_at("items.size") == 1 and seen.int_at("items.0.id") == farm_id
   })
 }

@@ -5,6 +5,7 @@ import keys { FakeKeys }
 import server/db { Schema }
 import server/scenarios { TestClient, as_user }
 import server/test_db
+import ./access { Role }
 import ./database
 import ./main
 
@@ -26,4 +27,11 @@ pub fn admin() -> TestClient { with_token("admin", admin_token) }
 pub fn new_farm(number: Str) -> Int {
   body = json.object().put("supplier_number", number).put("name", "Farm {number}").finish()
   admin().post("/farms", body).int_at("id")
+}
+
+data NewAccount is json.Json { name: Text, role: Role, farm_id: Int? }
+
+pub fn new_user(name: Str, role: Role, farm_id: Int? = none) -> TestClient {
+  id = admin().post("/accounts", json.encode(NewAccount { name, role, farm_id })).int_at("id")
+  with_token(name, admin().post("/accounts/{id}/token", "").text_at("token"))
 }

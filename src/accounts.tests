@@ -1,0 +1,36 @@
+import keys { KeyChecks }
+import server/scenarios
+import ./scene { admin, new_farm, new_user, with_server, with_token }
+
+with scenarios, Keys, KeyChecks = scene.fake_keys()
+
+test "only a manager hands out tokens, and one ends when it's replaced or revoked" {
+  with_server(() => {
+    driver = new_user("dara", :driver)
+    expect driver.get("/farms").status() == 200
+    expect driver.post("/accounts/2/token", "").status() == 403
+
+    replaced = with_token("dara", admin().post("/accounts/2/token", "").text_at("token"))
+    expect driver.get("/farms").status() == 401 and replaced.get("/farms").status() == 200
+    expect admin().delete("/accounts/2/token").status() == 204
+    expect replaced.get("/farms").status() == 401
+  })
+}
+
+test "a farmer's account has a farm, and no other does" {
+  with_server(() => {
+    expect new_farm("101") == 1
+    for refused in [
+      `{"name":"a","role":"farmer"}`,
+      `{"name":"a","role":"farmer","farm_id":2}`,
+      `{"name":"a","role":"lab","farm_id":1}`,
+    ] {
+      expect admin().post("/accounts", refused).status() == 400
+    }
+
+    _ = new_user("aoife", :farmer, 1)
+    listed = admin().get("/accounts")
+    expect listed.int_at("items.size") == 2
+    expect listed.json_at("items.1") == `{"id":2,"name":"aoife","role":"farmer","farm_id":1}`
+  })
+}
