@@ -1,0 +1,89 @@
+// Fills in a missing test from the farm's own real ones.
+
+import time { Date }
+import ./milk { Collection }
+import ./pricing { Contents, Hundredths, Percent }
+
+const recent_days = 30
+
+pub data Test { collection_id: Int, day: Date, contents: Contents }
+pub data Estimate { contents: Contents, tests: List<Test> }
+
+// `history` may be in any order. `used_before` has the collections whose tests made this one's last
+// estimate. Those are kept, so that another collection's late result doesn't change what this one
+// has been paid. Returns none if the farm has no real test.
+pub fn estimate(untested: Collection, history: [Collection], used_before: [Int]) -> Estimate? {
+  claim (result is not none) == history.any(other => has_real_test(other, untested.farm_id))
+  claim if result is some(made) {
+    every used in made.tests { is_real_test(used, untested.farm_id, history) }
+  }
+
+  claim if result is some(made) { is_average(made.contents, made.tests) }
+
+  tests = real_tests(untested.farm_id, history)
+  if tests.is_empty() { return none }
+  chosen = choose(tests, untested.day, used_before)
+  Estimate { contents: average(chosen), tests: chosen }
+}
+
+pub spec fn has_real_test(collection: Collection, farm_id: Int) -> Bool {
+  collection.farm_id == farm_id
+    and collection.fat is not none
+    and collection.protein is not none
+    and collection.passed != some(false)
+}
+
+pub spec fn is_real_test(used: Test, farm_id: Int, history: [Collection]) -> Bool {
+  any source in history {
+    source.id == used.collection_id
+      and has_real_test(source, farm_id)
+      and source.fat == some(used.contents.fat)
+      and source.protein == some(used.contents.protein)
+  }
+}
+
+// To the nearest hundredth.
+pub spec fn is_average(contents: Contents, tests: [Test]) -> Bool {
+  fat_error = contents.fat.units * tests.size - tests.sum(each => each.contents.fat.units)
+  protein_error =
+    contents.protein.units * tests.size - tests.sum(each => each.contents.protein.units)
+  -tests.size < 2 * fat_error <= tests.size and -tests.size < 2 * protein_error <= tests.size
+}
+
+// A sample that failed may be watered or spoiled, so it says little about the farm's other milk.
+fn real_tests(farm_id: Int, history: [Collection]) -> List<Test> {
+  history.filter_map(source => {
+    if source.farm_id != farm_id or source.passed == some(false) { return none }
+    Test { collection_id: source.id, day: source.day, contents: try source.tested_contents() }
+  })
+}
+
+fn choose(tests: [Test], day: Date, used_before: [Int]) -> List<Test> {
+  require not tests.is_empty()
+  claim not result.is_empty() and every chosen in result { tests.has(chosen) }
+
+  kept = tests.filter(each => used_before.has(each.collection_id))
+  if not kept.is_empty() { return kept }
+
+  recent = tests.filter(each => 0 <= time.days_between(each.day, day) < recent_days)
+  if not recent.is_empty() { return recent }
+
+  nearest = tests.min_by(each => days_apart(each.day, day)) else panic("there's a test")
+  tests.filter(each => days_apart(each.day, day) == days_apart(nearest.day, day))
+}
+
+fn days_apart(a: Date, b: Date) -> Int { time.days_between(a, b).abs() }
+
+fn average(tests: [Test]) -> Contents {
+  require not tests.is_empty()
+  claim is_average(result, tests)
+
+  Contents {
+    fat: mean(tests.sum(each => each.contents.fat.units), tests.size),
+    protein: mean(tests.sum(each => each.contents.protein.units), tests.size),
+  }
+}
+
+fn mean(hundredths: Int, count: Int) -> Percent {
+  Hundredths.units((2 * hundredths + count) / (2 * count))
+}

@@ -1,0 +1,25 @@
+import sql { Row }
+import time { Date }
+import ./pricing { Contents, Liters, Percent }
+
+// One collection, with what the creamery has said of its load and the lab of its sample. Only the
+// lab's own figures are here, and never an estimate.
+pub data Collection {
+  id: Int,
+  farm_id: Int,
+  day: Date,
+  liters: Liters,
+  is_load_rejected: Bool = false,
+  // A manager has agreed to pay for it without waiting for the lab's verdict.
+  is_released: Bool = false,
+  // The lab's verdict on antibiotics and the like.
+  passed: Bool? = none,
+  fat: Percent? = none,
+  protein: Percent? = none,
+}
+
+pub Collection is Row
+
+pub fn Collection.tested_contents(self) -> Contents? {
+  Contents { fat: try @fat, protein: try @protein }
+}
