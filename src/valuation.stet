@@ -1,0 +1,127 @@
+// What one collection is worth, by all that's known of it today.
+
+import json { Json }
+import sql { Row }
+import ./estimates
+import ./milk { Collection }
+import ./pricing { Euros, Liters, Percent, Price }
+
+pub type Basis =
+  | tested            // Paid on the lab's figures.
+  | estimated         // Paid on the farm's average.
+  | awaiting_test     // Not paid yet, since the farm has no test to estimate from.
+  | awaiting_verdict  // Not paid yet, since its load was rejected and its sample has no verdict.
+  | rejected          // Not paid, since its load was rejected and its own sample failed.
+
+pub Basis is Json
+pub Basis is Row
+
+// It has all that a farmer needs to check the value.
+pub data Valuation {
+  liters: Liters,
+  basis: Basis,
+  fat: Percent? = none,
+  protein: Percent? = none,
+  // The collections whose tests were averaged.
+  estimated_from: List<Int> = [],
+  price: Price,
+  value: Euros = 0,
+}
+
+pub Valuation is Json { writes_null = true }
+pub Valuation is Row
+
+// `history` and `used_before` are for `estimates.estimate`.
+pub fn value_of(
+  collection: Collection,
+  history: [Collection],
+  price: Price,
+  used_before: [Int],
+) -> Valuation {
+  claim result.liters == collection.liters and result.price == price and result.value >= 0
+
+  // Milk that's due payment is paid in full, on its own test if it has one.
+  claim if is_due_payment(collection)
+      and collection.fat is some(fat)
+      and collection.protein is some(protein) {
+    result.basis == :tested and result.fat == some(fat) and result.protein == some(protein)
+  }
+
+  claim if is_due_payment(collection) and (collection.fat is none or collection.protein is none) {
+    has_test = history.any(other => estimates.has_real_test(other, collection.farm_id))
+    result.basis == if has_test { :estimated } else { :awaiting_test }
+  }
+
+  claim if result.basis is :tested | :estimated {
+    result.fat is some(fat)
+      and result.protein is some(protein)
+      and result.value == pricing.worth(collection.liters, pricing.Contents { fat, protein }, price)
+  } else {
+    result.value == 0
+  }
+
+  claim if not is_due_payment(collection) { result.basis is :awaiting_verdict | :rejected }
+
+  // An estimate's figures are those of `estimates.estimate`, which says what they're made from.
+  claim if result.basis == :estimated {
+    estimates.estimate(collection, history, used_before) is some(made)
+      and result.fat == some(made.contents.fat)
+      and result.protein == some(made.contents.protein)
+  }
+
+  liters = collection.liters
+  if reason_to_withhold(collection) is some(basis) { return Valuation { liters, basis, price } }
+  if collection.tested_contents() is some(contents) {
+    return paid(liters, :tested, contents, price, [])
+  }
+
+  made = estimates.estimate(collection, history, used_before)
+    else return Valuation { liters, basis: :awaiting_test, price }
+  paid(liters, :estimated, made.contents, price, made.tests.map(used => used.collection_id))
+}
+
+spec fn is_due_payment(collection: Collection) -> Bool {
+  not collection.is_load_rejected
+    or collection.passed == some(true)
+    or (collection.is_released and collection.passed is none)
+}
+
+fn reason_to_withhold(collection: Collection) -> Basis? {
+  if not collection.is_load_rejected { return none }
+  match collection.passed {
+    some(true) => none
+    some(false) => :rejected
+    none => if collection.is_released { none } else { :awaiting_verdict }
+  }
+}
+
+fn paid(
+  liters: Liters,
+  basis: Basis,
+  contents: pricing.Contents,
+  price: Price,
+  take estimated_from: List<Int>,
+) -> Valuation {
+  value = pricing.worth(liters, contents, price)
+  Valuation {
+    liters,
+    basis,
+    fat: contents.fat,
+    protein: contents.protein,
+    estimated_from,
+    price,
+    value,
+  }
+}
+
+// A farm whose own sample passed loses nothing by a neighbor's milk.
+pub proof fn a_rejection_costs_a_clean_farm_nothing(
+  collection: Collection,
+  history: [Collection],
+  price: Price,
+  used_before: [Int],
+) {
+  require collection.passed == some(true)
+  claim value_of(Collection { ..collection, is_load_rejected: true }, history, price, used_before)
+    == value_of(Collection { ..collection, is_load_rejected: false }, history, price, used_before)
+}
