@@ -1,0 +1,132 @@
+// What goes on a farm's next statement.
+//
+// Nothing tracks what has changed since the last one. Each statement values all of the farm's
+// collections afresh, and has a line for each that differs from what the farmer was last told. So
+// no late fact can be missed, whatever kind it is and whenever it comes.
+
+import json { Json }
+import sql { Row }
+import time { Date, YearMonth }
+import ./milk { Collection }
+import ./pricing { Euros, Price }
+import ./valuation { Valuation }
+
+pub type Kind = collection | correction
+pub Kind is Json
+pub Kind is Row
+
+// `amount` is what this line adds to the statement.
+pub data Line { kind: Kind, collection_id: Int, day: Date, amount: Euros, valuation: Valuation }
+pub Line is Json
+pub Line is Row
+
+// All that's known of one farm.
+pub data Ledger {
+  collections: List<Collection>,
+  // It has the month of each collection that's due on a statement.
+  prices: Map<YearMonth, Price>,
+  // The valuation on each collection's latest line, by the collection's id.
+  stated: Map<Int, Valuation>,
+}
+
+// Returns the lines of the statement for the month that ends on `last_day`.
+pub fn Ledger.lines_through(self, last_day: Date) -> List<Line> {
+  // It introduces just the collections that are due and on no statement yet, and each of them once.
+  claim introduced(result) == @unstated(@collections, last_day)
+
+  // A line adds only the difference from what its collection has been credited.
+  claim every line in result {
+    @credited(line.collection_id) + line.amount == line.valuation.value
+  }
+
+  claim every line in result {
+    any each in @collections {
+      each.id == line.collection_id and line.valuation == @value_now(each)
+    }
+  }
+
+  // Nothing that's due is left at a value that's out of date.
+  claim every each in @collections {
+    if each.day <= last_day and @credited(each.id) != @value_now(each).value {
+      any line in result {
+        line.collection_id == each.id and line.valuation == @value_now(each)
+      }
+    }
+  }
+
+  var lines = List<Line>()
+  for at, collection in @collections {
+    invariant introduced(lines) == @unstated(@collections[..at], last_day)
+
+    if collection.day <= last_day and @line_for(collection) is some(line) { lines.push(line) }
+  }
+
+  lines
+}
+
+spec fn introduced(lines: [Line]) -> [Int] {
+  lines.filter(line => line.kind == :collection).map(line => line.collection_id)
+}
+
+spec fn Ledger.unstated(self, collections: [Collection], last_day: Date) -> [Int] {
+  collections.filter(each => each.day <= last_day and not @stated.has(each.id)).map(each => each.id)
+}
+
+spec fn Ledger.credited(self, collection_id: Int) -> Euros {
+  if @stated.get(collection_id) is some(earlier) { earlier.value } else { 0 }
+}
+
+fn Ledger.line_for(self, collection: Collection) -> Line? {
+  (collection_id, day, now) = (collection.id, collection.day, @value_now(collection))
+  earlier = @stated.get(collection_id)
+    else return Line { kind: :collection, collection_id, day, amount: now.value, valuation: now }
+
+  // A new price isn't news unless it changes the value.
+  if Valuation { ..now, price: earlier.price } == earlier { return none }
+  Line { kind: :correction, collection_id, day, amount: now.value - earlier.value, valuation: now }
+}
+
+// Milk is paid at the price for the month that it was collected in, however late that's done.
+fn Ledger.value_now(self, collection: Collection) -> Valuation {
+  price =
+    @prices.get(collection.day.year_month()) else panic("a month is priced before it's closed")
+  used_before = if @stated.get(collection.id) is some(earlier) {
+    copy earlier.estimated_from
+  } else {
+    []
+  }
+
+  valuation.value_of(collection, @collections, price, used_before)
+}
+
+// If corrections take back more than a month earns, nothing is paid, and the rest is carried to the
+// next statement. So `brought_forward` and `carried_forward` are never above zero.
+pub data Totals {
+  brought_forward: Euros,
+  collections: Euros,
+  corrections: Euros,
+  payment: Euros,
+  carried_forward: Euros,
+}
+
+pub Totals is Json
+pub Totals is Row
+
+pub fn totals(lines: [Line], brought_forward: Euros) -> Totals {
+  claim result.payment + result.carried_forward == brought_forward + lines.sum(line => line.amount)
+
+  // A farmer is never billed, and nothing that they're owed is held over.
+  claim result.payment >= 0 and result.carried_forward <= 0
+  claim result.payment == 0 or result.carried_forward == 0
+
+  all_lines = lines.sum(line => line.amount)
+  corrections = lines.filter(line => line.kind == :correction).sum(line => line.amount)
+  balance = brought_forward + all_lines
+  Totals {
+    brought_forward,
+    collections: all_lines - corrections,
+    corrections,
+    payment: max(balance, 0),
+    carried_forward: min(balance, 0),
+  }
+}

@@ -1,0 +1,73 @@
+const march = YearMonth { year: 2027, month: 3 }
+const april = YearMonth { year: 2027, month: 4 }
+
+// At March's price, each point of fat in 1,000 liters is worth €103. April's is twice that.
+fn ledger_of(take collections: List<Collection>) -> Ledger {
+  prices = Map.of_pairs([
+    (march, Price { protein_per_kg: 0, fat_per_kg: 10, charge_per_liter: 0 }),
+    (april, Price { protein_per_kg: 0, fat_per_kg: 20, charge_per_liter: 0 }),
+  ])
+  Ledger { collections, prices, stated: Map() }
+}
+
+fn collected(id: Int, day: Date, fat: pricing.Percent?) -> Collection {
+  Collection { id, farm_id: 1, day, liters: 1000, fat, protein: 3.5 }
+}
+
+fn Ledger.issue(edit self, month: YearMonth) -> List<(Kind, Int, Euros)> {
+  lines = @lines_through(month.last_day())
+  for line in lines { @stated[line.collection_id] = line.valuation }
+  lines.map(line => (line.kind, line.collection_id, line.amount))
+}
+
+test "a collection is on its own month's statement, or on the next if it's recorded late" {
+  var ledger = ledger_of([collected(1, march.last_day(), 4), collected(2, april.first_day(), 4)])
+  expect ledger.issue(march) == [(:collection, 1, 412)]
+  ledger.collections.push(collected(3, march.first_day(), 5))
+  expect ledger.issue(april) == [(:collection, 2, 824), (:collection, 3, 515)]
+  expect ledger.issue(april).is_empty()
+}
+
+test "a late result corrects its own collection, at that month's price, and no other" {
+  day = march.first_day()
+  var ledger = ledger_of([collected(1, day, 4), collected(2, day, none), collected(3, day, none)])
+  expect ledger.issue(march)
+    == [(:collection, 1, 412), (:collection, 2, 412), (:collection, 3, 412)]
+  ledger.collections[1].fat = 3
+  expect ledger.issue(april) == [(:correction, 2, -103)]
+
+  // One that confirms the estimate adds nothing, but the farmer is told.
+  ledger.collections[2].fat = 4
+  expect ledger.issue(april) == [(:correction, 3, 0)]
+}
+
+type Few = Int where 0 <= it <= 60
+data Drawn { day: Few, fat: pricing.Percent?, passed: Bool?, is_load_rejected: Bool }
+
+test "a second statement has no lines if nothing has changed" (drawn: List<Drawn>) {
+  var ledger = ledger_of([])
+  for id, each in drawn {
+    day = march.first_day().plus_days(each.day) else panic("that's a date")
+    ledger.collections.push(Collection {
+      ..collected(id, day, each.fat),
+      passed: each.passed,
+      is_load_rejected: each.is_load_rejected,
+    })
+  }
+
+  expect ledger.issue(april).size == drawn.size
+  expect ledger.issue(april).is_empty()
+}
+
+test "an overpayment is carried forward until it's been earned" {
+  var ledger = ledger_of([collected(1, march.first_day(), 4), collected(2, april.first_day(), 0.5)])
+  _ = ledger.issue(march)
+  ledger.collections[0].fat = 1
+  expect totals(ledger.lines_through(april.last_day()), -6) == Totals {
+    brought_forward: -6,
+    collections: 103,
+    corrections: -309,
+    payment: 0,
+    carried_forward: -212,
+  }
+}
