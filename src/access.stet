@@ -41,7 +41,7 @@ pub fn sign_in(request: http.SignInRequest, admin_token: keys.Key) -> auth.SignI
 }
 
 // Anyone who has an account. What they see depends on their role.
-pub check User { id: Int, role: Role, farm_id: Int? }
+pub check User { pub readonly id: Int, role: Role, farm_id: Int? }
 
 pub User is verbs.Caller<Text> {
   checks = ["account"]
@@ -56,6 +56,25 @@ pub Manager is verbs.Caller<Text> {
   checks = ["manager"]
   fn admit(take by: SignedIn<Text>, _: (), edit tx: Tx) -> Manager {
     Manager { user: admit_any_of(edit tx, by, [:manager]) }
+  }
+}
+
+// A manager may do the work of each of these roles too, as when a docket comes in on paper.
+pub check Driver { pub readonly user: User }
+
+pub Driver is verbs.Caller<Text> {
+  checks = ["driver or manager"]
+  fn admit(take by: SignedIn<Text>, _: (), edit tx: Tx) -> Driver {
+    Driver { user: admit_any_of(edit tx, by, [:driver, :manager]) }
+  }
+}
+
+pub check Creamery { pub readonly user: User }
+
+pub Creamery is verbs.Caller<Text> {
+  checks = ["creamery or manager"]
+  fn admit(take by: SignedIn<Text>, _: (), edit tx: Tx) -> Creamery {
+    Creamery { user: admit_any_of(edit tx, by, [:creamery, :manager]) }
   }
 }
 
@@ -100,4 +119,54 @@ pub fn visible_farms(user: User) -> Rows<Farms> {
     :farmer => Farms.rows().where("id = {user.farm_id}").read_only()
     :lab => fail error.forbidden()
   }
+}
+
+// ## Tankers and their loads
+
+// Only those who handle tankers see them.
+fn check_handles_loads(user: User) {
+  match user.role {
+    :manager | :driver | :creamery => {}
+    :farmer | :lab => fail error.forbidden()
+  }
+}
+
+pub type Tankers {}
+Tankers is tables.Shared { name = "tanker" }
+
+pub Tankers is row_ids.Table {
+  Key = Int
+  fn column() -> row_ids.Column { Tankers.whole().ids_in("id") }
+}
+
+pub fn editable_tankers(_: Manager) -> Writable<Tankers, Everyone> { Tankers.rows() }
+
+pub fn visible_tankers(user: User) -> Rows<Tankers> {
+  check_handles_loads(user)
+  Tankers.rows().read_only()
+}
+
+pub type Loads {}
+
+Loads is tables.Shared {
+  name = "load"
+  fixed = ["day"]
+}
+
+fn loads_of(user: User) -> Writable<Loads, Everyone> {
+  check_handles_loads(user)
+  if user.role == :driver { Loads.rows().where("driver_id = {user.id}") } else { Loads.rows() }
+}
+
+pub fn editable_loads(driver: Driver) -> Writable<Loads, Everyone> { loads_of(driver.user) }
+pub fn visible_loads(user: User) -> Rows<Loads> { loads_of(user).read_only() }
+
+pub type Intakes {}
+Intakes is tables.Shared { name = "intake" }
+
+pub fn editable_intakes(_: Creamery) -> Writable<Intakes, Everyone> { Intakes.rows() }
+
+pub fn visible_intakes(user: User) -> Rows<Intakes> {
+  check_handles_loads(user)
+  Intakes.rows().read_only()
 }

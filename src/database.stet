@@ -32,5 +32,24 @@ pub Migrations is db.Schema {
         insert into account (name, role) values ('admin', 'manager')
         """,
     ),
+    db.step(
+      "create_tanker_and_load",
+      """
+        create table tanker (id bigserial primary key, registration text not null unique);
+        create table load (
+          id bigserial primary key,
+          tanker_id bigint not null references tanker,
+          driver_id bigint not null references account,
+          day date not null);
+        create index load_by_tanker on load (tanker_id, day, id);
+        create index load_by_driver on load (driver_id, day, id);
+        create index load_by_day on load (day, id);
+        create table intake (
+          load_id bigint primary key references load,
+          outcome text not null,
+          liters bigint check (liters > 0),
+          constraint accepted_is_measured check (outcome = 'rejected' or liters is not null))
+        """,
+    ),
   ]
 }

@@ -13,10 +13,14 @@ import ./access
 import ./accounts
 import ./database
 import ./farms
+import ./loads
+import ./tankers
 
 fn add_routes(edit router: http.Router<Text>) {
   farms.add_routes(edit router)
   accounts.add_routes(edit router)
+  tankers.add_routes(edit router)
+  loads.add_routes(edit router)
   router.health("/healthz", () => true)
 }
 

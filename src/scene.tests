@@ -3,7 +3,7 @@
 import json
 import keys { FakeKeys }
 import server/db { Schema }
-import server/scenarios { TestClient, as_user }
+import server/scenarios { Reply, TestClient, as_user }
 import server/test_db
 import ./access { Role }
 import ./database
@@ -34,4 +34,21 @@ data NewAccount is json.Json { name: Text, role: Role, farm_id: Int? }
 pub fn new_user(name: Str, role: Role, farm_id: Int? = none) -> TestClient {
   id = admin().post("/accounts", json.encode(NewAccount { name, role, farm_id })).int_at("id")
   with_token(name, admin().post("/accounts/{id}/token", "").text_at("token"))
+}
+
+pub fn new_tanker(registration: Str) -> Int {
+  admin().post("/tankers", json.object().put("registration", registration).finish()).int_at("id")
+}
+
+pub fn post_load(driver: TestClient, tanker_id: Int, day: Str) -> Reply {
+  driver.post("/loads", json.object().put("tanker_id", tanker_id).put("day", day).finish())
+}
+
+pub fn accept(load_id: Int, liters: Int) {
+  body = json.object().put("outcome", "accepted").put("liters", liters).finish()
+  expect admin().put("/loads/{load_id}/intake", body).status() == 200
+}
+
+pub fn reject(load_id: Int) {
+  expect admin().put("/loads/{load_id}/intake", `{"outcome":"rejected"}`).status() == 200
 }
