@@ -170,3 +170,32 @@ pub fn visible_intakes(user: User) -> Rows<Intakes> {
   check_handles_loads(user)
   Intakes.rows().read_only()
 }
+
+// ## Collections
+
+pub type Collections {}
+
+Collections is tables.Shared {
+  name = "collection"
+  fixed = ["load_id", "farm_id"]
+}
+
+pub Collections is row_ids.Table {
+  Key = Int
+  fn column() -> row_ids.Column { Collections.whole().ids_in("id") }
+}
+
+fn collections_carried_for(user: User) -> Writable<Collections, Everyone> {
+  check_handles_loads(user)
+  if user.role != :driver { return Collections.rows() }
+  Collections.rows().where("load_id in (select load.id from {loads_of(user)})")
+}
+
+pub fn editable_collections(driver: Driver) -> Writable<Collections, Everyone> {
+  collections_carried_for(driver.user)
+}
+
+// These are what the drivers recorded, without the lab's results.
+pub fn collections_on_loads(user: User) -> Rows<Collections> {
+  collections_carried_for(user).read_only()
+}

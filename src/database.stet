@@ -51,5 +51,19 @@ pub Migrations is db.Schema {
           constraint accepted_is_measured check (outcome = 'rejected' or liters is not null))
         """,
     ),
+    db.step(
+      "create_collection",
+      """
+        create table collection (
+          id bigserial primary key,
+          load_id bigint not null references load,
+          farm_id bigint not null references farm,
+          liters bigint not null check (liters between 0 and 100000),
+          sample text unique,
+          constraint milk_has_a_sample check ((liters > 0) = (sample is not null)));
+        create index collection_by_load on collection (load_id, id);
+        create index collection_by_farm on collection (farm_id, id)
+        """,
+    ),
   ]
 }

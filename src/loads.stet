@@ -32,6 +32,8 @@ pub data Load {
   driver_id: Int,
   day: Date,
   status: Status,
+  // The sum of its collections, by the tanker's meter.
+  tanker_liters: Int,
   creamery_liters: Int?,
 }
 
@@ -41,7 +43,11 @@ pub Load is Row
 pub fn seen_by(user: User) -> Rows<Load> {
   """
     select load.*, coalesce(intake.outcome, 'awaiting_intake') as status,
-      intake.liters as creamery_liters
+      intake.liters as creamery_liters,
+      coalesce(
+        (select sum(collection.liters) from {access.collections_on_loads(user)}
+          where collection.load_id = load.id),
+        0)::bigint as tanker_liters
     from {access.visible_loads(user)}
     left join {access.visible_intakes(user)} on intake.load_id = load.id
     """

@@ -11,6 +11,7 @@ import server/db { Db }
 import server/http
 import ./access
 import ./accounts
+import ./collections
 import ./database
 import ./farms
 import ./loads
@@ -21,6 +22,7 @@ fn add_routes(edit router: http.Router<Text>) {
   accounts.add_routes(edit router)
   tankers.add_routes(edit router)
   loads.add_routes(edit router)
+  collections.add_routes(edit router)
   router.health("/healthz", () => true)
 }
 

@@ -52,3 +52,14 @@ pub fn accept(load_id: Int, liters: Int) {
 pub fn reject(load_id: Int) {
   expect admin().put("/loads/{load_id}/intake", `{"outcome":"rejected"}`).status() == 200
 }
+
+pub fn post_collection(
+  driver: TestClient,
+  load_id: Int,
+  farm_id: Int,
+  liters: Int,
+  sample: Str,
+) -> Reply {
+  body = json.object().put("farm_id", farm_id).put("liters", liters).put("sample", sample).finish()
+  driver.post("/loads/{load_id}/collections", body)
+}
