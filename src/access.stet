@@ -78,6 +78,15 @@ pub Creamery is verbs.Caller<Text> {
   }
 }
 
+pub check Lab { pub readonly user: User }
+
+pub Lab is verbs.Caller<Text> {
+  checks = ["lab or manager"]
+  fn admit(take by: SignedIn<Text>, _: (), edit tx: Tx) -> Lab {
+    Lab { user: admit_any_of(edit tx, by, [:lab, :manager]) }
+  }
+}
+
 fn admit_any_of(edit tx: Tx, by: SignedIn<Text>, roles: [Role]) -> User {
   id = by.id.to_int() else panic("sign_in gives an account's id")
   account = row.required(tx.find<Account>(Accounts.rows(), id))
@@ -198,4 +207,29 @@ pub fn editable_collections(driver: Driver) -> Writable<Collections, Everyone> {
 // These are what the drivers recorded, without the lab's results.
 pub fn collections_on_loads(user: User) -> Rows<Collections> {
   collections_carried_for(user).read_only()
+}
+
+// ## Lab results
+
+pub type Results {}
+
+Results is tables.Shared {
+  name = "lab_result"
+  fixed = ["sample"]
+}
+
+pub Results is row_ids.Table {
+  Key = Int
+  fn column() -> row_ids.Column { Results.whole().ids_in("id") }
+}
+
+pub fn editable_results(_: Lab) -> Writable<Results, Everyone> { Results.rows() }
+
+// The lab knows a sample only by its barcode, and not by its farm.
+pub fn unmatched_results(_: Lab) -> Rows<Results> {
+  Results.rows()
+    .where(
+      "not exists (select 1 from {Collections.rows()} where collection.sample = lab_result.sample)"
+    )
+    .read_only()
 }

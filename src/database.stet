@@ -65,5 +65,18 @@ pub Migrations is db.Schema {
         create index collection_by_farm on collection (farm_id, id)
         """,
     ),
+    // A result has no foreign key to its collection, since it may be the first of the two to come.
+    db.step(
+      "create_lab_result",
+      """
+        create table lab_result (
+          id bigserial primary key,
+          sample text not null unique,
+          passed boolean,
+          fat numeric(4, 2) check (fat between 0.01 and 20),
+          protein numeric(4, 2) check (protein between 0.01 and 20),
+          constraint tested_together check ((fat is null) = (protein is null)))
+        """,
+    ),
   ]
 }

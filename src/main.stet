@@ -14,6 +14,7 @@ import ./accounts
 import ./collections
 import ./database
 import ./farms
+import ./lab
 import ./loads
 import ./tankers
 
@@ -23,6 +24,7 @@ fn add_routes(edit router: http.Router<Text>) {
   tankers.add_routes(edit router)
   loads.add_routes(edit router)
   collections.add_routes(edit router)
+  lab.add_routes(edit router)
   router.health("/healthz", () => true)
 }
 

@@ -8,6 +8,7 @@ import server/test_db
 import ./access { Role }
 import ./database
 import ./main
+import ./pricing { Percent }
 
 const admin_token: Str = "the admin's token for tests"
 
@@ -62,4 +63,13 @@ pub fn post_collection(
 ) -> Reply {
   body = json.object().put("farm_id", farm_id).put("liters", liters).put("sample", sample).finish()
   driver.post("/loads/{load_id}/collections", body)
+}
+
+data Report is json.Json { sample: Text, passed: Bool?, fat: Percent?, protein: Percent? }
+
+// A sample that's tested has 3.5% protein.
+pub fn send_result(sample: Str, fat: Percent? = none, passed: Bool? = none) {
+  protein: Percent? = if fat is none { none } else { some(3.5) }
+  body = json.encode(Report { sample, passed, fat, protein })
+  expect admin().post("/results", body).status() == 200
 }
