@@ -5,6 +5,7 @@ import error
 import json { Json }
 import keys
 import sql { Everyone, Row, Rows, Writable }
+import time { Date }
 import server/auth
 import server/db { Tx }
 import server/http { SignedIn }
@@ -12,6 +13,8 @@ import server/row
 import server/row_ids { Id }
 import server/tables
 import server/verbs
+import ./loads
+import ./pricing { Percent }
 
 // ## Callers
 
@@ -204,6 +207,8 @@ pub fn editable_collections(driver: Driver) -> Writable<Collections, Everyone> {
   collections_carried_for(driver.user)
 }
 
+pub fn amendable_collections(_: Manager) -> Writable<Collections, Everyone> { Collections.rows() }
+
 // These are what the drivers recorded, without the lab's results.
 pub fn collections_on_loads(user: User) -> Rows<Collections> {
   collections_carried_for(user).read_only()
@@ -232,4 +237,42 @@ pub fn unmatched_results(_: Lab) -> Rows<Results> {
       "not exists (select 1 from {Collections.rows()} where collection.sample = lab_result.sample)"
     )
     .read_only()
+}
+
+// ## Collections that are matched to their intakes and results
+
+pub data Matched {
+  id: Id<Collections>,
+  farm_id: Int,
+  load_id: Int,
+  day: Date,
+  liters: Int,
+  sample: Text?,
+  load_status: loads.Status,
+  is_released: Bool,
+  passed: Bool?,
+  fat: Percent?,
+  protein: Percent?,
+}
+
+pub Matched is Json { writes_null = true }
+pub Matched is Row
+
+fn all_matched() -> Rows<Matched> {
+  """
+    select collection.*, load.day, coalesce(intake.outcome, 'awaiting_intake') as load_status,
+      lab_result.passed, lab_result.fat, lab_result.protein
+    from {Collections.rows()}
+    join {Loads.rows()} on load.id = collection.load_id
+    left join {Intakes.rows()} on intake.load_id = collection.load_id
+    left join {Results.rows()} on lab_result.sample = collection.sample
+    """
+}
+
+pub fn visible_matches(user: User) -> Rows<Matched> {
+  match user.role {
+    :manager => all_matched()
+    :farmer => all_matched().where("farm_id = {user.farm_id}")
+    :driver | :creamery | :lab => fail error.forbidden()
+  }
 }

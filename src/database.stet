@@ -78,5 +78,11 @@ pub Migrations is db.Schema {
           constraint tested_together check ((fat is null) = (protein is null)))
         """,
     ),
+    db.step(
+      "add_release",
+      """
+        alter table collection add column is_released boolean not null default false
+        """,
+    ),
   ]
 }

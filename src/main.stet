@@ -16,6 +16,7 @@ import ./database
 import ./farms
 import ./lab
 import ./loads
+import ./matching
 import ./tankers
 
 fn add_routes(edit router: http.Router<Text>) {
@@ -25,6 +26,7 @@ fn add_routes(edit router: http.Router<Text>) {
   loads.add_routes(edit router)
   collections.add_routes(edit router)
   lab.add_routes(edit router)
+  matching.add_routes(edit router)
   router.health("/healthz", () => true)
 }
 

@@ -73,3 +73,27 @@ pub fn send_result(sample: Str, fat: Percent? = none, passed: Bool? = none) {
   body = json.encode(Report { sample, passed, fat, protein })
   expect admin().post("/results", body).status() == 200
 }
+
+// Records a load that has 1,000 liters for each farm and sample, and returns its id.
+pub fn new_load(day: Str, stops: [(Int, Str)], tanker_id: Int = 1) -> Int {
+  load_id = post_load(admin(), tanker_id, day).int_at("id")
+  for (farm_id, sample) in stops {
+    expect post_collection(admin(), load_id, farm_id, 1000, sample).status() == 201
+  }
+
+  load_id
+}
+
+// Starts with one tanker, and the farms 1 to 3.
+pub fn with_cooperative(scene: fn()) {
+  with_server(() => {
+    expect new_tanker("T1") == 1
+    for id in 1..=3 { expect new_farm("10{id}") == id }
+    scene()
+  })
+}
+
+// Returns one field from each of a page's items.
+pub fn column(page: Reply, field: Str) -> List<Text> {
+  List.filled_by(page.int_at("items.size"), at => page.text_at("items.{at}.{field}"))
+}
