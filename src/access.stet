@@ -276,3 +276,13 @@ pub fn visible_matches(user: User) -> Rows<Matched> {
     :driver | :creamery | :lab => fail error.forbidden()
   }
 }
+
+// ## Months
+
+pub type Months {}
+Months is tables.Shared { name = "month" }
+
+pub fn editable_months(_: Manager) -> Writable<Months, Everyone> { Months.rows() }
+
+// The prices are no secret within the cooperative.
+pub fn months() -> Rows<Months> { Months.rows().read_only() }

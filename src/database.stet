@@ -84,5 +84,15 @@ pub Migrations is db.Schema {
         alter table collection add column is_released boolean not null default false
         """,
     ),
+    db.step(
+      "create_month",
+      """
+        create table month (
+          id text primary key check (id ~ '^[0-9][0-9][0-9][0-9]-[0-9][0-9]$'),
+          protein_per_kg numeric(7, 4) not null check (protein_per_kg between 0 and 100),
+          fat_per_kg numeric(7, 4) not null check (fat_per_kg between 0 and 100),
+          charge_per_liter numeric(7, 4) not null check (charge_per_liter between 0 and 100))
+        """,
+    ),
   ]
 }

@@ -17,6 +17,7 @@ import ./farms
 import ./lab
 import ./loads
 import ./matching
+import ./months
 import ./tankers
 
 fn add_routes(edit router: http.Router<Text>) {
@@ -27,6 +28,7 @@ fn add_routes(edit router: http.Router<Text>) {
   collections.add_routes(edit router)
   lab.add_routes(edit router)
   matching.add_routes(edit router)
+  months.add_routes(edit router)
   router.health("/healthz", () => true)
 }
 

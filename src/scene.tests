@@ -8,7 +8,7 @@ import server/test_db
 import ./access { Role }
 import ./database
 import ./main
-import ./pricing { Percent }
+import ./pricing { Percent, Price, Rate }
 
 const admin_token: Str = "the admin's token for tests"
 
@@ -96,4 +96,10 @@ pub fn with_cooperative(scene: fn()) {
 // Returns one field from each of a page's items.
 pub fn column(page: Reply, field: Str) -> List<Text> {
   List.filled_by(page.int_at("items.size"), at => page.text_at("items.{at}.{field}"))
+}
+
+// At €10, each point of fat in 1,000 liters is worth €103.
+pub fn set_fat_price(month: Str, fat_per_kg: Rate = 10) {
+  body = json.encode(Price { protein_per_kg: 0, fat_per_kg, charge_per_liter: 0 })
+  expect admin().put("/months/{month}/price", body).status() == 200
 }
