@@ -8,4 +8,5 @@ limits src/main.stet
   // One file says which rows a statement can reach. Plain SQL can reach any (stet doc POSTGRES).
   only src/access may use server/tables
   only src/access may use http.SignedIn.admit, http.Anyone.admit
+  only src/issuing may use src/access.books_of, src/access.due_times
   nobody may use db.unchecked

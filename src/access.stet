@@ -9,6 +9,7 @@ import time { Date }
 import server/auth
 import server/db { Tx }
 import server/http { SignedIn }
+import server/jobs_sql
 import server/row
 import server/row_ids { Id }
 import server/tables
@@ -286,3 +287,59 @@ pub fn editable_months(_: Manager) -> Writable<Months, Everyone> { Months.rows()
 
 // The prices are no secret within the cooperative.
 pub fn months() -> Rows<Months> { Months.rows().read_only() }
+
+// ## Statements
+
+// Each row is a farm whose statement for a closed month hasn't been issued yet.
+pub type DueStatements {}
+DueStatements is tables.Shared { name = "due_statement" }
+
+pub fn due_statements() -> Rows<DueStatements> { DueStatements.rows().read_only() }
+
+pub fn editable_due_statements(_: Manager) -> Writable<DueStatements, Everyone> {
+  DueStatements.rows()
+}
+
+pub type Statements {}
+Statements is tables.Shared { name = "statement" }
+
+pub type Lines {}
+Lines is tables.Shared { name = "statement_line" }
+
+pub fn visible_statements(user: User) -> Rows<Statements> {
+  match user.role {
+    :manager => Statements.rows().read_only()
+    :farmer => Statements.rows().where("farm_id = {user.farm_id}").read_only()
+    :driver | :creamery | :lab => fail error.forbidden()
+  }
+}
+
+pub fn visible_lines(user: User) -> Rows<Lines> {
+  Lines.rows()
+    .where("statement_id in (select statement.id from {visible_statements(user)})")
+    .read_only()
+}
+
+// ## The job that issues statements
+// It has no caller, so package.stet lets only issuing.stet use these.
+
+pub fn due_times() -> jobs_sql.Times<DueStatements, tables.Nobody> {
+  jobs_sql.times(DueStatements.whole(), "due_at", key: "id")
+}
+
+// One farm's rows.
+pub data Books {
+  due: Writable<DueStatements, Everyone>,
+  matches: Rows<Matched>,
+  statements: Writable<Statements, Everyone>,
+  lines: Writable<Lines, Everyone>,
+}
+
+pub fn books_of(farm_id: Int) -> Books {
+  Books {
+    due: DueStatements.rows().where("farm_id = {farm_id}"),
+    matches: all_matched().where("farm_id = {farm_id}"),
+    statements: Statements.rows().where("farm_id = {farm_id}"),
+    lines: Lines.rows().where("farm_id = {farm_id}"),
+  }
+}

@@ -10,6 +10,7 @@ import ./access { Collections, Driver, User }
 import ./farms
 import ./labels { Code }
 import ./loads { Measured }
+import ./months
 import ./paging { Paging }
 
 pub fn add_routes(edit router: http.Router<Text>) {
@@ -34,6 +35,7 @@ data NewDocket is Json { farm_id: Int, liters: Measured, sample: Code }
 fn record(driver: Driver, edit tx: Tx, load_id: Int, new: NewDocket) -> Created<Docket> {
   load = loads.find(driver.user, edit tx, load_id)
   farms.check_exists(edit tx, driver.user, new.farm_id)
+  months.check_can_be_priced(edit tx, load.day)
   Created(
     tx.execute_one<Docket>("""
       insert into {access.editable_collections(driver)} (load_id, farm_id, liters, sample)

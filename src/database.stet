@@ -1,6 +1,7 @@
 // The tables, and the rules that the database keeps about them.
 import server/db
 import server/idempotency_sql
+import server/jobs_sql
 
 pub type Migrations {}
 
@@ -92,6 +93,54 @@ pub Migrations is db.Schema {
           protein_per_kg numeric(7, 4) not null check (protein_per_kg between 0 and 100),
           fat_per_kg numeric(7, 4) not null check (fat_per_kg between 0 and 100),
           charge_per_liter numeric(7, 4) not null check (charge_per_liter between 0 and 100))
+        """,
+    ),
+    jobs_sql.create_calls_table,
+    db.step(
+      "create_statement",
+      """
+        alter table month add column is_closed boolean not null default false;
+        create table due_statement (
+          id bigserial primary key,
+          farm_id bigint not null unique references farm,
+          month text not null references month,
+          due_at timestamptz not null default now());
+        create index on due_statement (due_at, id);
+        create table statement (
+          id bigserial primary key,
+          farm_id bigint not null references farm,
+          month text not null references month,
+          issued_at timestamptz not null default now(),
+          brought_forward numeric(18, 2) not null,
+          collections numeric(18, 2) not null,
+          corrections numeric(18, 2) not null,
+          payment numeric(18, 2) not null,
+          carried_forward numeric(18, 2) not null,
+          unique (farm_id, month),
+          unique (id, farm_id));
+        create index statement_by_month on statement (month, id);
+        alter table collection add unique (id, farm_id);
+        create table statement_line (
+          statement_id bigint not null,
+          collection_id bigint not null,
+          farm_id bigint not null,
+          kind text not null,
+          day date not null,
+          amount numeric(18, 2) not null,
+          liters bigint not null,
+          basis text not null,
+          fat numeric(4, 2),
+          protein numeric(4, 2),
+          estimated_from bigint[] not null,
+          protein_per_kg numeric(7, 4) not null,
+          fat_per_kg numeric(7, 4) not null,
+          charge_per_liter numeric(7, 4) not null,
+          value numeric(18, 2) not null,
+          primary key (statement_id, collection_id),
+          foreign key (statement_id, farm_id) references statement (id, farm_id),
+          foreign key (collection_id, farm_id) references collection (id, farm_id));
+        create index line_by_collection on statement_line (collection_id, statement_id);
+        create index line_by_farm on statement_line (farm_id)
         """,
     ),
   ]

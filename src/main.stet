@@ -14,10 +14,12 @@ import ./accounts
 import ./collections
 import ./database
 import ./farms
+import ./issuing
 import ./lab
 import ./loads
 import ./matching
 import ./months
+import ./statements
 import ./tankers
 
 fn add_routes(edit router: http.Router<Text>) {
@@ -29,6 +31,8 @@ fn add_routes(edit router: http.Router<Text>) {
   lab.add_routes(edit router)
   matching.add_routes(edit router)
   months.add_routes(edit router)
+  statements.add_routes(edit router)
+  router.background(issuing.run)
   router.health("/healthz", () => true)
 }
 

@@ -1,6 +1,8 @@
 import keys { KeyChecks }
 import server/scenarios
-import ./scene { admin, column, new_user, set_fat_price, with_cooperative }
+import ./scene {
+  admin, close_month, column, new_load, new_user, post_collection, set_fat_price, with_cooperative,
+}
 
 with scenarios, Keys, KeyChecks = scene.fake_keys()
 
@@ -15,5 +17,35 @@ test "a manager sets a month's price, which farmers can read" {
 
     negative = `{"protein_per_kg":7,"fat_per_kg":-1,"charge_per_liter":0}`
     expect admin().put("/months/2027-01/price", negative).text_at("field") == "fat_per_kg"
+  })
+}
+
+fn refusal_to_close(month: Str) -> Text {
+  admin().post("/months/{month}/close", "").text_at("code")
+}
+
+test "months close once each, in order, after they've been priced and have ended" {
+  with_cooperative(() => {
+    _ = new_load("2026-12-31", [(1, "S1")])
+    expect refusal_to_close("2026-12") == "no_price"
+    for month in ["2026-11", "2027-01", "2027-02", "2027-03"] { set_fat_price(month) }
+    expect refusal_to_close("2027-01") == "out_of_order"
+
+    close_month("2026-12")
+    expect refusal_to_close("2026-12") == "already_closed"
+    expect refusal_to_close("2026-11") == "out_of_order"
+    expect refusal_to_close("2027-02") == "out_of_order"
+    expect admin().post("/months/2027-01/close", "").int_at("farms_waiting") == 3
+    expect refusal_to_close("2027-02") == "still_issuing"
+    expect refusal_to_close("2027-03") == "not_ended"
+  })
+}
+
+test "milk from before the first closed month is refused, since it could never be paid" {
+  with_cooperative(() => {
+    close_month("2027-02")
+    refused = post_collection(admin(), new_load("2027-01-31", []), 1, 1000, "S1")
+    expect refused.text_at("code") == "before_first_month"
+    _ = new_load("2027-02-01", [(1, "S1")])
   })
 }

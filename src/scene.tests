@@ -3,7 +3,7 @@
 import json
 import keys { FakeKeys }
 import server/db { Schema }
-import server/scenarios { Reply, TestClient, as_user }
+import server/scenarios { Reply, TestClient, as_user, becomes_true }
 import server/test_db
 import ./access { Role }
 import ./database
@@ -102,4 +102,30 @@ pub fn column(page: Reply, field: Str) -> List<Text> {
 pub fn set_fat_price(month: Str, fat_per_kg: Rate = 10) {
   body = json.encode(Price { protein_per_kg: 0, fat_per_kg, charge_per_liter: 0 })
   expect admin().put("/months/{month}/price", body).status() == 200
+}
+
+pub fn await_statements(month: Str) {
+  expect becomes_true(5m, () => admin().get("/months/{month}").int_at("farms_waiting") == 0)
+}
+
+// Prices the month, closes it, and waits for its statements.
+pub fn close_month(month: Str, fat_per_kg: Rate = 10) {
+  set_fat_price(month, fat_per_kg)
+  expect admin().post("/months/{month}/close", "").status() == 202
+  await_statements(month)
+}
+
+pub fn statement_of(farm_id: Int, month: Str) -> Reply {
+  id = admin().get("/statements?farm_id={farm_id}&month={month}").int_at("items.0.id")
+  admin().get("/statements/{id}")
+}
+
+// Returns each line as its kind, its collection's id, its basis and its amount.
+pub fn lines_of(farm_id: Int, month: Str) -> List<Text> {
+  statement = statement_of(farm_id, month)
+  List.filled_by(statement.int_at("lines.size"), at => {
+    ["kind", "collection_id", "valuation.basis", "amount"]
+      .map(field => statement.json_at("lines.{at}.{field}").replace(`"`, ""))
+      .join(" ")
+  })
 }

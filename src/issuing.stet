@@ -1,0 +1,64 @@
+// Issues a closed month's statements in the background. Each farm's is one transaction, which also
+// takes the farm off the list, so a crash or a second server can't skip or repeat it.
+
+import sql { Row }
+import time { YearMonth }
+import server/db { Tx }
+import server/row
+import ./access { Books }
+import ./milk { Collection }
+import ./pricing { Euros, Price }
+import ./settlement { Ledger, Line }
+import ./valuation { Valuation }
+
+pub fn run() { access.due_times().when_due(issue) }
+
+data Due is Row { farm_id: Int, month: YearMonth }
+
+fn issue(_: Text, edit tx: Tx, due_id: Str) {
+  due = row.required(
+    tx.one<Due>("select * from {access.due_statements()} where id = {due_id}::int8")
+  )
+  books = access.books_of(due.farm_id)
+  lines = read_ledger(edit tx, books).lines_through(due.month.last_day())
+  if not lines.is_empty() { save(edit tx, books, due, lines) }
+  tx.must_change("delete from {books.due} where id = {due_id}::int8")
+}
+
+data Priced is Row { id: YearMonth, price: Price }
+data Stated is Row { collection_id: Int, valuation: Valuation }
+
+fn read_ledger(edit tx: Tx, books: Books) -> Ledger {
+  collections = tx.all<Collection>("""
+    select *, load_status = 'rejected' as is_load_rejected from {books.matches} order by day, id
+    """)
+  prices = tx.all<Priced>("select * from {access.months()} where is_closed")
+  stated = tx.all<Stated>("""
+    select distinct on (collection_id) * from {books.lines}
+    order by collection_id, statement_id desc
+    """)
+  Ledger {
+    collections,
+    prices: Map.of(prices, month => (month.id, month.price)),
+    stated: Map.of(stated, line => (line.collection_id, copy line.valuation)),
+  }
+}
+
+data SavedLine is Row { statement_id: Int, farm_id: Int, line: Line }
+
+fn save(edit tx: Tx, books: Books, due: Due, lines: [Line]) {
+  // A farm's first statement has nothing to bring forward.
+  brought_forward = tx.one<Euros>(
+    "select carried_forward from {books.statements} order by month desc limit 1"
+  ) else 0
+  totals = settlement.totals(lines, brought_forward)
+  statement_id = row.required(tx.execute_one<Int>("""
+    insert into {books.statements}
+      (farm_id, month, brought_forward, collections, corrections, payment, carried_forward)
+    values ({due.farm_id}, {due.month}, {totals.brought_forward}, {totals.collections},
+      {totals.corrections}, {totals.payment}, {totals.carried_forward})
+    returning id
+    """))
+  saved = lines.map(line => SavedLine { statement_id, farm_id: due.farm_id, line })
+  _ = tx.insert_all(books.lines, saved)
+}
