@@ -1,5 +1,6 @@
 // The tables, and the rules that the database keeps about them.
 import server/db
+import server/db_rules
 import server/idempotency_sql
 import server/jobs_sql
 
@@ -143,5 +144,66 @@ pub Migrations is db.Schema {
         create index line_by_farm on statement_line (farm_id)
         """,
     ),
+    // The rules in NOTES.md about statements, kept whichever route or job writes them.
+    db.step(
+      "constrain_statements",
+      """
+        create unique index collection_is_stated_once on statement_line (collection_id)
+          where kind = 'collection';
+        alter table statement add constraint payment_adds_up check (
+          payment = greatest(brought_forward + collections + corrections, 0)
+          and carried_forward = least(brought_forward + collections + corrections, 0))
+        """,
+    ),
+    db_rules.on_insert(
+      "no_collection_is_missed",
+      "statement",
+      """
+        not exists (
+          select 1 from collection join load on load.id = collection.load_id
+          where collection.farm_id = new.farm_id
+            and to_char(load.day, 'YYYY-MM') <= new.month
+            and not exists (
+              select 1 from statement_line line
+              where line.collection_id = collection.id and line.kind = 'collection'))
+        """,
+    ),
+    db_rules.on_insert(
+      "line_adds_the_difference",
+      "statement_line",
+      """
+        new.value = (
+          select sum(line.amount) from statement_line line
+          where line.collection_id = new.collection_id and line.statement_id <= new.statement_id)
+        """,
+    ),
+    db_rules.on_insert(
+      "estimate_uses_own_tests",
+      "statement_line",
+      """
+        (new.basis = 'estimated') = (cardinality(new.estimated_from) > 0)
+        and cardinality(new.estimated_from) = (
+          select count(*) from collection join lab_result on lab_result.sample = collection.sample
+          where collection.id = any(new.estimated_from)
+            and collection.farm_id = new.farm_id
+            and lab_result.fat is not null)
+        """,
+    ),
+    db_rules.always(
+      "statement_adds_up",
+      "statement",
+      """
+        collections = (
+          select coalesce(sum(amount), 0) from statement_line
+          where statement_id = statement.id and kind = 'collection')
+        and corrections = (
+          select coalesce(sum(amount), 0) from statement_line
+          where statement_id = statement.id and kind = 'correction')
+        """,
+    ),
+    db_rules.on_update("statement_never_changes", "statement", "false"),
+    db_rules.on_delete("statement_is_kept", "statement", "false"),
+    db_rules.on_update("line_never_changes", "statement_line", "false"),
+    db_rules.on_delete("line_is_kept", "statement_line", "false"),
   ]
 }

@@ -1,0 +1,88 @@
+// No route should be able to break these rules, so the tests write to the database themselves.
+import keys { KeyChecks }
+import sql
+import server/scenarios
+import server/test_db
+import ./scene { close_month, new_load, send_result, set_fat_price, with_cooperative }
+
+with scenarios, Keys, KeyChecks = scene.fake_keys()
+
+// Farm 1 has been paid €412 for each of the collections 1 and 2, and 2 is untested. Collection 3 is
+// farm 2's, and is tested. Collection 4 is farm 3's, and is unpaid. They're all January's.
+fn with_january_closed(scene: fn()) {
+  with_cooperative(() => {
+    _ = new_load("2027-01-10", [(1, "S1"), (1, "S2"), (2, "S3"), (3, "S4")])
+    for sample in ["S1", "S3"] { send_result(sample, 4) }
+    close_month("2027-01")
+    set_fat_price("2027-02")
+    scene()
+  })
+}
+
+// Returns why the transaction failed, or "saved".
+fn outcome_of(statements: [Sql]) -> Text {
+  with db.Pool = db.new_pool(), db.Db = test_db.of_scene() {
+    db.transaction(
+      tx => for statement in statements { tx.execute(db.unchecked(copy statement)) }
+    ) catch e {
+      return "{e.detail()}"
+    }
+  }
+
+  "saved"
+}
+
+// Farm 1's statement for February, with one line about collection 2, which is now worth €500.
+data Forged {
+  kind: Text = "correction",
+  amount: Int = 88,
+  estimated_from: Int = 1,
+  total: Int = 88,
+  payment: Int = 88,
+}
+
+fn Forged.outcome(self) -> Text {
+  (collections, corrections) = if @kind == "collection" { (@total, 0) } else { (0, @total) }
+  outcome_of([
+    """
+      insert into statement values
+        (9, 1, '2027-02', now(), 0, {collections}, {corrections}, {@payment}, 0)
+      """,
+    """
+      insert into statement_line values (9, 2, 1, {@kind}, '2027-01-10', {@amount}, 1000,
+        'estimated', 4, 3.5, array[{@estimated_from}::bigint], 0, 10, 0, 500)
+      """,
+  ])
+}
+
+test "the database refuses a statement that breaks a rule" {
+  with_january_closed(() => {
+    expect Forged { kind: "collection" }.outcome().contains("collection_is_stated_once")
+    expect Forged { amount: 500, total: 500, payment: 500 }.outcome()
+      .contains("line_adds_the_difference")
+    expect Forged { estimated_from: 3 }.outcome().contains("estimate_uses_own_tests")
+    expect Forged { estimated_from: 2 }.outcome().contains("estimate_uses_own_tests")
+    expect Forged { total: 89, payment: 89 }.outcome().contains("statement_adds_up")
+    expect Forged { payment: 89 }.outcome().contains("payment_adds_up")
+    expect Forged {}.outcome() == "saved"
+  })
+}
+
+test "the database refuses a statement that misses a collection" {
+  with_january_closed(() => {
+    _ = new_load("2027-02-28", [(1, "S5")])
+    expect Forged {}.outcome().contains("no_collection_is_missed")
+  })
+}
+
+test "the database refuses to change a statement" {
+  with_january_closed(() => {
+    expect outcome_of(["update statement set issued_at = now()"])
+      .contains("statement_never_changes")
+    expect outcome_of(["update statement_line set liters = 1"]).contains("line_never_changes")
+    expect outcome_of(["delete from statement_line"]).contains("statement_adds_up")
+    expect outcome_of(["delete from statement_line", "delete from statement"])
+      .contains("statement_is_kept")
+    expect outcome_of(["delete from statement_line where amount = 0"]).contains("line_is_kept")
+  })
+}
