@@ -4,9 +4,10 @@ import json { Json }
 import sql { Row }
 import server/db { Page, Tx }
 import server/http { Created }
+import server/row
 import server/row_ids { Id }
 import server/verbs { Verbs }
-import ./access { Collections, Driver, User }
+import ./access { Collections, Driver, Manager, User }
 import ./farms
 import ./labels { Code }
 import ./loads { Measured }
@@ -16,6 +17,8 @@ import ./paging { Paging }
 pub fn add_routes(edit router: http.Router<Text>) {
   router.query("GET /loads/:load_id/collections", list_on_load)
   router.change("POST /loads/:load_id/collections", record)
+  router.change("PATCH /collections/:id", amend)
+  router.change("DELETE /collections/:id", cancel)
 }
 
 data Docket { id: Id<Collections>, load_id: Int, farm_id: Int, liters: Int, sample: Text? }
@@ -44,6 +47,39 @@ fn record(driver: Driver, edit tx: Tx, load_id: Int, new: NewDocket) -> Created<
       """)
       else fail sample_taken()
   )
+}
+
+data Amendment { liters: Measured? = none, sample: Code? = none }
+Amendment is Json { null_is_none = false }
+
+// Mends a slip on a docket. If it's already on a statement, the next one has the difference.
+fn amend(manager: Manager, edit tx: Tx, id: Int, amendment: Amendment) -> Docket {
+  dockets = access.amendable_collections(manager)
+  docket = error.found(tx.find<Docket>(dockets, id))
+  if docket.sample is none {
+    fail error.conflict("That collection is canceled.", code: "canceled")
+  }
+
+  holder = tx.one<Int>("select id from {dockets} where sample = {amendment.sample}")
+  if holder is some(other) and other != id { fail sample_taken() }
+  row.required(tx.execute_one<Docket>("""
+    update {dockets}
+    set liters = coalesce({amendment.liters}, liters), sample = coalesce({amendment.sample}, sample)
+    where id = {id} returning *
+    """))
+}
+
+// For a docket that shouldn't exist, as when it has the wrong farm or load. One that's on a
+// statement is kept, with no milk, so that the next statement takes back what was paid. Either way,
+// its barcode is free to be recorded again.
+fn cancel(manager: Manager, edit tx: Tx, id: Int) {
+  dockets = access.amendable_collections(manager)
+  lines = access.visible_lines(manager.user)
+  if tx.one<Int>("select statement_id from {lines} where collection_id = {id} limit 1") is none {
+    tx.must_change("delete from {dockets} where id = {id}")
+  } else {
+    tx.must_change("update {dockets} set liters = 0, sample = null where id = {id}")
+  }
 }
 
 fn sample_taken() -> error.Error {

@@ -2,7 +2,8 @@ import keys { KeyChecks }
 import tasks
 import server/scenarios
 import ./scene {
-  accept, admin, new_farm, new_tanker, new_user, post_collection, post_load, with_server,
+  accept, admin, close_month, column, lines_of, new_farm, new_load, new_tanker, new_user,
+  post_collection, post_load, send_result, with_cooperative, with_server,
 }
 
 with scenarios, Keys, KeyChecks = scene.fake_keys()
@@ -44,5 +45,40 @@ test "a docket that's sent twice at once is recorded once" {
       tasks.map_index(2, _ => post_collection(admin(), load_id, farm_id, 1200, "S1").status())
     expect statuses.sorted() == [201, 409]
     expect admin().get("/loads/{load_id}").int_at("tanker_liters") == 1200
+  })
+}
+
+test "mended liters and barcodes are corrected on the next statement" {
+  with_cooperative(() => {
+    _ = new_load("2027-01-10", [(1, "S1"), (2, "TYPO")])
+    for sample in ["S1", "S2"] { send_result(sample, 4) }
+    close_month("2027-01")
+    expect lines_of(2, "2027-01") == ["collection 2 awaiting_test 0.00"]
+
+    expect admin().patch("/collections/1", `{"liters":1500}`).text_at("sample") == "S1"
+    expect admin().patch("/collections/2", `{"sample":"S1"}`).text_at("code") == "sample_taken"
+    expect admin().patch("/collections/2", `{"sample":"S2"}`).int_at("liters") == 1000
+    close_month("2027-02")
+    expect lines_of(1, "2027-02") == ["correction 1 tested 206.00"]
+    expect lines_of(2, "2027-02") == ["correction 2 tested 412.00"]
+  })
+}
+
+test "a docket for the wrong farm is canceled, and recorded again for the right one" {
+  with_cooperative(() => {
+    load_id = new_load("2027-01-10", [(1, "S1"), (1, "S2")])
+    send_result("S1", 4)
+    expect admin().delete("/collections/2").status() == 204
+    expect admin().delete("/collections/2").status() == 404
+    close_month("2027-01")
+    expect lines_of(1, "2027-01") == ["collection 1 tested 412.00"]
+
+    expect admin().delete("/collections/1").status() == 204
+    expect admin().patch("/collections/1", `{"liters":5}`).text_at("code") == "canceled"
+    expect post_collection(admin(), load_id, 2, 1000, "S1").status() == 201
+    expect column(admin().get("/reports/untested"), "sample").is_empty()
+    close_month("2027-02")
+    expect lines_of(1, "2027-02") == ["correction 1 canceled -412.00"]
+    expect lines_of(2, "2027-02") == ["collection 3 tested 412.00"]
   })
 }

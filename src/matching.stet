@@ -36,7 +36,8 @@ pub fn find(user: User, edit tx: Tx, id: Int) -> Matched {
 // These have no fat and protein, or are held for want of a verdict. The oldest come first.
 fn list_untested(manager: Manager, edit tx: Tx, filter: Filter, paging: Paging) -> Page<Matched> {
   rows = filtered(manager.user, filter).where("""
-    fat is null or (load_status = 'rejected' and passed is null and not is_released)
+    sample is not null
+    and (fat is null or (load_status = 'rejected' and passed is null and not is_released))
     """)
   tx.page<Matched>(rows, "day, id", paging.page())
 }
@@ -44,7 +45,7 @@ fn list_untested(manager: Manager, edit tx: Tx, filter: Filter, paging: Paging) 
 // Without this, a farm on a rejected load would never be paid if the lab lost its sample.
 fn release(manager: Manager, edit tx: Tx, id: Int) -> Matched {
   found = find(manager.user, edit tx, id)
-  if found.load_status != :rejected or found.passed is not none {
+  if found.sample is none or found.load_status != :rejected or found.passed is not none {
     fail error.conflict("That collection isn't waiting for a verdict.", code: "not_held")
   }
 

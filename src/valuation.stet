@@ -12,6 +12,7 @@ pub type Basis =
   | awaiting_test     // Not paid yet, since the farm has no test to estimate from.
   | awaiting_verdict  // Not paid yet, since its load was rejected and its sample has no verdict.
   | rejected          // Not paid, since its load was rejected and its own sample failed.
+  | canceled          // Not paid, since it was recorded by mistake and has no milk.
 
 pub Basis is Json
 pub Basis is Row
@@ -60,7 +61,9 @@ pub fn value_of(
     result.value == 0
   }
 
-  claim if not is_due_payment(collection) { result.basis is :awaiting_verdict | :rejected }
+  claim if not is_due_payment(collection) {
+    result.basis is :awaiting_verdict | :rejected | :canceled
+  }
 
   // An estimate's figures are those of `estimates.estimate`, which says what they're made from.
   claim if result.basis == :estimated {
@@ -81,12 +84,13 @@ pub fn value_of(
 }
 
 spec fn is_due_payment(collection: Collection) -> Bool {
-  not collection.is_load_rejected
-    or collection.passed == some(true)
-    or (collection.is_released and collection.passed is none)
+  is_cleared =
+    collection.passed == some(true) or (collection.is_released and collection.passed is none)
+  collection.liters > 0 and (is_cleared or not collection.is_load_rejected)
 }
 
 fn reason_to_withhold(collection: Collection) -> Basis? {
+  if collection.liters == 0 { return :canceled }
   if not collection.is_load_rejected { return none }
   match collection.passed {
     some(true) => none
