@@ -18,6 +18,7 @@ import ./issuing
 import ./lab
 import ./loads
 import ./matching
+import ./meters
 import ./months
 import ./statements
 import ./tankers
@@ -32,6 +33,7 @@ fn add_routes(edit router: http.Router<Text>) {
   matching.add_routes(edit router)
   months.add_routes(edit router)
   statements.add_routes(edit router)
+  meters.add_routes(edit router)
   router.background(issuing.run)
   router.health("/healthz", () => true)
 }
