@@ -1,0 +1,114 @@
+import keys { KeyChecks }
+import server/access_test { Customer }
+import server/request_search
+import server/scenarios { anonymous }
+import ./scene {
+  accept, admin, close_month, new_farm, new_load, new_tanker, new_user, post_collection, post_load,
+  reject, send_result, with_cooperative, with_server,
+}
+
+with scenarios, Keys, KeyChecks = scene.fake_keys()
+
+// Who may use each route, besides a manager.
+const routes: List<(Text, List<Role>)> = [
+  ("GET /accounts", []),
+  ("POST /accounts", []),
+  ("POST /accounts/99/token", []),
+  ("DELETE /accounts/99/token", []),
+  ("GET /farms", [:farmer, :driver, :creamery]),
+  ("POST /farms", []),
+  ("GET /tankers", [:driver, :creamery]),
+  ("POST /tankers", []),
+  ("GET /loads", [:driver, :creamery]),
+  ("POST /loads", [:driver]),
+  ("GET /loads/99", [:driver, :creamery]),
+  ("PUT /loads/99/intake", [:creamery]),
+  ("GET /loads/99/collections", [:driver, :creamery]),
+  ("POST /loads/99/collections", [:driver]),
+  ("GET /collections", [:farmer]),
+  ("GET /collections/99", [:farmer]),
+  ("PATCH /collections/99", []),
+  ("DELETE /collections/99", []),
+  ("POST /collections/99/release", []),
+  ("POST /results", [:lab]),
+  ("DELETE /results/S99", [:lab]),
+  ("GET /months", [:farmer, :driver, :creamery, :lab]),
+  ("GET /months/2027-01", [:farmer, :driver, :creamery, :lab]),
+  ("PUT /months/2027-01/price", []),
+  ("POST /months/2027-01/close", []),
+  ("GET /statements", [:farmer]),
+  ("GET /statements/99", [:farmer]),
+  ("GET /reports/untested", []),
+  ("GET /reports/unmatched-results", [:lab]),
+  ("GET /reports/meters", []),
+]
+
+test "each route is for just the roles that need it" {
+  with_cooperative(() => {
+    for role in Role.all {
+      user = new_user(role.name, role, if role == :farmer { some(1) } else { none })
+      for (route, roles) in routes {
+        [method, path] = route.split(' ').list() else panic("that's a route")
+        is_refused = user.call(method, path, "").status() == 403
+        expect (route, role, is_refused) == (route, role, role != :manager and not roles.has(role))
+        if role == :manager { expect anonymous().call(method, path, "").status() == 401 }
+      }
+    }
+  })
+}
+
+// Each farm gets a month of its own, since one can only be closed once.
+fn set_up_farm(name: Str) -> Customer {
+  code = name.upper_ascii()
+  farm_id = new_farm(code)
+  (farmer, tanker_id) = (new_user(name, :farmer, farm_id), new_tanker(code))
+  for role in [Role.driver, :creamery, :lab, :manager] { _ = new_user("{name} {role.name}", role) }
+  month = "2026-{farm_id.zero_pad(2)}"
+  accept(new_load("{month}-01", [(farm_id, "{code}-1"), (farm_id, "{code}-2")], tanker_id), 1900)
+  reject(new_load("{month}-02", [(farm_id, "{code}-3")], tanker_id))
+  send_result("{code}-1", 4, passed: true)
+  close_month(month)
+  _ = farmer.get("/collections?after={farmer.get("/collections?limit=1").text_at("next")}")
+  Customer {
+    people: [farmer],
+    staff: [admin()],
+    staff_only: [
+      "/accounts/*",
+      "/tankers",
+      "/loads/*",
+      "/results/*",
+      "/reports/*",
+      "PATCH DELETE /collections/:id",
+      "/collections/:id/release",
+      "POST /farms",
+    ],
+  }
+}
+
+// This finds each route by itself, including any that's added later.
+test "each route keeps farms apart" {
+  set_time_limit(10m)
+  access_test.run(with_server, set_up_farm, [:shared("/months/*")])
+}
+
+test "no request gets a 500 or breaks one of the database's rules" (seed: request_search.Seed) {
+  set_time_limit(10m)
+  request_search.run(with_server, seed, name => {
+    farm = set_up_farm(name)
+    Customer { people: farm.staff + farm.people }
+  })
+}
+
+test "a day in the year 0, which Postgres doesn't have, is refused" {
+  with_cooperative(() => {
+    expect post_load(admin(), 1, "0000-01-01").status() == 400
+    for path in [
+      "/loads?day=0000-01-01", "/collections?from=0000-01-01", "/collections?to=0000-01-01",
+    ] {
+      expect admin().get(path).status() == 400
+    }
+
+    scene.set_fat_price("0000-01")
+    expect admin().post("/months/0000-01/close", "").status() == 400
+  })
+}
