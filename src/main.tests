@@ -1,0 +1,269 @@
+// Runs generated histories on both the server and a plain model, and compares every statement. The
+// model is written from SPEC.md and NOTES.md, and calls none of the server's code.
+import json
+import keys { KeyChecks }
+import time { Date, YearMonth }
+import server/scenarios { kill, start }
+import ./scene {
+  accept, admin, await_statements, post_collection, post_load, reject, with_cooperative,
+}
+
+with scenarios, Keys, KeyChecks = scene.fake_keys()
+
+// The model counts months and days from 2026-11-01. The four months have all ended.
+const first_day = Date { year: 2026, month: 11, day: 1 }
+const month_ends = [30, 61, 92, 120]
+
+type Farm = Int where 1 <= it <= 2
+type Day = Int where 0 <= it < 120
+type Which = Int where 0 <= it < 8
+type Liters = Int where 1 <= it <= 100_000
+type Hundredths = Int where 1 <= it <= 2000
+type Cents = Int where 0 <= it <= 10_000
+type Two = Decimal(2)
+
+data Tested { fat: Hundredths, protein: Hundredths }
+data Prices { protein: Cents, fat: Cents, charge: Cents }
+data Stop { farm: Farm, liters: Liters, tested: Tested? }
+
+type Event =
+  | load(Day, Stop, Stop)
+  | test(Which, Tested)
+  | verdict(Which, Bool)
+  | withdraw(Which)
+  | intake(Which, is_rejected: Bool)
+  | release(Which)
+  | amend(Which, Liters)
+  | cancel(Which)
+  | reprice(Which, Prices)
+  | crash
+
+type Events = List<Event> where it.size <= 8
+
+data Milk {
+  id: Int,
+  sample: Text,
+  load_id: Int,
+  farm: Int,
+  day: Int,
+  liters: Int,
+  tested: Tested?,
+  passed: Bool? = none,
+  is_rejected: Bool = false,
+  is_released: Bool = false,
+  // In cents, or none before its first statement.
+  credited: Int? = none,
+  averaged: List<Int> = [],
+}
+
+data Model { milk: List<Milk> = [], prices: List<Prices>, debts: List<Int> = [0, 0, 0] }
+
+fn Model.tests_for(self, milk: Milk) -> List<Milk> {
+  own = @milk.filter(
+    it => it.farm == milk.farm and it.tested is not none and it.passed != some(false)
+  )
+  if own.any(it => milk.averaged.has(it.id)) { return own.filter(it => milk.averaged.has(it.id)) }
+  recent = own.filter(it => milk.day - 29 <= it.day <= milk.day)
+  if not recent.is_empty() { return recent }
+  own.filter(it => own.all(other => (it.day - milk.day).abs() <= (other.day - milk.day).abs()))
+}
+
+fn rounded(top: Int, bottom: Int) -> Int {
+  top / bottom + if top % bottom * 2 >= bottom { 1 } else { 0 }
+}
+
+// Returns its worth in cents, and the ids of the tests that were averaged.
+fn Model.worth(self, milk: Milk) -> (Int, List<Int>) {
+  if milk.liters == 0 or (milk.is_rejected and not (milk.passed else milk.is_released)) {
+    return (0, [])
+  }
+
+  sources = if milk.tested is none { @tests_for(milk) } else { [copy milk] }
+  tests = sources.filter_map(it => it.tested)
+  if tests.is_empty() { return (0, []) }
+
+  fat = rounded(tests.sum(it => it.fat), tests.size)
+  protein = rounded(tests.sum(it => it.protein), tests.size)
+  price = @prices[month_ends.count(end => end <= milk.day)]
+  millionths =
+    milk.liters * (103 * (fat * price.fat + protein * price.protein) - 1_000_000 * price.charge)
+  averaged: List<Int> = if milk.tested is none { sources.map(it => it.id) } else { [] }
+  (rounded(max(millionths, 0), 1_000_000), averaged)
+}
+
+fn month_name(month: Int) -> YearMonth {
+  first_day.year_month().plus_months(month) else panic("that's a month")
+}
+
+fn send_price(month: Int, price: Prices) {
+  body = json.object()
+    .put("protein_per_kg", Two.units(price.protein))
+    .put("fat_per_kg", Two.units(price.fat))
+    .put("charge_per_liter", Two.units(price.charge))
+  expect admin().put("/months/{month_name(month)}/price", body.finish()).status() == 200
+}
+
+fn send_test(sample: Str, tested: Tested) {
+  body = json.object()
+    .put("sample", sample)
+    .put("fat", Two.units(tested.fat))
+    .put("protein", Two.units(tested.protein))
+  expect admin().post("/results", body.finish()).status() == 200
+}
+
+fn Model.apply(edit self, event: Event) {
+  live = List.filled_by(@milk.size, at => at).filter(at => @milk[at].liters > 0)
+  match event {
+    :load(day, first, second) => {
+      date = first_day.plus_days(day) else panic("that's a date")
+      load_id = post_load(admin(), 1, "{date}").int_at("id")
+      for stop in [first, second] {
+        sample: Text = "S{@milk.size}"
+        id = post_collection(admin(), load_id, stop.farm, stop.liters, sample).int_at("id")
+        @milk.push(Milk {
+          id,
+          sample,
+          load_id,
+          farm: stop.farm,
+          day,
+          liters: stop.liters,
+          tested: stop.tested,
+        })
+
+        if stop.tested is some(tested) { send_test(sample, tested) }
+      }
+    }
+    :reprice(which, price) => {
+      @prices[which % 4] = price
+      send_price(which % 4, price)
+    }
+    :crash => {
+      kill()
+      start([])
+    }
+    :intake(which, is_rejected) => if not live.is_empty() {
+      load_id = @milk[live[which % live.size]].load_id
+      if is_rejected { reject(load_id) } else { accept(load_id, 5000) }
+      for edit milk in @milk {
+        if milk.load_id == load_id { milk.is_rejected = is_rejected }
+      }
+    }
+    :test(which, _)
+        | :verdict(which, _)
+        | :withdraw(which)
+        | :release(which)
+        | :amend(which, _)
+        | :cancel(which) => {
+      if not live.is_empty() { @milk[live[which % live.size]].apply(event) }
+    }
+  }
+}
+
+fn Milk.apply(edit self, event: Event) {
+  match event {
+    :test(_, tested) => {
+      send_test(@sample, tested)
+      @tested = tested
+    }
+    :verdict(_, passed) => {
+      scene.send_result(@sample, passed: passed)
+      @passed = passed
+    }
+    :withdraw(_) => {
+      has_result = @tested is not none or @passed is not none
+      expect admin().delete("/results/{@sample}").status() == if has_result { 204 } else { 404 }
+      @tested = none
+      @passed = none
+    }
+    :release(_) => {
+      is_held = @is_rejected and @passed is none
+      expect admin().post("/collections/{@id}/release", "").status()
+        == if is_held { 200 } else { 409 }
+      if is_held { @is_released = true }
+    }
+    :amend(_, liters) => {
+      body = json.object().put("liters", liters).finish()
+      expect admin().patch("/collections/{@id}", body).status() == 200
+      @liters = liters
+    }
+    :cancel(_) => {
+      expect admin().delete("/collections/{@id}").status() == 204
+      @liters = 0
+      @tested = none
+    }
+    :load(_, _, _) | :reprice(_, _) | :crash | :intake(_, _) =>
+      panic("that isn't about one collection")
+  }
+}
+
+// What a farm's statement says: its new collections and its corrections that aren't zero, each as
+// an id and cents, and then the payment.
+data Said { new: List<(Int, Int)> = [], corrections: List<(Int, Int)> = [], payment: Int = 0 }
+
+fn Model.close(edit self, farm: Int, month: Int) -> Said {
+  var said = Said {}
+  for at in 0..@milk.size {
+    milk = copy @milk[at]
+    is_deleted = milk.liters == 0 and milk.credited is none
+    if milk.farm != farm or milk.day >= month_ends[month] or is_deleted { continue }
+    (cents, averaged) = @worth(milk)
+    match milk.credited {
+      none => said.new.push((milk.id, cents))
+      some(before) => if cents != before { said.corrections.push((milk.id, cents - before)) }
+    }
+
+    @milk[at].credited = cents
+    @milk[at].averaged = averaged
+  }
+
+  owed = said.new.sum(it => it.1) + said.corrections.sum(it => it.1) - @debts[farm]
+  said.payment = max(owed, 0)
+  @debts[farm] = max(-owed, 0)
+  said
+}
+
+fn cents_at(reply: scenarios.Reply, path: Str) -> Int {
+  (Two.read(reply.json_at(path)) else panic("that's an amount")).units
+}
+
+fn said_by_server(farm: Int, month: Int) -> Said {
+  listed = admin().get("/statements?farm_id={farm}&month={month_name(month)}")
+  if listed.int_at("items.size") == 0 { return Said {} }
+  statement = admin().get("/statements/{listed.int_at("items.0.id")}")
+  var said = Said { payment: cents_at(statement, "totals.payment") }
+  for at in 0..statement.int_at("lines.size") {
+    line = (statement.int_at("lines.{at}.collection_id"), cents_at(statement, "lines.{at}.amount"))
+    if statement.text_at("lines.{at}.kind") == "collection" {
+      said.new.push(line)
+    } else if line.1 != 0 {
+      said.corrections.push(line)
+    }
+  }
+
+  said.new.sort()
+  said.corrections.sort()
+  said
+}
+
+test "every statement agrees with a plain model" (
+  loads: [(Day, Stop, Stop); 3],
+  months: [Events; 4],
+) {
+  set_time_limit(10m)
+  with_cooperative(() => {
+    var model = Model {
+      prices: List.filled_by(4, at => Prices { protein: 700 + at, fat: 450, charge: 4 }),
+    }
+
+    for month, price in model.prices { send_price(month, price) }
+    for (day, first, second) in loads { model.apply(:load(day / 2, first, second)) }
+    for month, events in months {
+      for event in events { model.apply(event) }
+      expect admin().post("/months/{month_name(month)}/close", "").status() == 202
+      await_statements("{month_name(month)}")
+      for farm in 1..=2 {
+        expect said_by_server(farm, month) == model.close(farm, month)
+      }
+    }
+  })
+}
