@@ -1,0 +1,75 @@
+#!/usr/bin/env python3
+"""Times a cooperative of 2,000 farms that has three years of milk: 1.1 million collections.
+
+It needs psql, the built program's path in PROGRAM and an empty database in DATABASE_URL.
+"""
+import concurrent.futures
+import os
+import pathlib
+import subprocess
+import sys
+import time
+
+sys.path.append(str(pathlib.Path(__file__).parent.parent / "test"))
+from server import await_statements, call, running
+
+FARMS = int(os.environ.get("FARMS", 2000))
+
+# Each farm is visited every second day, ten to a load, and one sample in 29 is never tested.
+HISTORY = f"""
+insert into farm (supplier_number, name) select n, 'Farm' from generate_series(1, {FARMS}) n;
+insert into tanker (registration) select n from generate_series(1, {FARMS} / 10) n;
+insert into load (tanker_id, driver_id, day)
+  select tanker.id, 1, day from generate_series('2023-01-01'::date, '2025-12-31', '2 days') day, tanker
+  order by day, tanker.id;
+insert into intake select id, 'accepted', 30000 + id % 200 from load;
+insert into collection (load_id, farm_id, liters, sample)
+  select id, tanker_id * 10 - stop, 3000, id || '-' || stop from load, generate_series(0, 9) stop
+  order by id;
+insert into lab_result (sample, passed, fat, protein)
+  select sample, true, 4 + id % 97 / 100.0, 3.5 from collection where id % 29 <> 0;
+insert into month select to_char(day, 'YYYY-MM'), 7, 4.5, 0.04, day < '2025-11-01'
+  from generate_series('2023-01-01'::date, '2025-12-01', '1 month') day;
+analyze
+"""
+
+
+def psql(statements):
+    subprocess.run(["psql", os.environ["DATABASE_URL"], "-qc", f"set client_min_messages = error; {statements}"], check=True)
+
+
+def timed(what, work):
+    began = time.monotonic()
+    work()
+    print(f"{time.monotonic() - began:8.2f} s  {what}", flush=True)
+
+
+def close(month):
+    call("POST", f"/months/{month}/close")
+    await_statements(month, 3600)
+
+
+def close_while_the_lab_reports(month):
+    with concurrent.futures.ThreadPoolExecutor() as pool:
+        closing = pool.submit(close, month)
+        sent, slowest = 0, 0
+        while not closing.done():
+            sent, began = sent + 1, time.monotonic()
+            call("POST", "/results", {"sample": f"{sent}-0", "fat": 4.4, "protein": 3.4})
+            slowest = max(slowest, time.monotonic() - began)
+            time.sleep(0.02)
+        closing.result()
+    print(f"{slowest:8.2f} s  the slowest of {sent} results that were sent meanwhile")
+
+
+with running():
+    psql(HISTORY)
+    timed("a close that states all of the history", lambda: close("2025-11"))
+    psql("analyze")
+    timed("the next month's close", lambda: close_while_the_lab_reports("2025-12"))
+    for path in [
+        "/statements", "/statements/1", "/collections", "/collections?farm_id=7", "/loads",
+        "/loads?status=awaiting_intake", "/reports/untested", "/reports/untested?from=2025-12-01",
+        "/reports/unmatched-results", "/reports/meters", "/reports/meters?last=1000",
+    ]:
+        timed(path, lambda: call("GET", path))

@@ -1,0 +1,49 @@
+"""What the scripts share: starting the built program, and calling it."""
+import contextlib
+import http.client
+import json
+import os
+import secrets
+import subprocess
+import time
+
+ADMIN_TOKEN = secrets.token_hex(16)
+PORT = int(os.environ.get("PORT", 8080))
+
+
+def call(method, path, body=None, expect=(200, 201, 202), port=PORT):
+    with contextlib.closing(http.client.HTTPConnection("127.0.0.1", port, timeout=60)) as server:
+        headers = {"Authorization": f"Bearer {ADMIN_TOKEN}", "Content-Type": "application/json"}
+        server.request(method, path, None if body is None else json.dumps(body), headers)
+        reply = server.getresponse()
+        text = reply.read()
+    assert reply.status in expect, (method, path, reply.status, text)
+    return json.loads(text, parse_float=str)
+
+
+def wait_until(is_done, seconds):
+    deadline = time.monotonic() + seconds
+    while not is_done():
+        assert time.monotonic() < deadline, "it took too long"
+        time.sleep(0.1)
+
+
+@contextlib.contextmanager
+def running(port=PORT):
+    def is_up():
+        assert process.poll() is None, "the server stopped"
+        with contextlib.suppress(ConnectionError):
+            return call("GET", "/months", port=port)
+
+    settings = {**os.environ, "ADMIN_TOKEN": ADMIN_TOKEN, "PORT": str(port)}
+    process = subprocess.Popen([os.environ["PROGRAM"]], env=settings)
+    try:
+        wait_until(is_up, 60)
+        yield process
+    finally:
+        process.kill()
+        process.wait()
+
+
+def await_statements(month, seconds):
+    wait_until(lambda: call("GET", f"/months/{month}")["farms_waiting"] == 0, seconds)
