@@ -17,3 +17,20 @@ SPEC.md doesn't settle these. Each says what the program does until the owner de
 4. If a load is rejected and my own sample passed, I'm paid in full.
 5. A statement that I've been given never changes, and it adds up.
 6. No other farmer can see my collections or my statements.
+
+## Other rules
+- Days and months go by Irish time. A collection's day is its load's, which can't be in the future.
+- Farms are paid on the tanker's liters, even if the creamery's figure differs or hasn't come. If the load is rejected later, the next statement corrects that.
+- Milk is paid at the price for the month that it was collected in, and each collection is rounded once, with half a cent going up. Changing a closed month's price gives corrections on the next statements.
+- A month closes once it has a price and has ended. Months close in order, from the first that has milk, and not while the last one's statements are being issued.
+- A collection that's recorded after its month's statement goes on the next. One from before the first closed month is refused.
+- A farm with no new lines gets no statement that month.
+- If corrections take back more than a month earns, the payment is €0, and the rest comes off later statements. Nobody is billed.
+- An estimate that's on a statement keeps the same tests, so a result for one collection doesn't change the estimate for another. It's only revised if one of those tests is corrected, fails or is withdrawn.
+- A result that confirms an estimate shows as a correction of €0.
+- A lab report replaces the verdict or the contents that it gives, and leaves the other. It may come before its collection.
+- A release doesn't outlast a verdict. If the sample then fails, the payment is taken back.
+- A canceled collection is deleted if it's on no statement. Otherwise it's kept with 0 liters, and its payment is taken back.
+- A load's day and tanker can't be edited. Cancel its collections, and record them and its intake again on a new load.
+- No two collections have the same barcode, however far apart they are. Barcodes, registrations and supplier numbers are 1 to 40 capital letters, digits and hyphens.
+- Liters are whole, from 1 to 100,000. Fat and protein are from 0.01% to 20%, with two places. Prices are from €0 to €100, with four.
