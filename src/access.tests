@@ -96,7 +96,7 @@ test "no request gets a 500 or breaks one of the database's rules" (seed: reques
   request_search.run(with_server, seed, name => {
     farm = set_up_farm(name)
     Customer { people: farm.staff + farm.people }
-  })
+  }, requests: 200)
 }
 
 test "a day in the year 0, which Postgres doesn't have, is refused" {
