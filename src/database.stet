@@ -205,5 +205,11 @@ pub Migrations is db.Schema {
     db_rules.on_delete("statement_is_kept", "statement", "false"),
     db_rules.on_update("line_never_changes", "statement_line", "false"),
     db_rules.on_delete("line_is_kept", "statement_line", "false"),
+    // In Postgres, now() is when the transaction began. So no later one can add a line.
+    db_rules.on_insert(
+      "line_comes_with_its_statement",
+      "statement_line",
+      "(select issued_at from statement where id = new.statement_id) = now()",
+    ),
   ]
 }

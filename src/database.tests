@@ -86,3 +86,16 @@ test "the database refuses to change a statement" {
     expect outcome_of(["delete from statement_line where amount = 0"]).contains("line_is_kept")
   })
 }
+
+test "the database refuses a new line on an issued statement, even of €0" {
+  with_january_closed(() => {
+    _ = new_load("2027-01-11", [(3, "S5")])
+    late_line: Sql = """
+      insert into statement_line
+      select id, 5, 3, 'collection', '2027-01-11', 0, 1000, 'awaiting_test', null, null,
+        array[]::bigint[], 0, 10, 0, 0
+      from statement where farm_id = 3
+      """
+    expect outcome_of([late_line]).contains("line_comes_with_its_statement")
+  })
+}
