@@ -15,6 +15,13 @@ from server import await_statements, call, running
 
 FARMS = int(os.environ.get("FARMS", 2000))
 
+# The early months close before there are farms, so all of their milk counts as recorded late.
+MONTHS = """
+insert into month select to_char(day, 'YYYY-MM'), 7, 4.5, 0.04
+  from generate_series('2023-01-01'::date, '2025-12-01', '1 month') day;
+update month set is_closed = true where id < '2025-11'
+"""
+
 # Each farm is visited every second day, ten to a load, and one sample in 29 is never tested.
 HISTORY = f"""
 insert into farm (supplier_number, name) select n, 'Farm' from generate_series(1, {FARMS}) n;
@@ -28,8 +35,6 @@ insert into collection (load_id, farm_id, liters, sample)
   order by id;
 insert into lab_result (sample, passed, fat, protein)
   select sample, true, 4 + id % 97 / 100.0, 3.5 from collection where id % 29 <> 0;
-insert into month select to_char(day, 'YYYY-MM'), 7, 4.5, 0.04, day < '2025-11-01'
-  from generate_series('2023-01-01'::date, '2025-12-01', '1 month') day;
 analyze
 """
 
@@ -63,6 +68,7 @@ def close_while_the_lab_reports(month):
 
 
 with running():
+    psql(MONTHS)
     psql(HISTORY)
     timed("a close that states all of the history", lambda: close("2025-11"))
     psql("analyze")

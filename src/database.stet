@@ -211,5 +211,47 @@ pub Migrations is db.Schema {
       "statement_line",
       "(select issued_at from statement where id = new.statement_id) = now()",
     ),
+    // Together, these six give each farm that has milk a statement for each closed month. The close
+    // lists the farm as due, and it stays listed until it has one. A single `always` can't say
+    // that, since milk that's recorded afterward rightly waits for the next month.
+    db_rules.on_insert("month_begins_open", "month", "not new.is_closed"),
+    db_rules.on_update(
+      "month_stays_closed",
+      "month",
+      """
+        not old.is_closed or (new.is_closed and new.id = old.id)
+        """,
+    ),
+    db_rules.on_delete("closed_month_is_kept", "month", "not old.is_closed"),
+    db_rules.on_update(
+      "close_lists_every_farm",
+      "month",
+      """
+        old.is_closed or not new.is_closed or not exists (
+          select 1 from farm where not exists (
+            select 1 from due_statement due where due.farm_id = farm.id and due.month = new.id))
+        """,
+    ),
+    db_rules.on_update(
+      "due_farm_stays_listed",
+      "due_statement",
+      """
+        new.farm_id = old.farm_id and new.month = old.month
+        """,
+    ),
+    db_rules.on_delete(
+      "farm_with_milk_gets_a_statement",
+      "due_statement",
+      """
+        exists (select 1 from statement where farm_id = old.farm_id and month = old.month)
+        or not exists (
+          select 1 from collection join load on load.id = collection.load_id
+          where collection.farm_id = old.farm_id
+            and to_char(load.day, 'YYYY-MM') <= old.month
+            and not exists (
+              select 1 from statement_line line
+              where line.collection_id = collection.id and line.kind = 'collection'))
+        """,
+    ),
   ]
 }

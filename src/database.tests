@@ -99,3 +99,42 @@ test "the database refuses a new line on an issued statement, even of €0" {
     expect outcome_of([late_line]).contains("line_comes_with_its_statement")
   })
 }
+
+const close_february: Sql = "update month set is_closed = true where id = '2027-02'"
+
+// They're due in a year, so that the server's job leaves them to the test.
+const list_every_farm: Sql = """
+  insert into due_statement (farm_id, month, due_at) select id, '2027-02', '2028-03-01' from farm
+  """
+
+test "the database refuses to leave a farm's milk without a statement for a closed month" {
+  with_january_closed(() => {
+    _ = new_load("2027-02-28", [(1, "S5")])
+    _ = new_load("2027-01-31", [(2, "S6")])
+    _ = new_load("2027-03-01", [(3, "S7")])
+    expect outcome_of([close_february]).contains("close_lists_every_farm")
+    expect outcome_of([close_february, "{list_every_farm} where id <> 1"])
+      .contains("close_lists_every_farm")
+    expect outcome_of([close_february, list_every_farm]) == "saved"
+
+    expect outcome_of(["update due_statement set month = '2027-01'"])
+      .contains("due_farm_stays_listed")
+    for farm_id in [1, 2] {
+      expect outcome_of(["delete from due_statement where farm_id = {farm_id}"])
+        .contains("farm_with_milk_gets_a_statement")
+    }
+
+    expect outcome_of(["delete from due_statement where farm_id = 3"]) == "saved"
+  })
+}
+
+test "the database refuses any other way into or out of a closed month" {
+  with_cooperative(() => {
+    close_month("2027-01")
+    expect outcome_of(["insert into month values ('2027-02', 0, 10, 0, true)"])
+      .contains("month_begins_open")
+    expect outcome_of(["update month set is_closed = false"]).contains("month_stays_closed")
+    expect outcome_of(["update month set id = '2027-02'"]).contains("month_stays_closed")
+    expect outcome_of(["delete from month"]).contains("closed_month_is_kept")
+  })
+}
