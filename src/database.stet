@@ -253,5 +253,32 @@ pub Migrations is db.Schema {
               where line.collection_id = collection.id and line.kind = 'collection'))
         """,
     ),
+    db_rules.always(
+      "debt_is_brought_forward",
+      "statement",
+      """
+        brought_forward = coalesce(
+          (select earlier.carried_forward from statement earlier
+            where earlier.farm_id = statement.farm_id and earlier.month < statement.month
+            order by earlier.month desc limit 1),
+          0)
+        """,
+    ),
+    // A debt is passed on in the order of months, and a collection's lines are added up in the
+    // order of ids. So a new statement has to be its farm's latest by both.
+    db_rules.on_insert(
+      "statements_come_in_order",
+      "statement",
+      """
+        not exists (
+          select 1 from statement other
+          where other.farm_id = new.farm_id and (other.id > new.id or other.month > new.month))
+        """,
+    ),
+    db_rules.on_insert(
+      "statement_is_for_a_closed_month",
+      "statement",
+      "(select is_closed from month where id = new.month)",
+    ),
   ]
 }

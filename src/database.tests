@@ -32,6 +32,20 @@ fn outcome_of(statements: [Sql]) -> Text {
   "saved"
 }
 
+const close_february: Sql = "update month set is_closed = true where id = '2027-02'"
+
+// They're due in a year, so that the server's job leaves them to the test.
+const list_every_farm: Sql = """
+  insert into due_statement (farm_id, month, due_at) select id, '2027-02', '2028-03-01' from farm
+  """
+
+fn with_february_due(scene: fn()) {
+  with_january_closed(() => {
+    expect outcome_of([close_february, list_every_farm]) == "saved"
+    scene()
+  })
+}
+
 // Farm 1's statement for February, with one line about collection 2, which is now worth €500.
 data Forged {
   kind: Text = "correction",
@@ -56,7 +70,7 @@ fn Forged.outcome(self) -> Text {
 }
 
 test "the database refuses a statement that breaks a rule" {
-  with_january_closed(() => {
+  with_february_due(() => {
     expect Forged { kind: "collection" }.outcome().contains("collection_is_stated_once")
     expect Forged { amount: 500, total: 500, payment: 500 }.outcome()
       .contains("line_adds_the_difference")
@@ -69,7 +83,7 @@ test "the database refuses a statement that breaks a rule" {
 }
 
 test "the database refuses a statement that misses a collection" {
-  with_january_closed(() => {
+  with_february_due(() => {
     _ = new_load("2027-02-28", [(1, "S5")])
     expect Forged {}.outcome().contains("no_collection_is_missed")
   })
@@ -100,13 +114,6 @@ test "the database refuses a new line on an issued statement, even of €0" {
   })
 }
 
-const close_february: Sql = "update month set is_closed = true where id = '2027-02'"
-
-// They're due in a year, so that the server's job leaves them to the test.
-const list_every_farm: Sql = """
-  insert into due_statement (farm_id, month, due_at) select id, '2027-02', '2028-03-01' from farm
-  """
-
 test "the database refuses to leave a farm's milk without a statement for a closed month" {
   with_january_closed(() => {
     _ = new_load("2027-02-28", [(1, "S5")])
@@ -136,5 +143,47 @@ test "the database refuses any other way into or out of a closed month" {
     expect outcome_of(["update month set is_closed = false"]).contains("month_stays_closed")
     expect outcome_of(["update month set id = '2027-02'"]).contains("month_stays_closed")
     expect outcome_of(["delete from month"]).contains("closed_month_is_kept")
+  })
+}
+
+// A statement for farm 1 that only passes on a debt.
+fn outcome_of_bringing(debt: Int, month: Str, id: Int = 9) -> Text {
+  outcome_of([
+    "insert into statement values ({id}, 1, {month}, now(), {-debt}, 0, 0, {max(-debt, 0)}, {min(-debt, 0)})",
+  ])
+}
+
+test "the database refuses a debt that's dropped, changed, made up or another farm's" {
+  with_cooperative(() => {
+    _ = new_load("2026-10-10", [(1, "S1"), (2, "S2")])
+    for sample in ["S1", "S2"] { send_result(sample, 4) }
+    close_month("2026-10")
+    send_result("S1", 3)
+    close_month("2026-11")
+    send_result("S1", 2)
+    close_month("2026-12")
+
+    // Farm 1 owes €206, and gets no statement for January, when farm 2 comes to owe €309.
+    send_result("S2", 1)
+    for month in ["2027-01", "2027-02"] { close_month(month) }
+    for debt in [-1, 0, 103, 207, 309] {
+      expect outcome_of_bringing(debt, "2027-02").contains("debt_is_brought_forward")
+    }
+
+    expect outcome_of_bringing(206, "2027-02") == "saved"
+  })
+}
+
+test "the database refuses a statement that's early or out of order" {
+  with_cooperative(() => {
+    for month in ["2026-11", "2026-12", "2027-01"] { close_month(month) }
+    set_fat_price("2027-02")
+    expect outcome_of_bringing(1, "2026-12").contains("debt_is_brought_forward")
+    expect outcome_of_bringing(0, "2026-12", id: 5) == "saved"
+
+    expect outcome_of_bringing(0, "2026-11").contains("statements_come_in_order")
+    expect outcome_of_bringing(0, "2027-01", id: 4).contains("statements_come_in_order")
+    expect outcome_of_bringing(0, "2027-02").contains("statement_is_for_a_closed_month")
+    expect outcome_of_bringing(0, "2027-01") == "saved"
   })
 }
