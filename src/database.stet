@@ -280,5 +280,22 @@ pub Migrations is db.Schema {
       "statement",
       "(select is_closed from month where id = new.month)",
     ),
+    // This asks all that `estimate_uses_own_tests` did, and takes its place.
+    db_rules.on_insert(
+      "estimate_averages_own_tests",
+      "statement_line",
+      """
+        case when new.basis <> 'estimated' then cardinality(new.estimated_from) = 0 else (
+          select count(*) = cardinality(new.estimated_from)
+            and round(avg(lab_result.fat), 2) = new.fat
+            and round(avg(lab_result.protein), 2) = new.protein
+          from collection join lab_result on lab_result.sample = collection.sample
+          where collection.id = any(new.estimated_from)
+            and collection.farm_id = new.farm_id
+            and lab_result.fat is not null
+            and lab_result.passed is not false) end
+        """,
+    ),
+    db_rules.drop("estimate_uses_own_tests"),
   ]
 }

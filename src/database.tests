@@ -3,6 +3,7 @@ import keys { KeyChecks }
 import sql
 import server/scenarios
 import server/test_db
+import ./pricing { Percent }
 import ./scene { close_month, new_load, send_result, set_fat_price, with_cooperative }
 
 with scenarios, Keys, KeyChecks = scene.fake_keys()
@@ -50,7 +51,10 @@ fn with_february_due(scene: fn()) {
 data Forged {
   kind: Text = "correction",
   amount: Int = 88,
-  estimated_from: Int = 1,
+  basis: Text = "estimated",
+  fat: Percent = 4,
+  protein: Percent = 3.5,
+  estimated_from: List<Int> = [1],
   total: Int = 88,
   payment: Int = 88,
 }
@@ -64,7 +68,7 @@ fn Forged.outcome(self) -> Text {
       """,
     """
       insert into statement_line values (9, 2, 1, {@kind}, '2027-01-10', {@amount}, 1000,
-        'estimated', 4, 3.5, array[{@estimated_from}::bigint], 0, 10, 0, 500)
+        {@basis}, {@fat}, {@protein}, {@estimated_from}::bigint[], 0, 10, 0, 500)
       """,
   ])
 }
@@ -74,11 +78,32 @@ test "the database refuses a statement that breaks a rule" {
     expect Forged { kind: "collection" }.outcome().contains("collection_is_stated_once")
     expect Forged { amount: 500, total: 500, payment: 500 }.outcome()
       .contains("line_adds_the_difference")
-    expect Forged { estimated_from: 3 }.outcome().contains("estimate_uses_own_tests")
-    expect Forged { estimated_from: 2 }.outcome().contains("estimate_uses_own_tests")
     expect Forged { total: 89, payment: 89 }.outcome().contains("statement_adds_up")
     expect Forged { payment: 89 }.outcome().contains("payment_adds_up")
     expect Forged {}.outcome() == "saved"
+  })
+}
+
+test "the database refuses an estimate that isn't the average of the real tests that it names" {
+  with_february_due(() => {
+    _ = new_load("2027-03-01", [(1, "S5"), (1, "S6")])
+    send_result("S5", 4, passed: false)
+    send_result("S6", 4.25, passed: true)
+    for forged in [
+      Forged { estimated_from: [] },
+      Forged { estimated_from: [2] },  // untested
+      Forged { estimated_from: [3] },  // another farm's
+      Forged { estimated_from: [5] },  // failed
+      Forged { estimated_from: [1, 5] },
+      Forged { estimated_from: [1, 1] },
+      Forged { estimated_from: [1, 6], fat: 4.12 },
+      Forged { fat: 4.01 },
+      Forged { protein: 3.49 },
+    ] {
+      expect forged.outcome().contains("estimate_averages_own_tests")
+    }
+
+    expect Forged { estimated_from: [1, 6], fat: 4.13 }.outcome() == "saved"
   })
 }
 
