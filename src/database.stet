@@ -297,5 +297,51 @@ pub Migrations is db.Schema {
         """,
     ),
     db_rules.drop("estimate_uses_own_tests"),
+    // The proofs begin with a farm's ledger. These two check a line against the rows themselves,
+    // and so catch a slip in reading that.
+    db_rules.on_insert(
+      "milk_has_its_own_months_price",
+      "statement_line",
+      """
+        exists (
+          select 1 from collection
+          join load on load.id = collection.load_id
+          join month on month.id = to_char(new.day, 'YYYY-MM')
+          where collection.id = new.collection_id
+            and collection.liters = new.liters
+            and load.day = new.day
+            and month.is_closed
+            and month.protein_per_kg = new.protein_per_kg
+            and month.fat_per_kg = new.fat_per_kg
+            and month.charge_per_liter = new.charge_per_liter)
+        """,
+    ),
+    db_rules.on_insert(
+      "line_follows_its_own_sample",
+      "statement_line",
+      """
+        (select case
+            when collection.liters = 0 then new.basis = 'canceled'
+            when intake.outcome = 'rejected' and not lab_result.passed then new.basis = 'rejected'
+            when intake.outcome = 'rejected' and lab_result.passed is null
+              and not collection.is_released then new.basis = 'awaiting_verdict'
+            when lab_result.fat is null then new.basis in ('estimated', 'awaiting_test')
+            else new.basis = 'tested' and new.fat = lab_result.fat
+              and new.protein = lab_result.protein
+          end
+        from collection
+        left join intake on intake.load_id = collection.load_id
+        left join lab_result on lab_result.sample = collection.sample
+        where collection.id = new.collection_id)
+        """,
+    ),
+    // A line of any other kind would be in neither of its statement's totals.
+    db.step(
+      "constrain_line_kinds",
+      """
+        alter table statement_line add constraint line_has_a_known_kind
+          check (kind in ('collection', 'correction')) not valid
+        """,
+    ),
   ]
 }

@@ -3,8 +3,8 @@ import keys { KeyChecks }
 import sql
 import server/scenarios
 import server/test_db
-import ./pricing { Percent }
-import ./scene { close_month, new_load, send_result, set_fat_price, with_cooperative }
+import ./pricing { Percent, Price }
+import ./scene { close_month, new_load, reject, send_result, set_fat_price, with_cooperative }
 
 with scenarios, Keys, KeyChecks = scene.fake_keys()
 
@@ -47,14 +47,19 @@ fn with_february_due(scene: fn()) {
   })
 }
 
+const january_price = Price { protein_per_kg: 0, fat_per_kg: 10, charge_per_liter: 0 }
+
 // Farm 1's statement for February, with one line about collection 2, which is now worth €500.
 data Forged {
   kind: Text = "correction",
   amount: Int = 88,
+  day: Text = "2027-01-10",
+  liters: Int = 1000,
   basis: Text = "estimated",
   fat: Percent = 4,
   protein: Percent = 3.5,
   estimated_from: List<Int> = [1],
+  price: Price = january_price,
   total: Int = 88,
   payment: Int = 88,
 }
@@ -67,8 +72,9 @@ fn Forged.outcome(self) -> Text {
         (9, 1, '2027-02', now(), 0, {collections}, {corrections}, {@payment}, 0)
       """,
     """
-      insert into statement_line values (9, 2, 1, {@kind}, '2027-01-10', {@amount}, 1000,
-        {@basis}, {@fat}, {@protein}, {@estimated_from}::bigint[], 0, 10, 0, 500)
+      insert into statement_line values (9, 2, 1, {@kind}, {@day}::date, {@amount}, {@liters},
+        {@basis}, {@fat}, {@protein}, {@estimated_from}::bigint[],
+        {@price.protein_per_kg}, {@price.fat_per_kg}, {@price.charge_per_liter}, 500)
       """,
   ])
 }
@@ -80,7 +86,58 @@ test "the database refuses a statement that breaks a rule" {
       .contains("line_adds_the_difference")
     expect Forged { total: 89, payment: 89 }.outcome().contains("statement_adds_up")
     expect Forged { payment: 89 }.outcome().contains("payment_adds_up")
+    expect Forged { kind: "bonus", total: 0, payment: 0 }.outcome()
+      .contains("line_has_a_known_kind")
     expect Forged {}.outcome() == "saved"
+  })
+}
+
+test "the database refuses a line that isn't its docket's milk at its own month's price" {
+  with_february_due(() => {
+    set_fat_price("2027-02", 20)
+    february_price = Price { ..january_price, fat_per_kg: 20 }
+    for forged in [
+      Forged { price: february_price },
+      Forged { price: february_price, day: "2027-02-10" },
+      Forged { price: Price { ..january_price, protein_per_kg: 1 } },
+      Forged { price: Price { ..january_price, charge_per_liter: 1 } },
+      Forged { liters: 999 },
+    ] {
+      expect forged.outcome().contains("milk_has_its_own_months_price")
+    }
+
+    expect Forged {}.outcome() == "saved"
+  })
+}
+
+fn on_basis(basis: Str) -> Forged { Forged { basis, estimated_from: [] } }
+fn Forged.defies_its_sample(self) -> Bool { @outcome().contains("line_follows_its_own_sample") }
+
+test "the database refuses a line that ignores its own sample" {
+  with_february_due(() => {
+    for basis in ["tested", "rejected", "awaiting_verdict", "canceled"] {
+      expect on_basis(basis).defies_its_sample()
+    }
+
+    reject(1)
+    expect Forged {}.defies_its_sample() and on_basis("rejected").defies_its_sample()
+    send_result("S2", passed: false)
+    expect Forged {}.defies_its_sample() and on_basis("awaiting_verdict").defies_its_sample()
+
+    send_result("S2", 4, passed: true)
+    for forged in [
+      Forged {},
+      on_basis("rejected"),
+      on_basis("awaiting_verdict"),
+      on_basis("awaiting_test"),
+      Forged { ..on_basis("tested"), fat: 4.01 },
+      Forged { ..on_basis("tested"), protein: 3.49 },
+    ] {
+      expect forged.defies_its_sample()
+    }
+
+    expect Forged { basis: "tested" }.outcome().contains("estimate_averages_own_tests")
+    expect on_basis("tested").outcome() == "saved"
   })
 }
 
