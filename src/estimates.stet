@@ -19,6 +19,9 @@ pub fn estimate(untested: Collection, history: [Collection], used_before: [Int])
   }
 
   claim if result is some(made) { is_average(made.contents, made.tests) }
+  claim if result is some(made) {
+    made.tests == tests_to_use(own_tests(untested.farm_id, history), untested.day, used_before)
+  }
 
   tests = real_tests(untested.farm_id, history)
   if tests.is_empty() { return none }
@@ -36,10 +39,40 @@ pub spec fn has_real_test(collection: Collection, farm_id: Int) -> Bool {
 pub spec fn is_real_test(used: Test, farm_id: Int, history: [Collection]) -> Bool {
   any source in history {
     source.id == used.collection_id
+      and source.day == used.day
       and has_real_test(source, farm_id)
       and source.fat == some(used.contents.fat)
       and source.protein == some(used.contents.protein)
   }
+}
+
+pub spec fn own_tests(farm_id: Int, history: [Collection]) -> [Test] {
+  history.filter_map(source => own_test(source, farm_id))
+}
+
+spec fn own_test(source: Collection, farm_id: Int) -> Test? {
+  if not has_real_test(source, farm_id) { return none }
+  contents = Contents { fat: try source.fat, protein: try source.protein }
+  Test { collection_id: source.id, day: source.day, contents }
+}
+
+// Those that were used before, or else those of the 30 days that end on `day`, or else those that
+// no other is nearer than.
+pub spec fn tests_to_use(tests: [Test], day: Date, used_before: [Int]) -> [Test] {
+  if tests.any(each => used_before.has(each.collection_id)) {
+    tests.filter(each => used_before.has(each.collection_id))
+  } else if tests.any(each => 0 <= age(each, day) <= 29) {
+    tests.filter(each => 0 <= age(each, day) <= 29)
+  } else {
+    tests.filter(each => is_nearest(each, day, tests))
+  }
+}
+
+spec fn age(used: Test, day: Date) -> Int { time.epoch_day(day) - time.epoch_day(used.day) }
+spec fn distance(used: Test, day: Date) -> Int { max(age(used, day), -age(used, day)) }
+
+spec fn is_nearest(used: Test, day: Date, tests: [Test]) -> Bool {
+  every other in tests { distance(used, day) <= distance(other, day) }
 }
 
 // To the nearest hundredth.
@@ -52,6 +85,8 @@ pub spec fn is_average(contents: Contents, tests: [Test]) -> Bool {
 
 // A sample that failed may be watered or spoiled, so it says little about the farm's other milk.
 fn real_tests(farm_id: Int, history: [Collection]) -> List<Test> {
+  claim result == own_tests(farm_id, history)
+
   history.filter_map(source => {
     if source.farm_id != farm_id or source.passed == some(false) { return none }
     Test { collection_id: source.id, day: source.day, contents: try source.tested_contents() }
@@ -61,6 +96,7 @@ fn real_tests(farm_id: Int, history: [Collection]) -> List<Test> {
 fn choose(tests: [Test], day: Date, used_before: [Int]) -> List<Test> {
   require not tests.is_empty()
   claim not result.is_empty() and every chosen in result { tests.has(chosen) }
+  claim result == tests_to_use(tests, day, used_before)
 
   kept = tests.filter(each => used_before.has(each.collection_id))
   if not kept.is_empty() { return kept }

@@ -72,6 +72,25 @@ pub fn value_of(
       and result.protein == some(made.contents.protein)
   }
 
+  // `estimated_from` names just the tests that were averaged, and those are the right ones.
+  claim if result.basis == :estimated {
+    own = estimates.own_tests(collection.farm_id, history)
+    averaged = estimates.tests_to_use(own, collection.day, used_before)
+    result.estimated_from == averaged.map(used => used.collection_id)
+      and result.fat is some(fat)
+      and result.protein is some(protein)
+      and estimates.is_average(pricing.Contents { fat, protein }, averaged)
+  } else {
+    result.estimated_from.is_empty()
+  }
+
+  // It never names another farm's collection, an untested one or a failed sample.
+  claim every id in result.estimated_from {
+    any source in history {
+      source.id == id and estimates.has_real_test(source, collection.farm_id)
+    }
+  }
+
   liters = collection.liters
   if reason_to_withhold(collection) is some(basis) { return Valuation { liters, basis, price } }
   if collection.tested_contents() is some(contents) {
