@@ -113,6 +113,11 @@ pub Totals is Json
 pub Totals is Row
 
 pub fn totals(lines: [Line], brought_forward: Euros) -> Totals {
+  claim result.brought_forward == brought_forward
+  claim result.collections
+    == lines.filter(line => line.kind == :collection).sum(line => line.amount)
+  claim result.corrections
+    == lines.filter(line => line.kind == :correction).sum(line => line.amount)
   claim result.payment + result.carried_forward == brought_forward + lines.sum(line => line.amount)
 
   // A farmer is never billed, and nothing that they're owed is held over.
