@@ -23,3 +23,10 @@ pub Collection is Row
 pub fn Collection.tested_contents(self) -> Contents? {
   Contents { fat: try @fat, protein: try @protein }
 }
+
+// This is true of any that come from the database, where the id is the key.
+pub spec fn has_distinct_ids(collections: [Collection]) -> Bool {
+  every later in 0..collections.size {
+    every earlier in 0..later { collections[earlier].id != collections[later].id }
+  }
+}

@@ -7,7 +7,7 @@
 import json { Json }
 import sql { Row }
 import time { Date, YearMonth }
-import ./milk { Collection }
+import ./milk { Collection, has_distinct_ids }
 import ./pricing { Euros, Price }
 import ./valuation { Valuation }
 
@@ -41,8 +41,29 @@ pub fn Ledger.lines_through(self, last_day: Date) -> List<Line> {
 
   claim every line in result {
     any each in @collections {
-      each.id == line.collection_id and line.valuation == @value_now(each)
+      each.id == line.collection_id and line.day == each.day and line.valuation == @value_now(each)
     }
+  }
+
+  // It has one line for each due collection that there's news of, and no others.
+  claim result.map(line => line.collection_id) == @with_news(@collections, last_day)
+  claim every line in result {
+    (line.kind == :correction) == @stated.has(line.collection_id)
+  }
+
+  // So no collection is corrected twice, and no correction just repeats the last line.
+  claim if has_distinct_ids(@collections) {
+    every later in 0..result.size {
+      every earlier in 0..later { result[earlier].collection_id != result[later].collection_id }
+    }
+  }
+
+  claim every line in result { @stated.get(line.collection_id) != some(line.valuation) }
+
+  // Milk has the price of the month that it was collected in.
+  claim every line in result {
+    @prices.get(YearMonth { year: line.day.year, month: line.day.month })
+      == some(line.valuation.price)
   }
 
   // Nothing that's due is left at a value that's out of date.
@@ -57,6 +78,7 @@ pub fn Ledger.lines_through(self, last_day: Date) -> List<Line> {
   var lines = List<Line>()
   for at, collection in @collections {
     invariant introduced(lines) == @unstated(@collections[..at], last_day)
+    invariant lines.map(line => line.collection_id) == @with_news(@collections[..at], last_day)
 
     if collection.day <= last_day and @line_for(collection) is some(line) { lines.push(line) }
   }
@@ -70,6 +92,22 @@ spec fn introduced(lines: [Line]) -> [Int] {
 
 spec fn Ledger.unstated(self, collections: [Collection], last_day: Date) -> [Int] {
   collections.filter(each => each.day <= last_day and not @stated.has(each.id)).map(each => each.id)
+}
+
+spec fn Ledger.with_news(self, collections: [Collection], last_day: Date) -> [Int] {
+  collections.filter(each => each.day <= last_day and @has_news(each)).map(each => each.id)
+}
+
+// It's on no statement, or something other than its price has changed since its last line.
+spec fn Ledger.has_news(self, collection: Collection) -> Bool {
+  earlier = @stated.get(collection.id) else return true
+  now = @value_now(collection)
+  now.value != earlier.value
+    or now.liters != earlier.liters
+    or now.basis != earlier.basis
+    or now.fat != earlier.fat
+    or now.protein != earlier.protein
+    or now.estimated_from != earlier.estimated_from
 }
 
 spec fn Ledger.credited(self, collection_id: Int) -> Euros {
