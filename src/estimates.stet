@@ -1,7 +1,8 @@
 // Fills in a missing test from the farm's own real ones.
+part proofs/estimates
 
 import time { Date }
-import ./milk { Collection }
+import ./milk { Collection, has_distinct_ids }
 import ./pricing { Contents, Hundredths, Percent }
 
 const recent_days = 30

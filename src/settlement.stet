@@ -137,6 +137,53 @@ fn Ledger.value_now(self, collection: Collection) -> Valuation {
   valuation.value_of(collection, @collections, price, used_before)
 }
 
+// Once a statement's lines have been saved, there's nothing more to say until a fact changes.
+pub proof fn no_change_means_no_lines(before: Ledger, after: Ledger, last_day: Date) {
+  require has_distinct_ids(before.collections)
+  require after.collections == before.collections and identical(after.prices, before.prices)
+
+  spec saved = before.lines_through(last_day)
+
+  require every line in saved { after.stated.get(line.collection_id) == some(line.valuation) }
+  require every each in before.collections {
+    saved.any(line => line.collection_id == each.id)
+      or after.stated.get(each.id) == before.stated.get(each.id)
+  }
+
+  // `lines_through` makes these calls itself, so this only leaves out a run that panics.
+  require every each in before.collections {
+    if each.day <= last_day {
+      before.value_now(each) returns _ and after.value_now(each) returns _
+    }
+  }
+
+  claim after.lines_through(last_day).is_empty()
+
+  prove every each in before.collections {
+    if each.day <= last_day { not after.has_news(each) }
+  } by {
+    if saved.first_where(line => line.collection_id == each.id) is some(line) {
+      prove line.valuation == before.value_now(each)
+      spec used_before = if before.stated.get(each.id) is some(earlier) {
+        earlier.estimated_from
+      } else {
+        []
+      }
+
+      valuation.valuing_again_changes_nothing(
+        each, before.collections, line.valuation.price, used_before,
+      )
+      prove after.value_now(each) == line.valuation
+    } else {
+      prove not saved.map(line => line.collection_id).has(each.id)
+      prove not before.has_news(each)
+      prove after.value_now(each) == before.value_now(each)
+    }
+  }
+
+  prove after.with_news(after.collections, last_day).is_empty()
+}
+
 // If corrections take back more than a month earns, nothing is paid, and the rest is carried to the
 // next statement. So `brought_forward` and `carried_forward` are never above zero.
 pub data Totals {

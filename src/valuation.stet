@@ -3,7 +3,7 @@
 import json { Json }
 import sql { Row }
 import ./estimates
-import ./milk { Collection }
+import ./milk { Collection, has_distinct_ids }
 import ./pricing { Euros, Liters, Percent, Price }
 
 pub type Basis =
@@ -147,4 +147,39 @@ pub proof fn a_rejection_costs_a_clean_farm_nothing(
   require collection.passed == some(true)
   claim value_of(Collection { ..collection, is_load_rejected: true }, history, price, used_before)
     == value_of(Collection { ..collection, is_load_rejected: false }, history, price, used_before)
+}
+
+// The next statement is given this valuation's `estimated_from`, and that alone changes nothing.
+pub proof fn valuing_again_changes_nothing(
+  collection: Collection,
+  history: [Collection],
+  price: Price,
+  used_before: [Int],
+) {
+  require has_distinct_ids(history)
+
+  spec first = value_of(collection, history, price, used_before)
+  claim value_of(collection, history, price, first.estimated_from) == first
+
+  estimates.the_choice_is_settled(collection, history, used_before)
+}
+
+// While a stated estimate's own tests stand, it's the same whatever becomes of other collections.
+pub proof fn other_results_leave_an_estimate_alone(
+  collection: Collection,
+  history: [Collection],
+  later_history: [Collection],
+  price: Price,
+  used_before: [Int],
+) {
+  require history.any(
+    each => used_before.has(each.id) and estimates.has_real_test(each, collection.farm_id)
+  )
+  require history.filter(each => used_before.has(each.id))
+    == later_history.filter(each => used_before.has(each.id))
+  claim value_of(collection, history, price, used_before)
+    == value_of(collection, later_history, price, used_before)
+
+  estimates.only_the_kept_tests_matter(collection, history, used_before)
+  estimates.only_the_kept_tests_matter(collection, later_history, used_before)
 }

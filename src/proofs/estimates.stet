@@ -1,0 +1,79 @@
+// Lemmas for valuation.stet's proofs that an estimate stays as it was stated.
+part of estimates
+
+// Asking for the tests that were chosen gives just those again.
+pub proof fn the_choice_is_settled(
+  untested: Collection,
+  history: [Collection],
+  used_before: [Int],
+) {
+  require has_distinct_ids(history)
+
+  spec tests = own_tests(untested.farm_id, history)
+  spec chosen = tests_to_use(tests, untested.day, used_before)
+  claim tests_to_use(tests, untested.day, chosen.map(used => used.collection_id)) == chosen
+
+  prove every one in tests {
+    every other in tests {
+      if one.collection_id == other.collection_id { one == other }
+    }
+  }
+
+  prove every each in tests {
+    chosen.map(used => used.collection_id).has(each.collection_id) == chosen.has(each)
+  }
+
+  spec ids = chosen.map(used => used.collection_id)
+  prove tests.filter(each => chosen.has(each)) == chosen by {
+    chosen_in_order(tests, untested.day, used_before)
+  }
+
+  prove tests.filter(each => ids.has(each.collection_id)) == chosen
+  chosen_in_order(tests, untested.day, used_before)
+  if not tests.is_empty() {
+    prove tests.has(chosen[0]) and ids.has(chosen[0].collection_id)
+    prove tests.any(each => ids.has(each.collection_id))
+  }
+}
+
+proof fn chosen_in_order(tests: [Test], day: Date, used_before: [Int]) {
+  spec chosen = tests_to_use(tests, day, used_before)
+  claim tests.filter(each => chosen.has(each)) == chosen
+  claim chosen.is_empty() == tests.is_empty()
+
+  if not tests.is_empty() { one_is_nearest(tests, day) }
+}
+
+proof fn one_is_nearest(tests: [Test], day: Date) {
+  require not tests.is_empty()
+  claim any each in tests { is_nearest(each, day, tests) }
+
+  if tests.min_by(each => distance(each, day)) is some(nearest) {
+    prove is_nearest(nearest, day, tests)
+  }
+}
+
+pub proof fn only_the_kept_tests_matter(
+  untested: Collection,
+  history: [Collection],
+  used_before: [Int],
+) {
+  spec kept = history.filter(each => used_before.has(each.id))
+
+  require kept.any(each => has_real_test(each, untested.farm_id))
+
+  spec tests = own_tests(untested.farm_id, history)
+  claim tests_to_use(tests, untested.day, used_before) == own_tests(untested.farm_id, kept)
+
+  picking_by_id_commutes(untested.farm_id, history, used_before)
+  prove not own_tests(untested.farm_id, kept).is_empty()
+}
+
+proof fn picking_by_id_commutes(farm_id: Int, history: [Collection], ids: [Int]) {
+  claim own_tests(farm_id, history).filter(each => ids.has(each.collection_id))
+    == own_tests(farm_id, history.filter(each => ids.has(each.id)))
+
+  if not history.is_empty() {
+    picking_by_id_commutes(farm_id, history[..history.size - 1], ids)
+  }
+}
