@@ -2,6 +2,7 @@ import keys { KeyChecks }
 import server/access_test { Customer }
 import server/request_search
 import server/scenarios { anonymous }
+import server/two_worlds
 import ./scene {
   accept, admin, close_month, new_farm, new_load, new_tanker, new_user, post_collection, post_load,
   reject, send_result, with_cooperative, with_server,
@@ -89,6 +90,60 @@ fn set_up_farm(name: Str) -> Customer {
 test "each route keeps farms apart" {
   set_time_limit(10m)
   access_test.run(with_server, set_up_farm, [:shared("/months/*")])
+}
+
+const prying_reads: List<Text> = [
+  "/collections?farm_id=2",
+  "/collections?limit=1",
+  "/collections?from=2027-01-10&to=2027-01-10",
+  "/collections/3",
+  "/statements?farm_id=2",
+  "/statements?limit=1",
+  "/statements?month=2027-01",
+  "/statements/1",
+  "/statements/2",
+]
+
+// Farm 2's rows come last, since a gap in the ids does show that someone has a row (NOTES.md).
+test "a farmer can't tell whether a neighbor has a collection or a statement" {
+  set_time_limit(10m)
+  two_worlds.run(with_cooperative, worlds => {
+    (aoife, brid) = (new_user("aoife", :farmer, 1), new_user("brid", :farmer, 2))
+    load_id = new_load("2027-01-10", [(1, "S1"), (1, "S2")])
+    send_result("S3", 5)
+    _ = worlds.secretly(
+      owner: brid,
+      outsiders: [aoife, anonymous()],
+      () => post_collection(admin(), load_id, 2, 1234, "S3"),
+    )
+    close_month("2027-01")
+    worlds.also_get(prying_reads)
+  })
+}
+
+// Farm 1 shares the rejected load, and has an estimate that farm 2's test could leak into.
+test "no neighbor, driver or creamery can tell a farm's results or its pay" {
+  set_time_limit(10m)
+  two_worlds.run(with_cooperative, worlds => {
+    (brid, dara) = (new_user("brid", :farmer, 2), new_user("dara", :driver))
+    outsiders = [new_user("aoife", :farmer, 1), dara, new_user("cian", :creamery)]
+    load_id = post_load(dara, 1, "2027-01-10").int_at("id")
+    for (farm_id, sample) in [(1, "S1"), (1, "S2"), (2, "S3")] {
+      expect post_collection(dara, load_id, farm_id, 1000, sample).status() == 201
+    }
+
+    reject(load_id)
+    send_result("S1", 4, passed: true)
+    send_result("S2", passed: true)
+    _ = worlds.secretly_either(
+      owner: brid,
+      outsiders: outsiders,
+      () => admin().post("/results", `{"sample":"S3","passed":true,"fat":5,"protein":3.9}`),
+      () => admin().post("/results", `{"sample":"S3","passed":false}`),
+    )
+    close_month("2027-01")
+    worlds.also_get(prying_reads)
+  })
 }
 
 test "no request gets a 500 or breaks one of the database's rules" (seed: request_search.Seed) {
