@@ -98,6 +98,23 @@ fn admit_any_of(edit tx: Tx, by: SignedIn<Text>, roles: [Role]) -> User {
   User { id, role: account.role, farm_id: account.farm_id }
 }
 
+// Who may see a farm's results and statements.
+pub spec fn may_see(user: User, farm_id: Int) -> Bool {
+  user.role == :manager or (user.role == :farmer and user.farm_id == some(farm_id))
+}
+
+// A proof can't see which rows a query returns, so a handler checks each before it replies. It
+// panics, since only a bug in the query could bring another farm's row here.
+pub fn confirm_visible(user: User, farm_id: Int) {
+  claim may_see(user, farm_id)
+
+  match user.role {
+    :manager => {}
+    :farmer if user.farm_id == some(farm_id) => {}
+    else => panic("a query returned a row that its caller may not see")
+  }
+}
+
 // ## Accounts
 
 pub type Accounts {}
@@ -271,6 +288,8 @@ fn all_matched() -> Rows<Matched> {
 }
 
 pub fn visible_matches(user: User) -> Rows<Matched> {
+  claim succeeds == (user.role is :farmer | :manager)
+
   match user.role {
     :manager => all_matched()
     :farmer => all_matched().where("farm_id = {user.farm_id}")
@@ -307,6 +326,8 @@ pub type Lines {}
 Lines is tables.Shared { name = "statement_line" }
 
 pub fn visible_statements(user: User) -> Rows<Statements> {
+  claim succeeds == (user.role is :farmer | :manager)
+
   match user.role {
     :manager => Statements.rows().read_only()
     :farmer => Statements.rows().where("farm_id = {user.farm_id}").read_only()
@@ -315,6 +336,8 @@ pub fn visible_statements(user: User) -> Rows<Statements> {
 }
 
 pub fn visible_lines(user: User) -> Rows<Lines> {
+  claim succeeds == (user.role is :farmer | :manager)
+
   Lines.rows()
     .where("statement_id in (select statement.id from {visible_statements(user)})")
     .read_only()

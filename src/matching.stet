@@ -26,11 +26,21 @@ fn filtered(user: User, filter: Filter) -> Rows<Matched> {
 }
 
 fn list_collections(user: User, edit tx: Tx, filter: Filter, paging: Paging) -> Page<Matched> {
-  tx.page<Matched>(filtered(user, filter), "day desc, id desc", paging.page())
+  claim if succeeds {
+    every shown in result.items { access.may_see(user, shown.farm_id) }
+  }
+
+  page = tx.page<Matched>(filtered(user, filter), "day desc, id desc", paging.page())
+  for shown in page.items { access.confirm_visible(user, shown.farm_id) }
+  page
 }
 
 pub fn find(user: User, edit tx: Tx, id: Int) -> Matched {
-  error.found(tx.find<Matched>(access.visible_matches(user), id))
+  claim if succeeds { access.may_see(user, result.farm_id) }
+
+  found = error.found(tx.find<Matched>(access.visible_matches(user), id))
+  access.confirm_visible(user, found.farm_id)
+  found
 }
 
 // These have no fat and protein, or are held for want of a verdict. The oldest come first.

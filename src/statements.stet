@@ -27,16 +27,25 @@ data Summary is Json, Row {
 data Filter is http.Query { farm_id: Int? = none, month: YearMonth? = none }
 
 fn list_statements(user: User, edit tx: Tx, filter: Filter, paging: Paging) -> Page<Summary> {
+  claim if succeeds {
+    every shown in result.items { access.may_see(user, shown.farm_id) }
+  }
+
   var rows = access.visible_statements(user)
   if filter.farm_id is some(farm_id) { rows = rows.where("farm_id = {farm_id}") }
   if filter.month is some(month) { rows = rows.where("month = {month}") }
-  tx.page<Summary>(rows, "month desc, id desc", paging.page())
+  page = tx.page<Summary>(rows, "month desc, id desc", paging.page())
+  for shown in page.items { access.confirm_visible(user, shown.farm_id) }
+  page
 }
 
 data Statement is Json { summary: Flat<Summary>, lines: List<Line> }
 
 fn show_statement(user: User, edit tx: Tx, id: Int) -> Statement {
+  claim if succeeds { access.may_see(user, result.summary.value.farm_id) }
+
   summary = error.found(tx.find<Summary>(access.visible_statements(user), id))
+  access.confirm_visible(user, summary.farm_id)
   lines = tx.all<Line>("""
     select * from {access.visible_lines(user)} where statement_id = {id}
     order by kind, day, collection_id
