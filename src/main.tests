@@ -3,9 +3,9 @@
 import json
 import keys { KeyChecks }
 import time { Date, YearMonth }
-import server/scenarios { kill, start }
+import server/scenarios { Reply, TestClient, kill, start }
 import ./scene {
-  accept, admin, await_statements, post_collection, post_load, reject, with_cooperative,
+  accept, admin, await_statements, new_user, post_collection, post_load, reject, with_cooperative,
 }
 
 with scenarios, Keys, KeyChecks = scene.fake_keys()
@@ -40,6 +40,15 @@ type Event =
 
 type Events = List<Event> where it.size <= 8
 
+// What a line tells a farmer of one collection. `averaged` is in the order of ids.
+data Told {
+  liters: Int,
+  basis: Text,
+  contents: Tested? = none,
+  averaged: List<Int> = [],
+  cents: Int = 0,
+}
+
 data Milk {
   id: Int,
   sample: Text,
@@ -51,9 +60,8 @@ data Milk {
   passed: Bool? = none,
   is_rejected: Bool = false,
   is_released: Bool = false,
-  // In cents, or none before its first statement.
-  credited: Int? = none,
-  averaged: List<Int> = [],
+  // It's none before its first statement.
+  told: Told? = none,
 }
 
 data Model { milk: List<Milk> = [], prices: List<Prices>, debts: List<Int> = [0, 0, 0] }
@@ -62,7 +70,8 @@ fn Model.tests_for(self, milk: Milk) -> List<Milk> {
   own = @milk.filter(
     it => it.farm == milk.farm and it.tested is not none and it.passed != some(false)
   )
-  if own.any(it => milk.averaged.has(it.id)) { return own.filter(it => milk.averaged.has(it.id)) }
+  kept = own.filter(it => milk.told is some(told) and told.averaged.has(it.id))
+  if not kept.is_empty() { return kept }
   recent = own.filter(it => milk.day - 29 <= it.day <= milk.day)
   if not recent.is_empty() { return recent }
   own.filter(it => own.all(other => (it.day - milk.day).abs() <= (other.day - milk.day).abs()))
@@ -72,23 +81,29 @@ fn rounded(top: Int, bottom: Int) -> Int {
   top / bottom + if top % bottom * 2 >= bottom { 1 } else { 0 }
 }
 
-// Returns its worth in cents, and the ids of the tests that were averaged.
-fn Model.worth(self, milk: Milk) -> (Int, List<Int>) {
-  if milk.liters == 0 or (milk.is_rejected and not (milk.passed else milk.is_released)) {
-    return (0, [])
+fn Model.worth(self, milk: Milk) -> Told {
+  liters = milk.liters
+  if liters == 0 { return Told { liters, basis: "canceled" } }
+  if milk.is_rejected and not (milk.passed else milk.is_released) {
+    return Told { liters, basis: if milk.passed is none { "awaiting_verdict" } else { "rejected" } }
   }
 
   sources = if milk.tested is none { @tests_for(milk) } else { [copy milk] }
   tests = sources.filter_map(it => it.tested)
-  if tests.is_empty() { return (0, []) }
+  if tests.is_empty() { return Told { liters, basis: "awaiting_test" } }
 
   fat = rounded(tests.sum(it => it.fat), tests.size)
   protein = rounded(tests.sum(it => it.protein), tests.size)
   price = @prices[month_ends.count(end => end <= milk.day)]
   millionths =
     milk.liters * (103 * (fat * price.fat + protein * price.protein) - 1_000_000 * price.charge)
-  averaged: List<Int> = if milk.tested is none { sources.map(it => it.id) } else { [] }
-  (rounded(max(millionths, 0), 1_000_000), averaged)
+  Told {
+    liters,
+    basis: if milk.tested is none { "estimated" } else { "tested" },
+    contents: Tested { fat, protein },
+    averaged: if milk.tested is none { sources.map(it => it.id) } else { [] },
+    cents: rounded(max(millionths, 0), 1_000_000),
+  }
 }
 
 fn month_name(month: Int) -> YearMonth {
@@ -196,61 +211,93 @@ fn Milk.apply(edit self, event: Event) {
   }
 }
 
-// What a farm's statement says: its new collections and its corrections that aren't zero, each as
-// an id and cents, and then the payment.
-data Said { new: List<(Int, Int)> = [], corrections: List<(Int, Int)> = [], payment: Int = 0 }
+// What a farm's statement says. A line has its collection's id and the cents that it adds. The
+// totals are in the order of `total_names`.
+data Said {
+  new: List<(Int, Int, Told)> = [],
+  corrections: List<(Int, Int, Told)> = [],
+  totals: List<Int> = [],
+}
 
-fn Model.close(edit self, farm: Int, month: Int) -> Said {
+const total_names: List<Text> = [
+  "brought_forward", "collections", "corrections", "payment", "carried_forward",
+]
+
+// Returns none if the farm gets no statement.
+fn Model.close(edit self, farm: Int, month: Int) -> Said? {
   var said = Said {}
   for at in 0..@milk.size {
     milk = copy @milk[at]
-    is_deleted = milk.liters == 0 and milk.credited is none
+    is_deleted = milk.liters == 0 and milk.told is none
     if milk.farm != farm or milk.day >= month_ends[month] or is_deleted { continue }
-    (cents, averaged) = @worth(milk)
-    match milk.credited {
-      none => said.new.push((milk.id, cents))
-      some(before) => if cents != before { said.corrections.push((milk.id, cents - before)) }
+    now = @worth(milk)
+    match milk.told {
+      none => said.new.push((milk.id, now.cents, now))
+      some(before) => if now != before {
+        said.corrections.push((milk.id, now.cents - before.cents, now))
+      }
     }
 
-    @milk[at].credited = cents
-    @milk[at].averaged = averaged
+    @milk[at].told = now
   }
 
-  owed = said.new.sum(it => it.1) + said.corrections.sum(it => it.1) - @debts[farm]
-  said.payment = max(owed, 0)
+  if said == Said {} { return none }
+  (earned, corrected) = (said.new.sum(it => it.1), said.corrections.sum(it => it.1))
+  owed = earned + corrected - @debts[farm]
+  said.totals = [-@debts[farm], earned, corrected, max(owed, 0), min(owed, 0)]
   @debts[farm] = max(-owed, 0)
   said
 }
 
-fn cents_at(reply: scenarios.Reply, path: Str) -> Int {
-  (Two.read(reply.json_at(path)) else panic("that's an amount")).units
+fn hundredths_at(reply: Reply, path: Str) -> Int {
+  (Two.read(reply.json_at(path)) else panic("that's a number")).units
 }
 
-fn said_by_server(farm: Int, month: Int) -> Said {
-  listed = admin().get("/statements?farm_id={farm}&month={month_name(month)}")
-  if listed.int_at("items.size") == 0 { return Said {} }
-  statement = admin().get("/statements/{listed.int_at("items.0.id")}")
-  var said = Said { payment: cents_at(statement, "totals.payment") }
+fn told_at(statement: Reply, path: Str) -> Told {
+  var told = Told {
+    liters: statement.int_at("{path}.liters"),
+    basis: statement.text_at("{path}.basis"),
+    averaged: json.decode<List<Int>>(statement.json_at("{path}.estimated_from")).sorted(),
+    cents: hundredths_at(statement, "{path}.value"),
+  }
+
+  if statement.json_at("{path}.fat") != "null" {
+    told.contents = Tested {
+      fat: hundredths_at(statement, "{path}.fat"),
+      protein: hundredths_at(statement, "{path}.protein"),
+    }
+  }
+
+  told
+}
+
+fn said_to(farmer: TestClient, month: Int) -> Said? {
+  listed = farmer.get("/statements?month={month_name(month)}")
+  if listed.int_at("items.size") == 0 { return none }
+  expect listed.int_at("items.size") == 1
+  statement = farmer.get("/statements/{listed.int_at("items.0.id")}")
+  var said = Said { totals: total_names.map(name => hundredths_at(statement, "totals.{name}")) }
   for at in 0..statement.int_at("lines.size") {
-    line = (statement.int_at("lines.{at}.collection_id"), cents_at(statement, "lines.{at}.amount"))
+    line = (
+      statement.int_at("lines.{at}.collection_id"),
+      hundredths_at(statement, "lines.{at}.amount"),
+      told_at(statement, "lines.{at}.valuation"),
+    )
     if statement.text_at("lines.{at}.kind") == "collection" {
       said.new.push(line)
-    } else if line.1 != 0 {
+    } else {
       said.corrections.push(line)
     }
   }
 
-  said.new.sort()
-  said.corrections.sort()
+  said.new.sort_by(it => it.0)
+  said.corrections.sort_by(it => it.0)
   said
 }
 
-test "every statement agrees with a plain model" (
-  loads: [(Day, Stop, Stop); 3],
-  months: [Events; 4],
-) {
-  set_time_limit(10m)
+fn compare_with_model(loads: [(Day, Stop, Stop)], months: [Events]) {
   with_cooperative(() => {
+    farmers = [new_user("aoife", :farmer, 1), new_user("brid", :farmer, 2)]
     var model = Model {
       prices: List.filled_by(4, at => Prices { protein: 700 + at, fat: 450, charge: 4 }),
     }
@@ -262,8 +309,35 @@ test "every statement agrees with a plain model" (
       expect admin().post("/months/{month_name(month)}/close", "").status() == 202
       await_statements("{month_name(month)}")
       for farm in 1..=2 {
-        expect said_by_server(farm, month) == model.close(farm, month)
+        expect said_to(farmers[farm - 1], month) == model.close(farm, month)
       }
     }
   })
+}
+
+test "every statement agrees with a plain model" (
+  loads: [(Day, Stop, Stop); 3],
+  months: [Events; 4],
+) {
+  set_time_limit(10m)
+  compare_with_model(loads, months)
+}
+
+// A generated history seldom comes back to one estimate month after month.
+test "an estimate follows its tests as they're corrected, failed, withdrawn or canceled" {
+  (thin, rich) = (Tested { fat: 401, protein: 330 }, Tested { fat: 450, protein: 361 })
+  untested = Stop { farm: 1, liters: 1000, tested: none }
+  second_is_lost: Event = each(:verdict(1, false), :withdraw(1), :cancel(1))
+  compare_with_model(
+    [],
+    [
+      [
+        :load(5, Stop { ..untested, tested: thin }, Stop { ..untested, tested: rich }),
+        :load(7, untested, untested),
+      ],
+      [:test(0, rich), :test(2, thin)],
+      [second_is_lost],
+      [:withdraw(0)],
+    ],
+  )
 }
