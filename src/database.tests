@@ -3,6 +3,7 @@ import keys { KeyChecks }
 import sql
 import server/scenarios
 import server/test_db
+import ./main
 import ./pricing { Percent, Price }
 import ./scene { close_month, new_load, reject, send_result, set_fat_price, with_cooperative }
 
@@ -268,4 +269,39 @@ test "the database refuses a statement that's early or out of order" {
     expect outcome_of_bringing(0, "2027-02").contains("statement_is_for_a_closed_month")
     expect outcome_of_bringing(0, "2027-01") == "saved"
   })
+}
+
+// November paid €412, December took back €103, and January's statement is still to be issued.
+const rows_from_the_first_release: Sql = """
+  insert into farm values (1, '101', 'Farm');
+  insert into tanker values (1, 'T1');
+  insert into load values (1, 1, 1, '2026-11-10'), (2, 1, 1, '2027-01-10');
+  insert into collection values (1, 1, 1, 1000, 'S1'), (2, 2, 1, 1000, 'S2');
+  insert into lab_result values (1, 'S1', true, 3, 3.5);
+  insert into month select unnest(array['2026-11', '2026-12', '2027-01']), 0, 10, 0, true;
+  with issued as (insert into statement values
+    (default, 1, '2026-11', now(), 0, 412, 0, 412, 0),
+    (default, 1, '2026-12', now(), 0, 0, -103, 0, -103))
+  insert into statement_line values
+    (1, 1, 1, 'collection', '2026-11-10', 412, 1000, 'tested', 4, 3.5, array[]::bigint[],
+      0, 10, 0, 412),
+    (2, 1, 1, 'correction', '2026-11-10', -103, 1000, 'tested', 3, 3.5, array[]::bigint[],
+      0, 10, 0, 309);
+  insert into due_statement (farm_id, month) values (1, '2027-01')
+  """
+
+const steps_in_the_first_release = 20
+
+test "the later rules can be added to a database that's partway through a close" {
+  test_db.run(
+    main.main,
+    Migrations.steps[..steps_in_the_first_release],
+    inserts: [rows_from_the_first_release],
+    () => {
+      scene.await_statements("2027-01")
+      expect scene.lines_of(1, "2027-01") == ["collection 2 estimated 309.00"]
+      expect scene.statement_of(1, "2027-01").json_at("totals.payment") == "206.00"
+      expect outcome_of(["update month set is_closed = false"]).contains("month_stays_closed")
+    },
+  )
 }
