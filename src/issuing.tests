@@ -64,6 +64,23 @@ test "results and dockets that race with a close are each paid once" {
   })
 }
 
+// If both were saved, that milk's month could never be closed, and it would have no price.
+test "the first close and a docket from an earlier month never both succeed" {
+  set_time_limit(10m)
+  with_cooperative(() => {
+    load_id = new_load("2026-12-31", [])
+    set_fat_price("2027-01")
+    simulate(only: [], () => {
+      statuses = tasks.map_index(2, task => {
+        if task == 0 { return close_january().status() }
+        post_collection(admin(), load_id, 1, 1000, "S1").status()
+      })
+
+      expect statuses == [202, 409] or statuses == [409, 201]
+    })
+  })
+}
+
 test "a month ends at midnight in Ireland" {
   with_cooperative(() => {
     set_fat_price("2027-03")

@@ -18,14 +18,14 @@ def call(method, path, body=None, expect=(200, 201, 202), port=PORT):
         reply = server.getresponse()
         text = reply.read()
     assert reply.status in expect, (method, path, reply.status, text)
-    return json.loads(text, parse_float=str)
+    return json.loads(text, parse_float=str) if text else None
 
 
-def wait_until(is_done, seconds):
+def wait_until(is_done, seconds, pause=0.1):
     deadline = time.monotonic() + seconds
     while not is_done():
         assert time.monotonic() < deadline, "it took too long"
-        time.sleep(0.1)
+        time.sleep(pause)
 
 
 @contextlib.contextmanager
