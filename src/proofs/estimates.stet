@@ -23,16 +23,8 @@ pub proof fn the_choice_is_settled(
     chosen.map(used => used.collection_id).has(each.collection_id) == chosen.has(each)
   }
 
-  spec ids = chosen.map(used => used.collection_id)
   prove tests.filter(each => chosen.has(each)) == chosen by {
     chosen_in_order(tests, untested.day, used_before)
-  }
-
-  prove tests.filter(each => ids.has(each.collection_id)) == chosen
-  chosen_in_order(tests, untested.day, used_before)
-  if not tests.is_empty() {
-    prove tests.has(chosen[0]) and ids.has(chosen[0].collection_id)
-    prove tests.any(each => ids.has(each.collection_id))
   }
 }
 
@@ -66,7 +58,6 @@ pub proof fn only_the_kept_tests_matter(
   claim tests_to_use(tests, untested.day, used_before) == own_tests(untested.farm_id, kept)
 
   picking_by_id_commutes(untested.farm_id, history, used_before)
-  prove not own_tests(untested.farm_id, kept).is_empty()
 }
 
 proof fn picking_by_id_commutes(farm_id: Int, history: [Collection], ids: [Int]) {
