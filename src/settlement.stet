@@ -126,6 +126,13 @@ fn Ledger.line_for(self, collection: Collection) -> Line? {
 
 // Milk is paid at the price for the month that it was collected in, however late that's done.
 fn Ledger.value_now(self, collection: Collection) -> Valuation {
+  // It's valued against all of the farm's collections, with the tests that its last line named.
+  claim match @stated.get(collection.id) {
+    some(earlier) =>
+      result == valuation.value_of(collection, @collections, result.price, earlier.estimated_from)
+    none => result == valuation.value_of(collection, @collections, result.price, [])
+  }
+
   price =
     @prices.get(collection.day.year_month()) else panic("a month is priced before it's closed")
   used_before = if @stated.get(collection.id) is some(earlier) {
