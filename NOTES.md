@@ -9,6 +9,7 @@ SPEC.md doesn't settle these. Each says what the program does until the owner de
 4. **What if a farm has no real test at all?** Nothing can be estimated, so the collection is on its statement at €0, and is paid as a correction once the farm has any test.
 5. **What's the price formula?** The usual Irish A + B − C: euros for each kg of protein and of fat, less a charge for each liter, at 1.03 kg a liter. There's no VAT, levy or bonus.
 6. **When does a meter "keep disagreeing"?** When at least 3 of the tanker's last 10 measured loads differ from the creamery's figure by over 0.5%. A manager can ask with other numbers.
+7. **May a farmer learn how busy the cooperative is?** Yes. Ids count up across all farms, so the gaps in a farmer's own show how many collections and statements the others have. A farmer also sees that a load with their milk on it was rejected, but not whose sample failed.
 
 ## Rules that must always hold
 1. Each of my collections is on exactly one statement. None is missed, and none is paid twice.
