@@ -1,5 +1,6 @@
 import keys { KeyChecks }
-import server/scenarios
+import tasks
+import server/scenarios { wait }
 import ./scene { admin, new_farm, new_user, with_server, with_token }
 
 with scenarios, Keys, KeyChecks = scene.fake_keys()
@@ -14,6 +15,19 @@ test "only a manager hands out tokens, and one ends when it's replaced or revoke
     expect driver.get("/farms").status() == 401 and replaced.get("/farms").status() == 200
     expect admin().delete("/accounts/2/token").status() == 204
     expect replaced.get("/farms").status() == 401
+  })
+}
+
+test "a manager who's revoked can't get a new token by a request that they'd already begun" {
+  with_server(() => {
+    maeve = new_user("maeve", :manager).with_slow_body(1s)
+    statuses = tasks.map_index(2, task => {
+      if task == 0 { return maeve.post("/accounts/2/token", `{}`).status() }
+      wait(300ms)
+      admin().delete("/accounts/2/token").status()
+    })
+
+    expect statuses == [401, 204]
   })
 }
 
