@@ -1,7 +1,8 @@
 import keys { KeyChecks }
+import tasks
 import server/access_test { Customer }
 import server/request_search
-import server/scenarios { anonymous }
+import server/scenarios { anonymous, wait }
 import server/two_worlds
 import ./scene {
   accept, admin, close_month, new_farm, new_load, new_tanker, new_user, post_collection, post_load,
@@ -55,6 +56,26 @@ test "each route is for just the roles that need it" {
         if role == :manager { expect anonymous().call(method, path, "").status() == 401 }
       }
     }
+  })
+}
+
+test "no write runs once its token has ended, even if its request had begun" {
+  role: Role = each(:driver, :creamery, :lab, :manager)
+  (ending, ended) = each(("DELETE", 204), ("POST", 201))
+  writes = routes.filter(
+    ((route, roles)) => not route.starts_with("GET") and (role == :manager or roles.has(role))
+  )
+  with_cooperative(() => {
+    user = new_user(role.name, role)
+    _ = tasks.map_index(writes.size + 1, task => {
+      if writes.get(task) is some((route, _)) {
+        [method, path] = route.split(' ').list() else panic("that's a route")
+        expect (route, user.with_slow_body(1s).call(method, path, `{}`).status()) == (route, 401)
+      } else {
+        wait(500ms)
+        expect admin().call(ending, "/accounts/2/token", "").status() == ended
+      }
+    })
   })
 }
 
