@@ -10,7 +10,6 @@ import server/auth
 import server/db { Tx }
 import server/http { SignedIn }
 import server/jobs_sql
-import server/row
 import server/row_ids { Id }
 import server/tables
 import server/verbs
@@ -26,39 +25,49 @@ pub Role is Row
 data Account is Row { id: Int, role: Role, farm_id: Int? }
 
 // The migration that creates the accounts adds this one, which is a manager.
-const admin_id: Str = "1"
+const admin_id = 1
 
-// The admin's token is a setting. Every other is stored, as its hash.
-pub fn sign_in(request: http.SignInRequest, admin_token: keys.Key) -> auth.SignIn<Text> {
+// The token that a request came with. The admin's is a setting. Every other is stored, as its hash.
+pub type Bearer { account_id: Int, token_hash: [u8; 32]? }
+
+fn Bearer.account_name(self) -> Text { "{@account_id}" }
+
+pub fn sign_in(request: http.SignInRequest, admin_token: keys.Key) -> auth.SignIn<Bearer> {
   proof = auth.verify_key("ADMIN_TOKEN", request.bearer(), admin_token) catch e {
     return auth.key_unavailable(e)
   }
 
   if proof is not none {
-    return auth.by_proof_lookup(proof, _ => :found(copy admin_id, Int(Role.manager)))
+    return auth.by_proof_lookup_with_id(
+      proof,
+      _ => :found(Bearer { account_id: admin_id, token_hash: none }, Int(Role.manager)),
+      Bearer.account_name,
+    )
   }
 
-  auth.by_hash(request.bearer(), hash => {
-    owner = Accounts.whole().find_by_token<Account>("token_hash", hash) else return :unknown
-    :found("{owner.id}", Int(owner.role))
-  })
+  auth.by_hash_with_id(request.bearer(), find_bearer, Bearer.account_name)
+}
+
+fn find_bearer(take token_hash: [u8; 32]) -> auth.LookupResult<Bearer> {
+  owner = Accounts.whole().find_by_token<Account>("token_hash", token_hash) else return :unknown
+  :found(Bearer { account_id: owner.id, token_hash }, Int(owner.role))
 }
 
 // Anyone who has an account. What they see depends on their role.
 pub check User { pub readonly id: Int, role: Role, farm_id: Int? }
 
-pub User is verbs.Caller<Text> {
+pub User is verbs.Caller<Bearer> {
   checks = ["account"]
-  fn admit(take by: SignedIn<Text>, _: (), edit tx: Tx) -> User {
+  fn admit(take by: SignedIn<Bearer>, _: (), edit tx: Tx) -> User {
     admit_any_of(edit tx, by, Role.all)
   }
 }
 
 pub check Manager { pub readonly user: User }
 
-pub Manager is verbs.Caller<Text> {
+pub Manager is verbs.Caller<Bearer> {
   checks = ["manager"]
-  fn admit(take by: SignedIn<Text>, _: (), edit tx: Tx) -> Manager {
+  fn admit(take by: SignedIn<Bearer>, _: (), edit tx: Tx) -> Manager {
     Manager { user: admit_any_of(edit tx, by, [:manager]) }
   }
 }
@@ -66,36 +75,39 @@ pub Manager is verbs.Caller<Text> {
 // A manager may do the work of each of these roles too, as when a docket comes in on paper.
 pub check Driver { pub readonly user: User }
 
-pub Driver is verbs.Caller<Text> {
+pub Driver is verbs.Caller<Bearer> {
   checks = ["driver or manager"]
-  fn admit(take by: SignedIn<Text>, _: (), edit tx: Tx) -> Driver {
+  fn admit(take by: SignedIn<Bearer>, _: (), edit tx: Tx) -> Driver {
     Driver { user: admit_any_of(edit tx, by, [:driver, :manager]) }
   }
 }
 
 pub check Creamery { pub readonly user: User }
 
-pub Creamery is verbs.Caller<Text> {
+pub Creamery is verbs.Caller<Bearer> {
   checks = ["creamery or manager"]
-  fn admit(take by: SignedIn<Text>, _: (), edit tx: Tx) -> Creamery {
+  fn admit(take by: SignedIn<Bearer>, _: (), edit tx: Tx) -> Creamery {
     Creamery { user: admit_any_of(edit tx, by, [:creamery, :manager]) }
   }
 }
 
 pub check Lab { pub readonly user: User }
 
-pub Lab is verbs.Caller<Text> {
+pub Lab is verbs.Caller<Bearer> {
   checks = ["lab or manager"]
-  fn admit(take by: SignedIn<Text>, _: (), edit tx: Tx) -> Lab {
+  fn admit(take by: SignedIn<Bearer>, _: (), edit tx: Tx) -> Lab {
     Lab { user: admit_any_of(edit tx, by, [:lab, :manager]) }
   }
 }
 
-fn admit_any_of(edit tx: Tx, by: SignedIn<Text>, roles: [Role]) -> User {
-  id = by.id.to_int() else panic("sign_in gives an account's id")
-  account = row.required(tx.find<Account>(Accounts.rows(), id))
+// A token can end after `sign_in` has found it, so this looks again in the request's transaction.
+fn admit_any_of(edit tx: Tx, by: SignedIn<Bearer>, roles: [Role]) -> User {
+  var holders = Accounts.rows()
+  if by.id.token_hash is some(hash) { holders = holders.where("token_hash = {hash}") }
+  account =
+    tx.find<Account>(holders, by.id.account_id) else fail error.new(401, code: "token_ended")
   if not roles.has(account.role) { fail error.forbidden() }
-  User { id, role: account.role, farm_id: account.farm_id }
+  User { id: account.id, role: account.role, farm_id: account.farm_id }
 }
 
 // Who may see a farm's results and statements.

@@ -14,7 +14,7 @@ import ./loads { Measured }
 import ./months
 import ./paging { Paging }
 
-pub fn add_routes(edit router: http.Router<Text>) {
+pub fn add_routes(edit router: http.Router<access.Bearer>) {
   router.query("GET /loads/:load_id/collections", list_on_load)
   router.change("POST /loads/:load_id/collections", record)
   router.change("PATCH /collections/:id", amend)

@@ -10,7 +10,7 @@ import ./access { Farms, Manager, User }
 import ./labels { Code, Name }
 import ./paging { Paging }
 
-pub fn add_routes(edit router: http.Router<Text>) {
+pub fn add_routes(edit router: http.Router<access.Bearer>) {
   router.query("GET /farms", list_farms)
   router.change("POST /farms", add_farm)
 }

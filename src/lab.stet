@@ -12,7 +12,7 @@ import ./labels { Code }
 import ./paging { Paging }
 import ./pricing { Percent }
 
-pub fn add_routes(edit router: http.Router<Text>) {
+pub fn add_routes(edit router: http.Router<access.Bearer>) {
   router.change("POST /results", report)
   router.change("DELETE /results/:sample", withdraw)
   router.query("GET /reports/unmatched-results", list_unmatched)

@@ -15,7 +15,7 @@ import ./paging { Paging }
 import ./pricing { Liters }
 import ./tankers
 
-pub fn add_routes(edit router: http.Router<Text>) {
+pub fn add_routes(edit router: http.Router<access.Bearer>) {
   router.query("GET /loads", list_loads)
   router.change("POST /loads", begin_load)
   router.query("GET /loads/:id", find)

@@ -23,7 +23,7 @@ import ./months
 import ./statements
 import ./tankers
 
-fn add_routes(edit router: http.Router<Text>) {
+fn add_routes(edit router: http.Router<access.Bearer>) {
   farms.add_routes(edit router)
   accounts.add_routes(edit router)
   tankers.add_routes(edit router)

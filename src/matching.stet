@@ -8,7 +8,7 @@ import server/verbs { Verbs }
 import ./access { Manager, Matched, User }
 import ./paging { Paging }
 
-pub fn add_routes(edit router: http.Router<Text>) {
+pub fn add_routes(edit router: http.Router<access.Bearer>) {
   router.query("GET /collections", list_collections)
   router.query("GET /collections/:id", find)
   router.query("GET /reports/untested", list_untested)

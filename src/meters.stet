@@ -12,7 +12,7 @@ import ./loads
 import ./paging { Paging }
 import ./pricing { Hundredths }
 
-pub fn add_routes(edit router: http.Router<Text>) {
+pub fn add_routes(edit router: http.Router<access.Bearer>) {
   router.query("GET /reports/meters", list_suspects)
 }
 

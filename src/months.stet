@@ -13,7 +13,7 @@ import ./calendar
 import ./paging { Paging }
 import ./pricing { Price }
 
-pub fn add_routes(edit router: http.Router<Text>) {
+pub fn add_routes(edit router: http.Router<access.Bearer>) {
   router.query("GET /months", list_months)
   router.query("GET /months/:month", find)
   router.change("PUT /months/:month/price", set_price)

@@ -11,7 +11,7 @@ import ./access { User }
 import ./paging { Paging }
 import ./settlement { Line, Totals }
 
-pub fn add_routes(edit router: http.Router<Text>) {
+pub fn add_routes(edit router: http.Router<access.Bearer>) {
   router.query("GET /statements", list_statements)
   router.query("GET /statements/:id", show_statement)
 }

@@ -10,7 +10,7 @@ import ./access { Manager, Tankers, User }
 import ./labels { Code }
 import ./paging { Paging }
 
-pub fn add_routes(edit router: http.Router<Text>) {
+pub fn add_routes(edit router: http.Router<access.Bearer>) {
   router.query("GET /tankers", list_tankers)
   router.change("POST /tankers", add_tanker)
 }
