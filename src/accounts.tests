@@ -31,6 +31,13 @@ test "a manager who's revoked can't get a new token by a request that they'd alr
   })
 }
 
+test "ADMIN_TOKEN is a setting, so a request to revoke or replace it is refused" {
+  with_server(() => {
+    refused = new_user("maeve", :manager).call(each("DELETE", "POST"), "/accounts/1/token", "")
+    expect refused.status() == 409 and refused.text_at("code") == "token_is_a_setting"
+  })
+}
+
 test "a farmer's account has a farm, and no other does" {
   with_server(() => {
     expect new_farm("101") == 1
