@@ -38,6 +38,26 @@ test "ADMIN_TOKEN is a setting, so a request to revoke or replace it is refused"
   })
 }
 
+test "whoever's token it is, it has ended just when a manager is told so" {
+  ending = each("DELETE", "POST")
+  with_server(() => {
+    (maeve, farm_id) = (new_user("maeve", :manager), new_farm("101"))
+    var holders: List<(Int, scenarios.TestClient)> = [(1, admin())]
+    for at, role in Role.all {
+      holders.push(
+        (3 + at, new_user(role.name, role, if role == :farmer { some(farm_id) } else { none }))
+      )
+    }
+
+    holders.push((2, copy maeve))
+    expect maeve.get("/accounts").int_at("items.size") == holders.size
+    for (id, holder) in holders {
+      has_ended = maeve.call(ending, "/accounts/{id}/token", "").status() < 300
+      expect (id, holder.get("/months").status()) == (id, if has_ended { 401 } else { 200 })
+    }
+  })
+}
+
 test "a farmer's account has a farm, and no other does" {
   with_server(() => {
     expect new_farm("101") == 1
