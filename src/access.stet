@@ -25,7 +25,7 @@ pub Role is Row
 data Account is Row { id: Int, role: Role, farm_id: Int? }
 
 // The migration that creates the accounts adds this one, which is a manager.
-const admin_id = 1
+pub const admin_id = 1
 
 // The token that a request came with. The admin's is a setting. Every other is stored, as its hash.
 pub type Bearer { account_id: Int, token_hash: [u8; 32]? }

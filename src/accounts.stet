@@ -43,6 +43,7 @@ fn add_account(manager: Manager, edit tx: Tx, new: NewAccount) -> Created<Accoun
 
 // The account's last token stops working.
 fn replace_token(manager: Manager, edit tx: Tx, id: Int) -> http.Response {
+  check_token_is_stored(id)
   token = auth.new_token()
   tx.must_change(
     "update {access.editable_accounts(manager)} set token_hash = {token.hash} where id = {id}"
@@ -51,5 +52,15 @@ fn replace_token(manager: Manager, edit tx: Tx, id: Int) -> http.Response {
 }
 
 fn revoke_token(manager: Manager, edit tx: Tx, id: Int) {
+  check_token_is_stored(id)
   tx.must_change("update {access.editable_accounts(manager)} set token_hash = null where id = {id}")
+}
+
+fn check_token_is_stored(account_id: Int) {
+  if account_id == access.admin_id {
+    fail error.conflict(
+      "To end the admin's token, change ADMIN_TOKEN and restart.",
+      code: "token_is_a_setting",
+    )
+  }
 }

@@ -343,5 +343,14 @@ pub Migrations is db.Schema {
           check (kind in ('collection', 'correction')) not valid
         """,
     ),
+    // So changing ADMIN_TOKEN ends all access to the admin's account.
+    db.step(
+      "admin_has_no_stored_token",
+      """
+        update account set token_hash = null where id = 1;
+        alter table account add constraint admin_has_no_stored_token
+          check (id <> 1 or token_hash is null)
+        """,
+    ).ignorable(),
   ]
 }

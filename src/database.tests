@@ -305,3 +305,23 @@ test "the later rules can be added to a database that's partway through a close"
     },
   )
 }
+
+const steps_in_the_second_release = 35
+
+test "a token that an earlier release gave the admin's account ends" {
+  test_db.run(
+    main.main,
+    Migrations.steps[..steps_in_the_second_release],
+    inserts: [
+      "insert into account (name, role) values ('maeve', 'manager')",
+      "update account set token_hash = sha256(name::bytea)",
+    ],
+    () => {
+      expect scene.with_token("maeve", "maeve").get("/accounts").status() == 200
+      expect scene.with_token("stale", "admin").get("/accounts").status() == 401
+      expect scene.admin().get("/accounts").status() == 200
+      expect outcome_of(["update account set token_hash = 'x' where id = 1"])
+        .contains("admin_has_no_stored_token")
+    },
+  )
+}
