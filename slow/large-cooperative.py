@@ -6,12 +6,11 @@ It needs psql, the built program's path in PROGRAM and an empty database in DATA
 import concurrent.futures
 import os
 import pathlib
-import subprocess
 import sys
 import time
 
 sys.path.append(str(pathlib.Path(__file__).parent.parent / "test"))
-from server import await_statements, call, running
+from server import await_statements, call, psql, running
 
 FARMS = int(os.environ.get("FARMS", 2000))
 
@@ -37,10 +36,6 @@ insert into lab_result (sample, passed, fat, protein)
   select sample, true, 4 + id % 97 / 100.0, 3.5 from collection where id % 29 <> 0;
 analyze
 """
-
-
-def psql(statements):
-    subprocess.run(["psql", os.environ["DATABASE_URL"], "-qc", f"set client_min_messages = error; {statements}"], check=True)
 
 
 def timed(what, work):

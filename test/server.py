@@ -21,6 +21,10 @@ def call(method, path, body=None, expect=(200, 201, 202), port=PORT):
     return json.loads(text, parse_float=str) if text else None
 
 
+def psql(statements):
+    subprocess.run(["psql", os.environ["DATABASE_URL"], "-qc", f"set client_min_messages = error; {statements}"], check=True)
+
+
 def wait_until(is_done, seconds, pause=0.1):
     deadline = time.monotonic() + seconds
     while not is_done():

@@ -1,0 +1,38 @@
+#!/usr/bin/env python3
+"""The busiest farm has ten collections a day for 15 years, and one sample in seven is tested. Its
+statements have to be issued, since no farm gets the next month's until they are."""
+from server import await_statements, call, psql, running
+
+DAYS, PER_DAY = 15 * 365, 10
+
+# At this price, each point of fat in 1,000 liters is worth 103 euros.
+MONTHS = """
+insert into month select to_char(day, 'YYYY-MM'), 0, 10, 0
+  from generate_series('2010-01-01'::date, '2025-12-01', '1 month') day;
+update month set is_closed = true where id < '2025-11'
+"""
+
+HISTORY = f"""
+insert into farm (supplier_number, name) values ('101', 'Farm');
+insert into tanker (registration) values ('T1');
+insert into load (tanker_id, driver_id, day)
+  select 1, 1, '2025-12-01'::date - n from generate_series(1, {DAYS}) n;
+insert into collection (load_id, farm_id, liters, sample)
+  select id, 1, 1000, id || '-' || stop from load, generate_series(1, {PER_DAY}) stop order by id, stop;
+insert into lab_result (sample, fat, protein) select sample, 4, 3.5 from collection where id % 7 = 0;
+analyze
+"""
+
+
+def payment_for(month):
+    call("POST", f"/months/{month}/close")
+    await_statements(month, 120)
+    return call("GET", f"/statements?month={month}")["items"][0]["totals"]["payment"]
+
+
+with running():
+    psql(MONTHS)
+    psql(HISTORY)
+    assert payment_for("2025-11") == f"{DAYS * PER_DAY * 412}.00"
+    call("POST", "/results", {"sample": "1-1", "fat": 5, "protein": 3.5})
+    assert payment_for("2025-12") == "103.00"
