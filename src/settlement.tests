@@ -59,6 +59,29 @@ test "a second statement has no lines if nothing has changed" (drawn: List<Drawn
   expect ledger.issue(april).is_empty()
 }
 
+// The job that issues a statement is stopped after a few seconds. Work that grew with the square
+// of the history would run past this test's limit too.
+test "a long history is settled in good time, wherever its tests are" {
+  set_time_limit(30s)
+  size = 150_000
+  (first, end, step) = each((0, size, 7), (0, size / 2, 1), (size / 2, size, 1), (0, 0, 1))
+  var ledger = ledger_of([])
+  for id in 0..size {
+    day = march.first_day().plus_days((id - size) / 10) else panic("that's a date")
+    is_tested = first <= id < end and id % step == 0
+    ledger.collections.push(collected(id, day, if is_tested { some(4) } else { none }))
+    ledger.prices[day.year_month()] = Price {
+      protein_per_kg: 0,
+      fat_per_kg: 10,
+      charge_per_liter: 0,
+    }
+  }
+
+  worth: Euros = if end == 0 { 0 } else { 412 }
+  expect ledger.issue(march).count(line => line.2 == worth) == size
+  expect ledger.issue(april).is_empty()
+}
+
 test "an overpayment is carried forward until it's been earned" {
   var ledger = ledger_of([collected(1, march.first_day(), 4), collected(2, april.first_day(), 0.5)])
   _ = ledger.issue(march)
