@@ -5,7 +5,7 @@ import time { Date }
 import ./milk { Collection, has_distinct_ids }
 import ./pricing { Contents, Hundredths, Percent }
 
-const recent_days = 30
+pub const recent_days = 30
 
 pub data Test { collection_id: Int, day: Date, contents: Contents }
 pub data Estimate { contents: Contents, tests: List<Test> }
@@ -69,10 +69,10 @@ pub spec fn tests_to_use(tests: [Test], day: Date, used_before: [Int]) -> [Test]
   }
 }
 
-spec fn age(used: Test, day: Date) -> Int { time.epoch_day(day) - time.epoch_day(used.day) }
+pub spec fn age(used: Test, day: Date) -> Int { time.epoch_day(day) - time.epoch_day(used.day) }
 spec fn distance(used: Test, day: Date) -> Int { max(age(used, day), -age(used, day)) }
 
-spec fn is_nearest(used: Test, day: Date, tests: [Test]) -> Bool {
+pub spec fn is_nearest(used: Test, day: Date, tests: [Test]) -> Bool {
   every other in tests { distance(used, day) <= distance(other, day) }
 }
 

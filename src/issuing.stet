@@ -6,6 +6,7 @@ import time { YearMonth }
 import server/db { Tx }
 import server/row
 import ./access { Books }
+import ./history { History }
 import ./milk { Collection }
 import ./pricing { Euros, Price }
 import ./settlement { Ledger, Line }
@@ -20,7 +21,7 @@ fn issue(_: Text, edit tx: Tx, due_id: Str) {
     tx.one<Due>("select * from {access.due_statements()} where id = {due_id}::int8")
   )
   books = access.books_of(due.farm_id)
-  lines = read_ledger(edit tx, books).lines_through(due.month.last_day())
+  lines = read_ledger(edit tx, books, due.farm_id).lines_through(due.month.last_day())
   if not lines.is_empty() { save(edit tx, books, due, lines) }
   tx.must_change("delete from {books.due} where id = {due_id}::int8")
 }
@@ -28,7 +29,7 @@ fn issue(_: Text, edit tx: Tx, due_id: Str) {
 data Priced is Row { id: YearMonth, price: Price }
 data Stated is Row { collection_id: Int, valuation: Valuation }
 
-fn read_ledger(edit tx: Tx, books: Books) -> Ledger {
+fn read_ledger(edit tx: Tx, books: Books, farm_id: Int) -> Ledger {
   collections = tx.all<Collection>("""
     select *, load_status = 'rejected' as is_load_rejected from {books.matches} order by day, id
     """)
@@ -38,7 +39,7 @@ fn read_ledger(edit tx: Tx, books: Books) -> Ledger {
     order by collection_id, statement_id desc
     """)
   Ledger {
-    collections,
+    history: History(farm_id, collections),
     prices: Map.of(prices, month => (month.id, month.price)),
     stated: Map.of(stated, line => (line.collection_id, copy line.valuation)),
   }

@@ -7,6 +7,7 @@
 import json { Json }
 import sql { Row }
 import time { Date, YearMonth }
+import ./history { History }
 import ./milk { Collection, has_distinct_ids }
 import ./pricing { Euros, Price }
 import ./valuation { Valuation }
@@ -22,7 +23,7 @@ pub Line is Row
 
 // All that's known of one farm.
 pub data Ledger {
-  collections: List<Collection>,
+  history: History,
   // It has the month of each collection that's due on a statement.
   prices: Map<YearMonth, Price>,
   // The valuation on each collection's latest line, by the collection's id.
@@ -32,7 +33,7 @@ pub data Ledger {
 // Returns the lines of the statement for the month that ends on `last_day`.
 pub fn Ledger.lines_through(self, last_day: Date) -> List<Line> {
   // It introduces just the collections that are due and on no statement yet, and each of them once.
-  claim introduced(result) == @unstated(@collections, last_day)
+  claim introduced(result) == @unstated(@history.collections, last_day)
 
   // A line adds only the difference from what its collection has been credited.
   claim every line in result {
@@ -40,19 +41,19 @@ pub fn Ledger.lines_through(self, last_day: Date) -> List<Line> {
   }
 
   claim every line in result {
-    any each in @collections {
+    any each in @history.collections {
       each.id == line.collection_id and line.day == each.day and line.valuation == @value_now(each)
     }
   }
 
   // It has one line for each due collection that there's news of, and no others.
-  claim result.map(line => line.collection_id) == @with_news(@collections, last_day)
+  claim result.map(line => line.collection_id) == @with_news(@history.collections, last_day)
   claim every line in result {
     (line.kind == :correction) == @stated.has(line.collection_id)
   }
 
   // So no collection is corrected twice, and no correction just repeats the last line.
-  claim if has_distinct_ids(@collections) {
+  claim if has_distinct_ids(@history.collections) {
     every later in 0..result.size {
       every earlier in 0..later { result[earlier].collection_id != result[later].collection_id }
     }
@@ -67,7 +68,7 @@ pub fn Ledger.lines_through(self, last_day: Date) -> List<Line> {
   }
 
   // Nothing that's due is left at a value that's out of date.
-  claim every each in @collections {
+  claim every each in @history.collections {
     if each.day <= last_day and @credited(each.id) != @value_now(each).value {
       any line in result {
         line.collection_id == each.id and line.valuation == @value_now(each)
@@ -76,9 +77,10 @@ pub fn Ledger.lines_through(self, last_day: Date) -> List<Line> {
   }
 
   var lines = List<Line>()
-  for at, collection in @collections {
-    invariant introduced(lines) == @unstated(@collections[..at], last_day)
-    invariant lines.map(line => line.collection_id) == @with_news(@collections[..at], last_day)
+  for at, collection in @history.collections {
+    invariant introduced(lines) == @unstated(@history.collections[..at], last_day)
+    invariant lines.map(line => line.collection_id)
+      == @with_news(@history.collections[..at], last_day)
 
     if collection.day <= last_day and @line_for(collection) is some(line) { lines.push(line) }
   }
@@ -128,9 +130,9 @@ fn Ledger.line_for(self, collection: Collection) -> Line? {
 fn Ledger.value_now(self, collection: Collection) -> Valuation {
   // It's valued against all of the farm's collections, with the tests that its last line named.
   claim match @stated.get(collection.id) {
-    some(earlier) =>
-      result == valuation.value_of(collection, @collections, result.price, earlier.estimated_from)
-    none => result == valuation.value_of(collection, @collections, result.price, [])
+    some(earlier) => result
+      == valuation.value_of(collection, @history.collections, result.price, earlier.estimated_from)
+    none => result == valuation.value_of(collection, @history.collections, result.price, [])
   }
 
   price =
@@ -141,24 +143,29 @@ fn Ledger.value_now(self, collection: Collection) -> Valuation {
     []
   }
 
-  valuation.value_of(collection, @collections, price, used_before)
+  nearby = @history.near(collection, used_before)
+  proof valuation.only_the_chosen_tests_matter(
+    collection, nearby, @history.collections, price, used_before,
+  )
+  valuation.value_of(collection, nearby, price, used_before)
 }
 
 // Once a statement's lines have been saved, there's nothing more to say until a fact changes.
 pub proof fn no_change_means_no_lines(before: Ledger, after: Ledger, last_day: Date) {
-  require has_distinct_ids(before.collections)
-  require after.collections == before.collections and identical(after.prices, before.prices)
+  require has_distinct_ids(before.history.collections)
+  require after.history.collections == before.history.collections
+    and identical(after.prices, before.prices)
 
   spec saved = before.lines_through(last_day)
 
   require every line in saved { after.stated.get(line.collection_id) == some(line.valuation) }
-  require every each in before.collections {
+  require every each in before.history.collections {
     saved.any(line => line.collection_id == each.id)
       or after.stated.get(each.id) == before.stated.get(each.id)
   }
 
   // `lines_through` makes these calls itself, so this only leaves out a run that panics.
-  require every each in before.collections {
+  require every each in before.history.collections {
     if each.day <= last_day {
       before.value_now(each) returns _ and after.value_now(each) returns _
     }
@@ -166,7 +173,7 @@ pub proof fn no_change_means_no_lines(before: Ledger, after: Ledger, last_day: D
 
   claim after.lines_through(last_day).is_empty()
 
-  prove every each in before.collections {
+  prove every each in before.history.collections {
     if each.day <= last_day { not after.has_news(each) }
   } by {
     if saved.first_where(line => line.collection_id == each.id) is some(line) {
@@ -178,7 +185,7 @@ pub proof fn no_change_means_no_lines(before: Ledger, after: Ledger, last_day: D
       }
 
       valuation.valuing_again_changes_nothing(
-        each, before.collections, line.valuation.price, used_before,
+        each, before.history.collections, line.valuation.price, used_before,
       )
       prove after.value_now(each) == line.valuation
     } else {
@@ -188,7 +195,7 @@ pub proof fn no_change_means_no_lines(before: Ledger, after: Ledger, last_day: D
     }
   }
 
-  prove after.with_news(after.collections, last_day).is_empty()
+  prove after.with_news(after.history.collections, last_day).is_empty()
 }
 
 // If corrections take back more than a month earns, nothing is paid, and the rest is carried to the

@@ -2,16 +2,22 @@ const march = YearMonth { year: 2027, month: 3 }
 const april = YearMonth { year: 2027, month: 4 }
 
 // At March's price, each point of fat in 1,000 liters is worth €103. April's is twice that.
-fn ledger_of(take collections: List<Collection>) -> Ledger {
+fn ledger_of(collections: [Collection]) -> Ledger {
   prices = Map.of_pairs([
     (march, Price { protein_per_kg: 0, fat_per_kg: 10, charge_per_liter: 0 }),
     (april, Price { protein_per_kg: 0, fat_per_kg: 20, charge_per_liter: 0 }),
   ])
-  Ledger { collections, prices, stated: Map() }
+  Ledger { history: History(1, collections.sorted_by(each => each.day)), prices, stated: Map() }
 }
 
 fn collected(id: Int, day: Date, fat: pricing.Percent?) -> Collection {
   Collection { id, farm_id: 1, day, liters: 1000, fat, protein: 3.5 }
+}
+
+// Adds the collection, or replaces the one that has its id.
+fn Ledger.put(edit self, new: Collection) {
+  ledger = ledger_of(@history.collections.filter(each => each.id != new.id) + [new])
+  @history = ledger.history
 }
 
 fn Ledger.issue(edit self, month: YearMonth) -> List<(Kind, Int, Euros)> {
@@ -23,8 +29,8 @@ fn Ledger.issue(edit self, month: YearMonth) -> List<(Kind, Int, Euros)> {
 test "a collection is on its own month's statement, or on the next if it's recorded late" {
   var ledger = ledger_of([collected(1, march.last_day(), 4), collected(2, april.first_day(), 4)])
   expect ledger.issue(march) == [(:collection, 1, 412)]
-  ledger.collections.push(collected(3, march.first_day(), 5))
-  expect ledger.issue(april) == [(:collection, 2, 824), (:collection, 3, 515)]
+  ledger.put(collected(3, march.first_day(), 5))
+  expect ledger.issue(april) == [(:collection, 3, 515), (:collection, 2, 824)]
   expect ledger.issue(april).is_empty()
 }
 
@@ -33,11 +39,11 @@ test "a late result corrects its own collection, at that month's price, and no o
   var ledger = ledger_of([collected(1, day, 4), collected(2, day, none), collected(3, day, none)])
   expect ledger.issue(march)
     == [(:collection, 1, 412), (:collection, 2, 412), (:collection, 3, 412)]
-  ledger.collections[1].fat = 3
+  ledger.put(collected(2, day, 3))
   expect ledger.issue(april) == [(:correction, 2, -103)]
 
   // One that confirms the estimate adds nothing, but the farmer is told.
-  ledger.collections[2].fat = 4
+  ledger.put(collected(3, day, 4))
   expect ledger.issue(april) == [(:correction, 3, 0)]
 }
 
@@ -45,16 +51,17 @@ type Few = Int where 0 <= it <= 60
 data Drawn { day: Few, fat: pricing.Percent?, passed: Bool?, is_load_rejected: Bool }
 
 test "a second statement has no lines if nothing has changed" (drawn: List<Drawn>) {
-  var ledger = ledger_of([])
+  var collections = List<Collection>()
   for id, each in drawn {
     day = march.first_day().plus_days(each.day) else panic("that's a date")
-    ledger.collections.push(Collection {
+    collections.push(Collection {
       ..collected(id, day, each.fat),
       passed: each.passed,
       is_load_rejected: each.is_load_rejected,
     })
   }
 
+  var ledger = ledger_of(collections)
   expect ledger.issue(april).size == drawn.size
   expect ledger.issue(april).is_empty()
 }
@@ -65,11 +72,11 @@ test "a long history is settled in good time, wherever its tests are" {
   set_time_limit(30s)
   size = 150_000
   (first, end, step) = each((0, size, 7), (0, size / 2, 1), (size / 2, size, 1), (0, 0, 1))
-  var ledger = ledger_of([])
+  var ledger = ledger_of([]), collections = List<Collection>()
   for id in 0..size {
     day = march.first_day().plus_days((id - size) / 10) else panic("that's a date")
     is_tested = first <= id < end and id % step == 0
-    ledger.collections.push(collected(id, day, if is_tested { some(4) } else { none }))
+    collections.push(collected(id, day, if is_tested { some(4) } else { none }))
     ledger.prices[day.year_month()] = Price {
       protein_per_kg: 0,
       fat_per_kg: 10,
@@ -77,6 +84,7 @@ test "a long history is settled in good time, wherever its tests are" {
     }
   }
 
+  ledger.history = History(1, collections)
   worth: Euros = if end == 0 { 0 } else { 412 }
   expect ledger.issue(march).count(line => line.2 == worth) == size
   expect ledger.issue(april).is_empty()
@@ -85,7 +93,7 @@ test "a long history is settled in good time, wherever its tests are" {
 test "an overpayment is carried forward until it's been earned" {
   var ledger = ledger_of([collected(1, march.first_day(), 4), collected(2, april.first_day(), 0.5)])
   _ = ledger.issue(march)
-  ledger.collections[0].fat = 1
+  ledger.put(collected(1, march.first_day(), 1))
   expect totals(ledger.lines_through(april.last_day()), -6) == Totals {
     brought_forward: -6,
     collections: 103,

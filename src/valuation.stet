@@ -183,3 +183,20 @@ pub proof fn other_results_leave_an_estimate_alone(
   estimates.only_the_kept_tests_matter(collection, history, used_before)
   estimates.only_the_kept_tests_matter(collection, later_history, used_before)
 }
+
+pub proof fn only_the_chosen_tests_matter(
+  collection: Collection,
+  history: [Collection],
+  other_history: [Collection],
+  price: Price,
+  used_before: [Int],
+) {
+  spec tests = estimates.own_tests(collection.farm_id, history)
+  spec other_tests = estimates.own_tests(collection.farm_id, other_history)
+
+  require estimates.tests_to_use(tests, collection.day, used_before)
+    == estimates.tests_to_use(other_tests, collection.day, used_before)
+
+  claim value_of(collection, history, price, used_before)
+    == value_of(collection, other_history, price, used_before)
+}

@@ -28,7 +28,7 @@ pub proof fn the_choice_is_settled(
   }
 }
 
-proof fn chosen_in_order(tests: [Test], day: Date, used_before: [Int]) {
+pub proof fn chosen_in_order(tests: [Test], day: Date, used_before: [Int]) {
   spec chosen = tests_to_use(tests, day, used_before)
   claim tests.filter(each => chosen.has(each)) == chosen
   claim chosen.is_empty() == tests.is_empty()
