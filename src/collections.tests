@@ -82,3 +82,19 @@ test "a docket for the wrong farm is canceled, and recorded again for the right 
     expect lines_of(2, "2027-02") == ["collection 3 tested 412.00"]
   })
 }
+
+test "a driver can't flood a farm with dockets" {
+  with_cooperative(() => {
+    dara = new_user("dara", :driver)
+    load_id = post_load(dara, 1, "2027-01-10").int_at("id")
+    for at in 0..10 {
+      expect post_collection(dara, load_id, 1, 100_000, "S{at}").status() == 201
+    }
+
+    expect post_collection(dara, load_id, 1, 1, "S10").status() == 409
+    expect dara.get("/loads/{load_id}").int_at("tanker_liters") == 1_000_000
+
+    // A handheld that sends one again is still told that it has been recorded.
+    expect post_collection(dara, load_id, 1, 100_000, "S9").text_at("code") == "sample_taken"
+  })
+}
