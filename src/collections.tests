@@ -98,3 +98,25 @@ test "a driver can't flood a farm with dockets" {
     expect post_collection(dara, load_id, 1, 100_000, "S9").text_at("code") == "sample_taken"
   })
 }
+
+test "a farm has ten collections a day at most, whoever records them and however they overlap" {
+  with_cooperative(() => {
+    drivers = [new_user("dara", :driver), new_user("eoin", :driver), admin()]
+    load_ids = drivers.map(driver => post_load(driver, 1, "2027-01-10").int_at("id"))
+    _ = new_load("2027-01-09", [(1, "EARLIER")])
+    _ = new_load("2027-01-10", [(2, "NEIGHBOR")])
+    _ = new_load("2027-01-11", [(1, "LATER")])
+    replies = tasks.map_index(
+      12,
+      at => post_collection(drivers[at % 3], load_ids[at % 3], 1, 1000, "S{at}"),
+    )
+    recorded = replies.filter(reply => reply.status() == 201)
+    expect recorded.size == 10
+    expect replies.count(reply => reply.contains("too_many_collections")) == 2
+
+    // One that's canceled makes room, even if it's kept for its statement.
+    close_month("2027-01")
+    expect admin().delete("/collections/{recorded[0].int_at("id")}").status() == 204
+    _ = new_load("2027-01-10", [(1, "AGAIN")])
+  })
+}
