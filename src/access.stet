@@ -10,6 +10,7 @@ import server/auth
 import server/db { Tx }
 import server/http { SignedIn }
 import server/jobs_sql
+import server/row
 import server/row_ids { Id }
 import server/tables
 import server/verbs
@@ -242,6 +243,14 @@ pub fn amendable_collections(_: Manager) -> Writable<Collections, Everyone> { Co
 // These are what the drivers recorded, without the lab's results.
 pub fn collections_on_loads(user: User) -> Rows<Collections> {
   collections_carried_for(user).read_only()
+}
+
+// It counts those on every driver's loads, apart from any that are canceled.
+pub fn count_collections(_: Driver, edit tx: Tx, farm_id: Int, day: Date) -> Int {
+  row.required(tx.one<Int>("""
+    select count(*) from {Collections.rows()} join {Loads.rows()} on load.id = collection.load_id
+    where collection.farm_id = {farm_id} and load.day = {day} and collection.liters > 0
+    """))
 }
 
 // ## Lab results

@@ -31,6 +31,10 @@ fn list_on_load(user: User, edit tx: Tx, load_id: Int, paging: Paging) -> Page<D
   tx.page<Docket>(rows, "id", paging.page())
 }
 
+// For each farm. It keeps a statement small enough to issue, which the next month's close waits
+// for.
+const most_in_a_day = 10
+
 data NewDocket is Json { farm_id: Int, liters: Measured, sample: Code }
 
 // It may come after the load's intake or its sample's result, as from a handheld that had no
@@ -39,14 +43,20 @@ fn record(driver: Driver, edit tx: Tx, load_id: Int, new: NewDocket) -> Created<
   load = loads.find(driver.user, edit tx, load_id)
   farms.check_exists(edit tx, driver.user, new.farm_id)
   months.check_can_be_priced(edit tx, load.day)
-  Created(
-    tx.execute_one<Docket>("""
-      insert into {access.editable_collections(driver)} (load_id, farm_id, liters, sample)
-      values ({load.id}, {new.farm_id}, {new.liters}, {new.sample})
-      on conflict (sample) do nothing returning *
-      """)
-      else fail sample_taken()
-  )
+  docket = tx.execute_one<Docket>("""
+    insert into {access.editable_collections(driver)} (load_id, farm_id, liters, sample)
+    values ({load.id}, {new.farm_id}, {new.liters}, {new.sample})
+    on conflict (sample) do nothing returning *
+    """)
+    else fail sample_taken()
+  if access.count_collections(driver, edit tx, new.farm_id, load.day) > most_in_a_day {
+    fail error.conflict(
+      "That farm has too many collections on that day.",
+      code: "too_many_collections",
+    )
+  }
+
+  Created(docket)
 }
 
 data Amendment { liters: Measured? = none, sample: Code? = none }
