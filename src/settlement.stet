@@ -128,6 +128,10 @@ fn Ledger.line_for(self, collection: Collection) -> Line? {
 
 // Milk is paid at the price for the month that it was collected in, however late that's done.
 fn Ledger.value_now(self, collection: Collection) -> Valuation {
+  // So a new price for that month is always noticed.
+  claim @prices.get(YearMonth { year: collection.day.year, month: collection.day.month })
+    == some(result.price)
+
   // It's valued against all of the farm's collections, with the tests that its last line named.
   claim match @stated.get(collection.id) {
     some(earlier) => result

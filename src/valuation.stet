@@ -65,6 +65,11 @@ pub fn value_of(
     result.basis is :awaiting_verdict | :rejected | :canceled
   }
 
+  // A farmer is told that their milk was rejected only if their own sample failed.
+  claim (result.basis == :rejected)
+    == (collection.liters > 0 and collection.is_load_rejected and collection.passed == some(false))
+  claim (result.basis == :canceled) == (collection.liters == 0)
+
   // An estimate's figures are those of `estimates.estimate`, which says what they're made from.
   claim if result.basis == :estimated {
     estimates.estimate(collection, history, used_before) is some(made)
