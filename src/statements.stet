@@ -43,12 +43,31 @@ data Statement is Json { summary: Flat<Summary>, lines: List<Line> }
 
 fn show_statement(user: User, edit tx: Tx, id: Int) -> Statement {
   claim if succeeds { access.may_see(user, result.summary.value.farm_id) }
+  claim if succeeds {
+    any lines_on(asker, _, _) returned checked {
+      asker == user and result.lines == checked.map(each => each.line)
+    }
+  }
 
   summary = error.found(tx.find<Summary>(access.visible_statements(user), id))
   access.confirm_visible(user, summary.farm_id)
-  lines = tx.all<Line>("""
-    select * from {access.visible_lines(user)} where statement_id = {id}
+  Statement {
+    summary: Flat(summary),
+    lines: lines_on(user, edit tx, id).map(each => copy each.line),
+  }
+}
+
+data FarmLine is Row { farm_id: Int, line: Line }
+
+fn lines_on(user: User, edit tx: Tx, statement_id: Int) -> List<FarmLine> {
+  claim if succeeds {
+    every shown in result { access.may_see(user, shown.farm_id) }
+  }
+
+  lines = tx.all<FarmLine>("""
+    select * from {access.visible_lines(user)} where statement_id = {statement_id}
     order by kind, day, collection_id
     """)
-  Statement { summary: Flat(summary), lines }
+  for shown in lines { access.confirm_visible(user, shown.farm_id) }
+  lines
 }
