@@ -6,10 +6,15 @@ SPEC.md doesn't settle these. Each says what the program does until the owner de
 1. **Is a farm on a rejected load paid while its own sample has no verdict?** No. The collection is on its statement at €0, and is paid as a correction once the sample passes. Some results never come, so a manager can release it for payment.
 2. **Is a farm paid if its sample failed but the creamery accepted the load?** Yes, since the milk was used. There are no penalties, and a farm that spoils a load isn't charged for the others' milk.
 3. **What's a "recent average"?** The plain mean of the farm's tests from the 30 days that end on the collection's day. If there are none, it's the farm's tests from the nearest day, before or after, however far off. A sample that failed isn't used.
-4. **What if a farm has no real test at all?** Nothing can be estimated, so the collection is on its statement at €0, and is paid as a correction once the farm has any test.
+4. **What if a farm has no real test at all?** Nothing can be estimated, so the collection is on its statement at €0, and is paid as a correction once the farm has any test. That's so even if its sample passed on a rejected load.
 5. **What's the price formula?** The usual Irish A + B − C: euros for each kg of protein and of fat, less a charge for each liter, at 1.03 kg a liter. There's no VAT, levy or bonus.
 6. **When does a meter "keep disagreeing"?** When at least 3 of the tanker's last 10 measured loads differ from the creamery's figure by over 0.5%. A manager can ask with other numbers.
 7. **May a farmer learn how busy the cooperative is?** Yes. Ids count up across all farms, so the gaps in a farmer's own show how many collections and statements the others have. A farmer also sees that a load with their milk on it was rejected, but not whose sample failed.
+8. **Should a stated estimate move to more recent tests when they come in?** No, so that a late result changes only its own collection. Say that a farm restarts in January, and the month closes before any result. A collection that's never tested then stays on last autumn's figures for good, which is €93 too much for 1,000 liters if fat has gone from 6% to 4%. The alternative is to estimate afresh at each close, which gives more corrections.
+9. **Is ten collections a day enough for any farm?** An eleventh is refused. There has to be some limit, or a flood of dockets could make a statement too large to issue.
+10. **Should one farm whose statement can't be issued hold up the next month for all?** It does. No request is known to cause that. An import by SQL can, with milk from before the first closed month, or with thousands of dockets in a day.
+11. **Should a docket be refused if it's sent again after a manager has canceled it or changed its barcode?** It's taken as new milk and paid, unless it repeats an `Idempotency-Key` within a day. The alternative is to keep old barcodes, and let only a manager use one again.
+12. **Should a manager be able to mend a load's day or tanker?** They can't. They cancel its collections, and record them and its intake again on a new load. Milk that was on a statement then shows as taken back and as new, a release has to be given again, and an estimate that used its test is revised without it.
 
 ## Rules that must always hold
 1. Each of my collections is on exactly one statement. None is missed, and none is paid twice.
@@ -18,6 +23,7 @@ SPEC.md doesn't settle these. Each says what the program does until the owner de
 4. If a load is rejected and my own sample passed, I'm paid in full.
 5. A statement that I've been given never changes, and it adds up.
 6. No other farmer can see my collections or my statements.
+7. Once a manager is told that a token is revoked or replaced, no new work is done for it.
 
 ## Other rules
 - Days and months go by Irish time. A collection's day is its load's, which can't be in the future.
@@ -27,11 +33,11 @@ SPEC.md doesn't settle these. Each says what the program does until the owner de
 - A collection that's recorded after its month's statement goes on the next. One from before the first closed month is refused.
 - A farm with no new lines gets no statement that month.
 - If corrections take back more than a month earns, the payment is €0, and the rest comes off later statements. Nobody is billed.
-- An estimate that's on a statement keeps the same tests, so a result for one collection doesn't change the estimate for another. It's only revised if one of those tests is corrected, fails or is withdrawn.
+- An estimate that's on a statement keeps the same tests, so a result for one collection doesn't change the estimate for another. It's only revised if one of those tests is corrected, fails or is withdrawn, or its collection is canceled or given another barcode.
 - A result that confirms an estimate shows as a correction of €0.
 - A lab report replaces the verdict or the contents that it gives, and leaves the other. It may come before its collection.
-- A release doesn't outlast a verdict. If the sample then fails, the payment is taken back.
-- A canceled collection is deleted if it's on no statement. Otherwise it's kept with 0 liters, and its payment is taken back.
-- A load's day and tanker can't be edited. Cancel its collections, and record them and its intake again on a new load.
+- A release counts only while the sample has no verdict. If it then fails, the payment is taken back, and if the lab withdraws that result, the release counts again.
+- A canceled collection is deleted if it has no line on a statement, even if an estimate there names it. Otherwise it's kept with 0 liters, and its payment is taken back.
+- The meter report leaves out a load that has no dockets. One that has only some of them counts as disagreeing until the rest come.
 - No two collections have the same barcode, however far apart they are. Barcodes, registrations and supplier numbers are 1 to 40 capital letters, digits and hyphens.
 - Liters are whole, from 1 to 100,000. Fat and protein are from 0.01% to 20%, with two places. Prices are from €0 to €100, with four.

@@ -39,7 +39,7 @@ Every route but `/healthz` takes a bearer token. `ADMIN_TOKEN` is the first mana
 | Route | Also for | Body, or query |
 |-|-|-|
 | `GET`, `POST /accounts` | | `name`, `role` (`farmer`, `driver`, `creamery`, `lab` or `manager`), and a farmer's `farm_id` |
-| `POST`, `DELETE /accounts/:id/token` | | Replaces or revokes the account's token |
+| `POST`, `DELETE /accounts/:id/token` | | Replaces or revokes the account's token. For account 1, change `ADMIN_TOKEN` and restart instead |
 | `POST /farms` | | `supplier_number`, `name` |
 | `GET /farms` | driver, creamery, farmer (own) | |
 | `POST /tankers` | | `registration` |
@@ -61,22 +61,23 @@ Every route but `/healthz` takes a bearer token. `ADMIN_TOKEN` is the first mana
 | `GET /reports/unmatched-results` | lab | Results whose barcode no collection has |
 | `GET /reports/meters` | | `?last=10`, `at_least=3`, `percent=0.5` |
 
-A list has up to 200 `items`. Pass its `next` as `?after` for more. A write that's sent again with the same `Idempotency-Key` header is done once, apart from replacing a token.
+A list has up to 200 `items`. Pass its `next` as `?after` for more. A write that's sent again within a day, with the same `Idempotency-Key` header is done once, apart from replacing a token.
 
 A statement's line is a `collection` or a `correction`. Its `amount` is what it adds, and its `valuation` shows how the collection's whole `value` was reached. The `basis` there is `tested` or `estimated` for milk that's paid, and otherwise `awaiting_test`, `awaiting_verdict`, `rejected` or `canceled`.
 
 ## What's proved, and what isn't
 **Proved,** of the calculation from a farm's rows to its statement:
 - A statement introduces exactly those collections that are due and on no earlier one.
-- It has one correction for each stated collection whose value, liters, basis, contents or averaged tests have changed, and no others. Once its lines are saved, there are no more until a fact changes or more milk is due.
+- It has one correction for each stated collection whose value, liters, basis, contents or averaged tests have changed, even if only by a new price for its month, and no others. Once its lines are saved, there are no more until a fact changes or more milk is due.
 - Each line adds only the difference between its collection's value now and what it was last given, at the price of the month that the milk was collected in.
 - An estimate is the average, to the nearest hundredth, of just the tests that its `estimated_from` names. Those are the same farm's real tests, and none of them failed. Untested milk that's due payment has an estimate whenever the farm has such a test.
 - An estimate keeps those of its last line's tests that still stand. If none do, it uses those of the 30 days that end on the collection's day, or else the nearest day's. While its tests stay as they were, no other collection's result changes it.
 - A collection whose own sample passed has the same value whether or not its load is rejected, and is paid on its own test if it has one.
+- Milk is shown as `rejected` only if its load was rejected and its own sample failed.
 - A paid value is the price formula's, to the nearest cent. It's never negative, and richer milk is never worth less.
 - A statement's `collections` and `corrections` are the sums of those lines. Its payment is never negative, and with what's carried forward, it equals the lines plus what was brought forward.
 
-Those proofs stop at the SQL. They take the farm's rows and the amount brought forward as given, with no two collections sharing an id, and don't cover saving the statement. They're about runs that return: the calculation panics if a due collection's month has no price, and that the order of closing prevents that is only tested.
+Those proofs stop at the SQL. They take the farm's rows and the amount brought forward as given, with no two collections sharing an id, and don't cover saving the statement. That those collections are all one farm's, and in the order of their days, is checked on every call. They're about runs that return: the calculation panics if a due collection's month has no price, and that the order of closing prevents that is only tested.
 
 **Checked by the database at each commit,** whichever route, job or program writes (src/database.stet):
 - No collection is introduced twice, or missed by a statement. Closing a month lists every farm as due, a farm with milk to state stays listed until it has its statement, and a month is never reopened.
@@ -87,8 +88,8 @@ Those proofs stop at the SQL. They take the farm's rows and the amount brought f
 
 The database doesn't check the price formula or which tests an estimate chose, and wouldn't notice a correction or an estimate that's left out. Those rest on the proofs and tests.
 
-**Privacy is checked on every call, and tested.** The four routes that show a farmer collections or statements check each one's farm before they reply. It's proved that they don't skip that check, and that drivers, the creamery and the lab are refused those routes' rows. That doesn't cover signing in, a route that's added later, or a leak through a refusal or a page's `next`. Tests cover those: they call every route as another farmer, and require the same replies, byte for byte, whether or not a neighbor has milk and whatever its results are. Gaps in ids do show how many rows others have (NOTES.md).
+**Privacy is checked on every call, and tested.** The four routes that show a farmer collections or statements check the farm of each, and of each of a statement's lines, before they reply. It's proved that they don't skip that check, and that drivers, the creamery and the lab are refused those routes' rows. That doesn't cover signing in, a route that's added later, or a leak through a refusal or a page's `next`. Tests cover those: they call every route as another farmer, and require the same replies, byte for byte, whether or not a neighbor has milk and whatever its results are. Gaps in ids do show how many rows others have (NOTES.md).
 
-**Only tested:** when a month may close, that the job goes on to issue every listed farm, the reports, and which roles may use the other routes. The tests compare each statement's lines and totals with a plain model over generated histories, crash the server while it issues statements, race dockets, results and cancellations with a close, and race two real copies of the server. Each of the database's rules above is tried with a write that breaks it.
+**Only tested:** when a month may close, that the job goes on to issue every listed farm, the reports, the daily limit on a farm's collections, that a token stops working when it's revoked, and which roles may use the other routes. The tests compare each statement's lines and totals with a plain model over generated histories, crash the server while it issues statements, race dockets, results and cancellations with a close, and race two real copies of the server. Each of the database's rules above is tried with a write that breaks it.
 
-A close revalues each farm's whole history. With 2,000 farms and three years of milk, which is 1.1 million collections, it took about 6 to 8 minutes on four cores, while the lab's requests took at most 0.15 s (slow/large-cooperative.py).
+A close revalues each farm's whole history. With 2,000 farms and three years of milk, which is 1.1 million collections, it took about 5 to 8 minutes on four cores, while the lab's requests took at most 0.15 s (slow/large-cooperative.py). test/long-history.py issues the statements of a farm that has had ten collections a day for 15 years.
