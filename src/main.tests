@@ -134,9 +134,14 @@ fn Model.apply(edit self, event: Event) {
       load_id = post_load(admin(), 1, "{date}").int_at("id")
       for stop in [first, second] {
         sample: Text = "S{@milk.size}"
-        id = post_collection(admin(), load_id, stop.farm, stop.liters, sample).int_at("id")
+        reply = post_collection(admin(), load_id, stop.farm, stop.liters, sample)
+        if @milk.count(it => it.farm == stop.farm and it.day == day and it.liters > 0) == 10 {
+          expect reply.text_at("code") == "too_many_collections"
+          continue
+        }
+
         @milk.push(Milk {
-          id,
+          id: reply.int_at("id"),
           sample,
           load_id,
           farm: stop.farm,
@@ -340,4 +345,10 @@ test "an estimate follows its tests as they're corrected, failed, withdrawn or c
       [:withdraw(0)],
     ],
   )
+}
+
+test "a docket over a farm's daily limit is on no statement, however late it comes" {
+  stop = Stop { farm: 1, liters: 1, tested: none }
+  late: Event = :load(0, stop, stop)
+  compare_with_model([(0, stop, stop); 3], [[], [late], [late, late], []])
 }
