@@ -1,9 +1,10 @@
 import keys { KeyChecks }
 import tasks
-import server/scenarios
+import server/scenarios { TestClient, kill, start }
 import ./scene {
-  accept, admin, close_month, column, lines_of, new_farm, new_load, new_tanker, new_user,
-  post_collection, post_load, send_result, with_cooperative, with_server,
+  accept, admin, answer_of, change_barcode, close_month, close_month_at, column, lines_of, new_farm,
+  new_load, new_tanker, new_user, post_collection, post_load, send_result, usual_price,
+  with_cooperative, with_server,
 }
 
 with scenarios, Keys, KeyChecks = scene.fake_keys()
@@ -118,5 +119,58 @@ test "a farm has ten collections a day at most, whoever records them and however
     close_month("2027-01")
     expect admin().delete("/collections/{recorded[0].int_at("id")}").status() == 204
     _ = new_load("2027-01-10", [(1, "AGAIN")])
+  })
+}
+
+// The driver has recorded collection 1, which is farm 1's, on load 1.
+fn with_docket(sample: Str, scene: fn(TestClient)) {
+  with_cooperative(() => {
+    dara = new_user("dara", :driver)
+    expect post_load(dara, 1, "2026-01-10").int_at("id") == 1
+    expect post_collection(dara, 1, 1, 1000, sample).int_at("id") == 1
+    scene(dara)
+  })
+}
+
+test "a resent docket is refused for every barcode that its collection has had" {
+  with_docket("A1", dara => {
+    expect change_barcode(1, "A2").status() == 200
+    send_result("A2", 4, protein: 3.3)
+    expect answer_of(post_collection(dara, 1, 1, 1000, "A1")) == "docket_withdrawn"
+    close_month_at("2026-01", usual_price)
+    expect lines_of(1, "2026-01") == ["collection 1 tested 383.33"]
+
+    expect change_barcode(1, "A3").status() == 200
+    kill()
+    start([])
+    expect answer_of(post_collection(dara, 1, 1, 1000, "A1")) == "docket_withdrawn"
+    expect answer_of(post_collection(dara, 1, 1, 1000, "A2")) == "docket_withdrawn"
+    expect answer_of(post_collection(dara, 1, 1, 1000, "A3")) == "sample_taken"
+  })
+}
+
+test "a canceled docket can't be resent with any liters, but a manager may record it" {
+  with_docket("B1", dara => {
+    expect admin().delete("/collections/1").status() == 204
+    expect answer_of(post_collection(dara, 1, 1, 900, "B1")) == "docket_withdrawn"
+    expect post_collection(admin(), 1, 1, 900, "B1").status() == 201
+  })
+}
+
+test "a resent docket whose barcode has gone to the right farm is told that it's taken" {
+  with_docket("C1", dara => {
+    expect admin().delete("/collections/1").status() == 204
+    expect post_collection(dara, 1, 2, 1000, "C1").status() == 201
+    expect answer_of(post_collection(dara, 1, 1, 1000, "C1")) == "sample_taken"
+  })
+}
+
+test "a docket that's canceled after its statement can't be resent, except on another load" {
+  with_docket("D1", dara => {
+    close_month_at("2026-01", usual_price)
+    expect admin().delete("/collections/1").status() == 204
+    expect answer_of(post_collection(dara, 1, 1, 1000, "D1")) == "docket_withdrawn"
+    other_load_id = post_load(dara, 1, "2026-01-10").int_at("id")
+    expect post_collection(dara, other_load_id, 1, 1000, "D1").status() == 201
   })
 }

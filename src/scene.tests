@@ -65,13 +65,20 @@ pub fn post_collection(
   driver.post("/loads/{load_id}/collections", body)
 }
 
+// Returns the code of a 409, or else the status.
+pub fn answer_of(reply: Reply) -> Text {
+  if reply.status() == 409 { reply.text_at("code") } else { "{reply.status()}" }
+}
+
+pub fn change_barcode(collection_id: Int, sample: Str) -> Reply {
+  admin().patch("/collections/{collection_id}", json.object().put("sample", sample).finish())
+}
+
 data Report is json.Json { sample: Text, passed: Bool?, fat: Percent?, protein: Percent? }
 
-// A sample that's tested has 3.5% protein.
-pub fn send_result(sample: Str, fat: Percent? = none, passed: Bool? = none) {
-  protein: Percent? = if fat is none { none } else { some(3.5) }
-  body = json.encode(Report { sample, passed, fat, protein })
-  expect admin().post("/results", body).status() == 200
+pub fn send_result(sample: Str, fat: Percent? = none, passed: Bool? = none, protein: Percent = 3.5) {
+  report = Report { sample, passed, fat, protein: if fat is none { none } else { some(protein) } }
+  expect admin().post("/results", json.encode(report)).status() == 200
 }
 
 // Records a load that has 1,000 liters for each farm and sample, and returns its id.
@@ -110,7 +117,14 @@ pub fn await_statements(month: Str) {
 
 // Prices the month, closes it, and waits for its statements.
 pub fn close_month(month: Str, fat_per_kg: Rate = 10) {
-  set_fat_price(month, fat_per_kg)
+  close_month_at(month, Price { protein_per_kg: 0, fat_per_kg, charge_per_liter: 0 })
+}
+
+// At this price, 1,000 liters with 4% fat and 3.3% protein are worth €383.33.
+pub const usual_price = Price { protein_per_kg: 7, fat_per_kg: 4.5, charge_per_liter: 0.04 }
+
+pub fn close_month_at(month: Str, price: Price) {
+  expect admin().put("/months/{month}/price", json.encode(price)).status() == 200
   expect admin().post("/months/{month}/close", "").status() == 202
   await_statements(month)
 }
