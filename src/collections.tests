@@ -1,6 +1,7 @@
 import keys { KeyChecks }
 import tasks
-import server/scenarios { TestClient, kill, start }
+import server/scenarios { TestClient, kill, move_clock, start }
+import server/test_db
 import ./scene {
   accept, admin, answer_of, change_barcode, close_month, close_month_at, column, lines_of, new_farm,
   new_load, new_tanker, new_user, post_collection, post_load, send_result, usual_price,
@@ -172,5 +173,129 @@ test "a docket that's canceled after its statement can't be resent, except on an
     expect answer_of(post_collection(dara, 1, 1, 1000, "D1")) == "docket_withdrawn"
     other_load_id = post_load(dara, 1, "2026-01-10").int_at("id")
     expect post_collection(dara, other_load_id, 1, 1000, "D1").status() == 201
+  })
+}
+
+test "a repeated key gets its first reply, and once it has expired the docket is still refused" {
+  with_cooperative(() => {
+    dara = new_user("dara", :driver).with_header("idempotency-key", "load")
+    load_id = post_load(dara, 1, "2026-01-10").int_at("id")
+    handheld = dara.with_header("idempotency-key", "docket")
+    first = post_collection(handheld, load_id, 1, 1000, "A1")
+    expect change_barcode(1, "A2").status() == 200
+    expect post_collection(handheld, load_id, 1, 1000, "A1").body == first.body
+    move_clock(400 * 24h)
+    expect answer_of(post_collection(handheld, load_id, 1, 1000, "A1")) == "docket_withdrawn"
+    expect column(admin().get("/collections"), "sample") == ["A2"]
+  })
+}
+
+test "a resent docket is told that it's withdrawn, even if its day is full or can't be priced" {
+  is_day_full = each(true, false)
+  with_docket("A1", dara => {
+    expect admin().delete("/collections/1").status() == 204
+    if is_day_full {
+      for at in 0..10 {
+        expect post_collection(dara, 1, 1, 1000, "S{at}").status() == 201
+      }
+    } else {
+      close_month("2026-02")
+    }
+
+    expect answer_of(post_collection(dara, 1, 1, 1000, "A1")) == "docket_withdrawn"
+    expect answer_of(post_collection(dara, 1, 1, 1000, "NEW"))
+      == if is_day_full { "too_many_collections" } else { "before_first_month" }
+  })
+}
+
+// With so few loads, farms and barcodes, a generated history often comes back to the same docket.
+type OneOrTwo = Int where 1 <= it <= 2
+type Barcode = Int where 1 <= it <= 3
+type Which = Int where 0 <= it < 4
+data Paper { load_id: OneOrTwo, farm_id: OneOrTwo, barcode: Barcode }
+
+type Step =
+  | send(Paper, Measured, by_manager: Bool)
+  | resend(Which, Measured, by_manager: Bool)
+  | mend(Which, Barcode?, Measured)
+  | cancel(Which)
+  | close
+
+type Steps = List<Step> where it.size <= 20
+data Held { id: Int, paper: Paper, liters: Int }
+
+// `ever` has each load, farm and barcode that any collection has had.
+data Office { held: List<Held> = [], ever: List<Paper> = [], months_closed: Int = 0 }
+
+fn Office.send(edit self, sender: TestClient, paper: Paper, liters: Int) {
+  reply = post_collection(sender, paper.load_id, paper.farm_id, liters, "S{paper.barcode}")
+  if @held.any(it => it.paper.barcode == paper.barcode) {
+    expect answer_of(reply) == "sample_taken"
+  } else if @ever.has(paper) and sender.name != "admin" {
+    expect answer_of(reply) == "docket_withdrawn"
+  } else {
+    @held.push(Held { id: reply.int_at("id"), paper, liters })
+    @ever.push_unique(paper)
+  }
+}
+
+fn Office.mend(edit self, at: Int, barcode: Barcode?, liters: Int) {
+  Held { id, paper, liters: _ } = copy @held[at]
+  var body = json.object().put("liters", liters)
+  if barcode is some(given) { body = body.put("sample", "S{given}") }
+  reply = admin().patch("/collections/{id}", body.finish())
+  mended = Paper { ..paper, barcode: barcode else paper.barcode }
+  if @held.any(it => it.id != id and it.paper.barcode == mended.barcode) {
+    expect answer_of(reply) == "sample_taken"
+  } else {
+    expect reply.status() == 200
+    @held[at] = Held { id, paper: mended, liters }
+    @ever.push_unique(mended)
+  }
+}
+
+fn Office.take_step(edit self, driver: TestClient, step: Step) {
+  match step {
+    :send(paper, liters, by_manager) =>
+      @send(if by_manager { admin() } else { driver }, paper, liters)
+    :resend(which, liters, by_manager) => if not @ever.is_empty() {
+      @send(if by_manager { admin() } else { driver }, @ever[which % @ever.size], liters)
+    }
+    :mend(which, barcode, liters) => if not @held.is_empty() {
+      @mend(which % @held.size, barcode, liters)
+    }
+    :cancel(which) => if not @held.is_empty() {
+      expect admin().delete("/collections/{@held.remove(which % @held.size).id}").status() == 204
+    }
+    :close => {
+      close_month("{2025 + @months_closed / 12}-{(@months_closed % 12 + 1).zero_pad(2)}")
+      @months_closed += 1
+    }
+  }
+}
+
+test "a driver records each docket once at most, whatever a manager does with it" (
+  first: Paper,
+  steps: Steps,
+) {
+  set_time_limit(10m)
+  with_cooperative(() => {
+    dara = new_user("dara", :driver)
+    for id in 1..=2 {
+      expect post_load(dara, 1, "2025-01-1{id}").int_at("id") == id
+    }
+
+    var office = Office {}
+    office.send(dara, first, 1000)
+    for step in steps { office.take_step(dara, step) }
+    for paper in copy office.ever { office.send(dara, paper, 1000) }
+
+    milk = test_db.rows("""
+      select concat_ws(' ', load_id, farm_id, sample, liters) from collection
+      where liters > 0 order by id
+      """)
+    expect milk.filter_map(row => row[0]) == office.held.map(
+      it => "{it.paper.load_id} {it.paper.farm_id} S{it.paper.barcode} {it.liters}"
+    )
   })
 }

@@ -11,9 +11,9 @@ ADMIN_TOKEN = secrets.token_hex(16)
 PORT = int(os.environ.get("PORT", 8080))
 
 
-def call(method, path, body=None, expect=(200, 201, 202), port=PORT):
+def call(method, path, body=None, expect=(200, 201, 202), port=PORT, token=ADMIN_TOKEN):
     with contextlib.closing(http.client.HTTPConnection("127.0.0.1", port, timeout=60)) as server:
-        headers = {"Authorization": f"Bearer {ADMIN_TOKEN}", "Content-Type": "application/json"}
+        headers = {"Authorization": f"Bearer {token}", "Content-Type": "application/json"}
         server.request(method, path, None if body is None else json.dumps(body), headers)
         reply = server.getresponse()
         text = reply.read()

@@ -1,0 +1,65 @@
+#!/usr/bin/env python3
+"""A driver resends a docket just as a manager cancels it or changes its barcode. A lock stops the
+driver's request partway, at each of several tables that it reads, and the manager's runs meanwhile.
+The docket must never come back."""
+import concurrent.futures
+import contextlib
+import itertools
+import os
+import subprocess
+
+from server import call, psql, running, wait_until
+
+# In a small table any two requests share an index page, so Postgres runs one of them again. That
+# would hide a race that a real cooperative has.
+OTHER_MILK = """
+insert into farm (supplier_number, name) select n, 'Farm' from generate_series(1000, 1999) n;
+insert into load (tanker_id, driver_id, day) select 1, 1, '2025-02-01' from generate_series(1, 10);
+insert into collection (load_id, farm_id, liters, sample)
+  select load.id, farm.id, 1000, load.id || '-' || farm.id from load, farm where day = '2025-02-01';
+analyze
+"""
+
+
+@contextlib.contextmanager
+def locked(table):
+    """Yields a function that says whether a request is waiting for the table."""
+    command = ["psql", os.environ["DATABASE_URL"], "-qAt"]
+    with subprocess.Popen(command, stdin=subprocess.PIPE, stdout=subprocess.PIPE, text=True) as session:
+        def is_true(statements):
+            print(statements, file=session.stdin, flush=True)
+            return session.stdout.readline() == "t\n"
+
+        assert is_true(f"begin; lock table {table}; select true;")
+        yield lambda: is_true(f"select count(*) > 0 from pg_locks where relation = '{table}'::regclass and not granted;")
+
+
+def send(load, sample, expect):
+    docket = {"farm_id": farm, "liters": 1000, "sample": sample}
+    return call("POST", f"/loads/{load}/collections", docket, expect, token=driver)
+
+
+with running(), concurrent.futures.ThreadPoolExecutor() as pool:
+    tanker = call("POST", "/tankers", {"registration": "T1"})["id"]
+    farm = call("POST", "/farms", {"supplier_number": "101", "name": "Farm"})["id"]
+    account = call("POST", "/accounts", {"name": "Dara", "role": "driver"})["id"]
+    driver = call("POST", f"/accounts/{account}/token")["token"]
+    races = []
+    for table, is_canceled in itertools.product(["intake", "month"], [True, False]):
+        load = call("POST", "/loads", {"tanker_id": tanker, "day": "2025-01-10"}, token=driver)["id"]
+        races.append((table, is_canceled, load, send(load, f"A{load}", [201])["id"]))
+    psql(OTHER_MILK)
+
+    for table, is_canceled, load, collection in races:
+        with locked(table) as is_waited_for:
+            resending = pool.submit(send, load, f"A{load}", [409])
+            wait_until(lambda: resending.done() or is_waited_for(), 30, pause=0.01)
+            if is_canceled:
+                call("DELETE", f"/collections/{collection}", expect=[204])
+            else:
+                call("PATCH", f"/collections/{collection}", {"sample": f"B{load}"})
+
+        assert resending.result()["code"] in ("sample_taken", "docket_withdrawn")
+        assert send(load, f"A{load}", [409])["code"] == "docket_withdrawn"
+        samples = [each["sample"] for each in call("GET", f"/loads/{load}/collections")["items"]]
+        assert samples == ([] if is_canceled else [f"B{load}"]), samples
