@@ -13,8 +13,7 @@ SPEC.md doesn't settle these. Each says what the program does until the owner de
 8. **Should a stated estimate move to more recent tests when they come in?** No, so that a late result changes only its own collection. Say that a farm restarts in January, and the month closes before any result. A collection that's never tested then stays on last autumn's figures for good, which is €93 too much for 1,000 liters if fat has gone from 6% to 4%. The alternative is to estimate afresh at each close, which gives more corrections.
 9. **Is ten collections a day enough for any farm?** An eleventh is refused. There has to be some limit, or a flood of dockets could make a statement too large to issue.
 10. **Should one farm whose statement can't be issued hold up the next month for all?** It does. No request is known to cause that. An import by SQL can, with milk from before the first closed month, or with thousands of dockets in a day.
-11. **Should a docket be refused if it's sent again after a manager has canceled it or changed its barcode?** It's taken as new milk and paid, unless it repeats an `Idempotency-Key` within a day. The alternative is to keep old barcodes, and let only a manager use one again.
-12. **Should a manager be able to mend a load's day or tanker?** They can't. They cancel its collections, and record them and its intake again on a new load. Milk that was on a statement then shows as taken back and as new, a release has to be given again, and an estimate that used its test is revised without it.
+11. **Should a manager be able to mend a load's day or tanker?** They can't. They cancel its collections, and record them and its intake again on a new load. Milk that was on a statement then shows as taken back and as new, a release has to be given again, and an estimate that used its test is revised without it.
 
 ## Rules that must always hold
 1. Each of my collections is on exactly one statement. None is missed, and none is paid twice.
@@ -24,6 +23,7 @@ SPEC.md doesn't settle these. Each says what the program does until the owner de
 5. A statement that I've been given never changes, and it adds up.
 6. No other farmer can see my collections or my statements.
 7. Once a manager is told that a token is revoked or replaced, no new work is done for it.
+8. A docket that a driver sends again is never paid twice, and never undoes a manager's mend or cancellation, even if the two come at the same moment.
 
 ## Other rules
 - Days and months go by Irish time. A collection's day is its load's, which can't be in the future.
@@ -38,6 +38,8 @@ SPEC.md doesn't settle these. Each says what the program does until the owner de
 - A lab report replaces the verdict or the contents that it gives, and leaves the other. It may come before its collection.
 - A release counts only while the sample has no verdict. If it then fails, the payment is taken back, and if the lab withdraws that result, the release counts again.
 - A canceled collection is deleted if it has no line on a statement, even if an estimate there names it. Otherwise it's kept with 0 liters, and its payment is taken back.
+- Once a manager has canceled a collection or changed its barcode, a driver's docket with that load, farm and former barcode gets 409 `docket_withdrawn`, and changes nothing. That holds whatever its liters, for every barcode that the collection has had, and for good, even if the day is full or is before the first closed month. While any collection holds the barcode, the answer is `sample_taken`.
+- A manager may still record a withdrawn docket, or give a collection its barcode. A driver may use the barcode for another farm or on another load.
 - The meter report leaves out a load that has no dockets. One that has only some of them counts as disagreeing until the rest come.
 - No two collections have the same barcode, however far apart they are. Barcodes, registrations and supplier numbers are 1 to 40 capital letters, digits and hyphens.
 - Liters are whole, from 1 to 100,000. Fat and protein are from 0.01% to 20%, with two places. Prices are from €0 to €100, with four.

@@ -63,6 +63,8 @@ Every route but `/healthz` takes a bearer token. `ADMIN_TOKEN` is the first mana
 
 A list has up to 200 `items`. Pass its `next` as `?after` for more. A write that's sent again within a day, with the same `Idempotency-Key` header is done once, apart from replacing a token.
 
+A docket that a driver sends again gets 409, with `sample_taken` while a collection holds its barcode, and `docket_withdrawn` once a manager has canceled it or changed its barcode. Barcodes that were given up before the migration `create_withdrawn_docket` can't be known, so such a docket is still taken as new milk. Stop any older copy of the server when you upgrade: it doesn't refuse these dockets, and the database no longer lets it cancel a collection or change a barcode.
+
 A statement's line is a `collection` or a `correction`. Its `amount` is what it adds, and its `valuation` shows how the collection's whole `value` was reached. The `basis` there is `tested` or `estimated` for milk that's paid, and otherwise `awaiting_test`, `awaiting_verdict`, `rejected` or `canceled`.
 
 ## What's proved, and what isn't
@@ -85,11 +87,12 @@ Those proofs stop at the SQL. They take the farm's rows and the amount brought f
 - An estimate is the average of the tests that it names, which are the same farm's and didn't fail.
 - A statement adds up, is for a closed month, comes after the farm's last one, and brings forward what that carried forward.
 - An issued statement is never changed, deleted or added to.
+- A collection can't give up a barcode unless its load, its farm and that barcode are recorded as withdrawn.
 
 The database doesn't check the price formula or which tests an estimate chose, and wouldn't notice a correction or an estimate that's left out. Those rest on the proofs and tests.
 
 **Privacy is checked on every call, and tested.** The four routes that show a farmer collections or statements check the farm of each, and of each of a statement's lines, before they reply. It's proved that they don't skip that check, and that drivers, the creamery and the lab are refused those routes' rows. That doesn't cover signing in, a route that's added later, or a leak through a refusal or a page's `next`. Tests cover those: they call every route as another farmer, and require the same replies, byte for byte, whether or not a neighbor has milk and whatever its results are. Gaps in ids do show how many rows others have (NOTES.md).
 
-**Only tested:** when a month may close, that the job goes on to issue every listed farm, the reports, the daily limit on a farm's collections, that a token stops working when it's revoked, and which roles may use the other routes. The tests compare each statement's lines and totals with a plain model over generated histories, crash the server while it issues statements, race dockets, results and cancellations with a close, and race two real copies of the server. Each of the database's rules above is tried with a write that breaks it.
+**Only tested:** when a month may close, that the job goes on to issue every listed farm, the reports, the daily limit on a farm's collections, that a resent docket is refused, that a token stops working when it's revoked, and which roles may use the other routes. The tests compare each statement's lines and totals with a plain model over generated histories, crash the server while it issues statements, race dockets, results and cancellations with a close, race a resent docket with a mend or a cancellation, and race two real copies of the server. Each of the database's rules above is tried with a write that breaks it.
 
 A close revalues each farm's whole history. With 2,000 farms and three years of milk, which is 1.1 million collections, it took about 5 to 8 minutes on four cores, while the lab's requests took at most 0.15 s (slow/large-cooperative.py). test/long-history.py issues the statements of a farm that has had ten collections a day for 15 years.

@@ -253,6 +253,34 @@ pub fn count_collections(_: Driver, edit tx: Tx, farm_id: Int, day: Date) -> Int
     """))
 }
 
+pub fn is_sample_held(_: Driver, edit tx: Tx, sample: Str) -> Bool {
+  tx.one<Int>("select id from {Collections.rows()} where sample = {sample}") is not none
+}
+
+// Each row is a load, a farm and a barcode that a collection had, until a manager canceled it or
+// changed its barcode.
+pub type WithdrawnDockets {}
+WithdrawnDockets is tables.Shared { name = "withdrawn_docket" }
+
+pub fn editable_withdrawn_dockets(_: Manager) -> Writable<WithdrawnDockets, Everyone> {
+  WithdrawnDockets.rows()
+}
+
+// Whether a driver is sending a docket that has been recorded before. A manager is free to.
+//
+// It looks at the collections too, since their unique index isn't enough. That goes by the latest
+// rows, so it would let in a docket that was withdrawn after this transaction began.
+pub fn is_resent(driver: Driver, edit tx: Tx, load_id: Int, farm_id: Int, sample: Str) -> Bool {
+  if driver.user.role == :manager { return false }
+  row.required(tx.one<Bool>("""
+    select exists (
+      select 1 from (
+        select load_id, farm_id, sample from {Collections.rows()}
+        union all select load_id, farm_id, sample from {WithdrawnDockets.rows()}) docket
+      where docket.load_id = {load_id} and docket.farm_id = {farm_id} and docket.sample = {sample})
+    """))
+}
+
 // ## Lab results
 
 pub type Results {}

@@ -38,10 +38,19 @@ const most_in_a_day = 10
 data NewDocket is Json { farm_id: Int, liters: Measured, sample: Code }
 
 // It may come after the load's intake or its sample's result, as from a handheld that had no
-// signal. A barcode is only taken once, so a docket that's sent twice isn't paid twice.
+// signal. A driver can only record it once, so sending it again neither pays it twice nor undoes
+// what a manager has done with it.
 fn record(driver: Driver, edit tx: Tx, load_id: Int, new: NewDocket) -> Created<Docket> {
   load = loads.find(driver.user, edit tx, load_id)
   farms.check_exists(edit tx, driver.user, new.farm_id)
+  if access.is_resent(driver, edit tx, load.id, new.farm_id, new.sample) {
+    if access.is_sample_held(driver, edit tx, new.sample) { fail sample_taken() }
+    fail error.conflict(
+      "A manager has canceled that docket or changed its barcode.",
+      code: "docket_withdrawn",
+    )
+  }
+
   months.check_can_be_priced(edit tx, load.day)
   docket = tx.execute_one<Docket>("""
     insert into {access.editable_collections(driver)} (load_id, farm_id, liters, sample)
@@ -72,6 +81,7 @@ fn amend(manager: Manager, edit tx: Tx, id: Int, amendment: Amendment) -> Docket
 
   holder = tx.one<Int>("select id from {dockets} where sample = {amendment.sample}")
   if holder is some(other) and other != id { fail sample_taken() }
+  if amendment.sample is not none and holder is none { withdraw(manager, edit tx, id) }
   row.required(tx.execute_one<Docket>("""
     update {dockets}
     set liters = coalesce({amendment.liters}, liters), sample = coalesce({amendment.sample}, sample)
@@ -81,8 +91,9 @@ fn amend(manager: Manager, edit tx: Tx, id: Int, amendment: Amendment) -> Docket
 
 // For a docket that shouldn't exist, as when it has the wrong farm or load. One that's on a
 // statement is kept, with no milk, so that the next statement takes back what was paid. Either way,
-// its barcode is free to be recorded again.
+// its barcode is free for another farm or load.
 fn cancel(manager: Manager, edit tx: Tx, id: Int) {
+  withdraw(manager, edit tx, id)
   dockets = access.amendable_collections(manager)
   lines = access.visible_lines(manager.user)
   if tx.one<Int>("select statement_id from {lines} where collection_id = {id} limit 1") is none {
@@ -90,6 +101,17 @@ fn cancel(manager: Manager, edit tx: Tx, id: Int) {
   } else {
     tx.must_change("update {dockets} set liters = 0, sample = null where id = {id}")
   }
+}
+
+// Remembers the barcode that a collection is about to give up, if it has one.
+fn withdraw(manager: Manager, edit tx: Tx, id: Int) {
+  tx.execute("""
+    insert into {access.editable_withdrawn_dockets(manager)} (load_id, farm_id, sample)
+    select collection.load_id, collection.farm_id, collection.sample
+    from {access.amendable_collections(manager)}
+    where collection.id = {id} and collection.sample is not null
+    on conflict do nothing
+    """)
 }
 
 fn sample_taken() -> error.Error {

@@ -352,5 +352,34 @@ pub Migrations is db.Schema {
           check (id <> 1 or token_hash is null)
         """,
     ).ignorable(),
+    db.step(
+      "create_withdrawn_docket",
+      """
+        create table withdrawn_docket (
+          load_id bigint not null references load,
+          farm_id bigint not null references farm,
+          sample text not null,
+          primary key (load_id, farm_id, sample))
+        """,
+    ),
+    // So no route can free a barcode in a way that lets its docket come back.
+    db_rules.on_update(
+      "changed_barcode_is_withdrawn",
+      "collection",
+      """
+        old.sample is null or old.sample is not distinct from new.sample or exists (
+          select 1 from withdrawn_docket
+          where load_id = old.load_id and farm_id = old.farm_id and sample = old.sample)
+        """,
+    ),
+    db_rules.on_delete(
+      "deleted_docket_is_withdrawn",
+      "collection",
+      """
+        old.sample is null or exists (
+          select 1 from withdrawn_docket
+          where load_id = old.load_id and farm_id = old.farm_id and sample = old.sample)
+        """,
+    ),
   ]
 }

@@ -229,6 +229,21 @@ test "the database refuses any other way into or out of a closed month" {
   })
 }
 
+test "the database refuses to free a barcode unless its docket is remembered" {
+  freeing: Sql = each(
+    "update collection set sample = 'S2'",
+    "update collection set liters = 0, sample = null",
+    "delete from collection",
+  )
+  with_cooperative(() => {
+    _ = new_load("2027-01-10", [(1, "S1")])
+    _ = new_load("2027-01-11", [])
+    others: Sql = "insert into withdrawn_docket values (2, 1, 'S1'), (1, 2, 'S1'), (1, 1, 'S2')"
+    expect outcome_of([others, freeing]).contains("_is_withdrawn")
+    expect outcome_of(["insert into withdrawn_docket values (1, 1, 'S1')", freeing]) == "saved"
+  })
+}
+
 // A statement for farm 1 that only passes on a debt.
 fn outcome_of_bringing(debt: Int, month: Str, id: Int = 9) -> Text {
   outcome_of([
@@ -322,6 +337,29 @@ test "a token that an earlier release gave the admin's account ends" {
       expect scene.admin().get("/accounts").status() == 200
       expect outcome_of(["update account set token_hash = 'x' where id = 1"])
         .contains("admin_has_no_stored_token")
+    },
+  )
+}
+
+const steps_in_the_third_release = 36
+
+test "a docket that an earlier release recorded can't be resent once it's mended" {
+  test_db.run(
+    main.main,
+    Migrations.steps[..steps_in_the_third_release],
+    inserts: [
+      """
+        insert into account (name, role, token_hash) values ('dara', 'driver', sha256('dara'));
+        insert into farm values (1, '101', 'Farm');
+        insert into tanker values (1, 'T1');
+        insert into load values (1, 1, 2, '2027-01-10');
+        insert into collection (load_id, farm_id, liters, sample) values (1, 1, 1000, 'A1')
+        """,
+    ],
+    () => {
+      expect scene.change_barcode(1, "A2").status() == 200
+      resent = scene.post_collection(scene.with_token("dara", "dara"), 1, 1, 1000, "A1")
+      expect scene.answer_of(resent) == "docket_withdrawn"
     },
   )
 }

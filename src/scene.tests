@@ -76,7 +76,12 @@ pub fn change_barcode(collection_id: Int, sample: Str) -> Reply {
 
 data Report is json.Json { sample: Text, passed: Bool?, fat: Percent?, protein: Percent? }
 
-pub fn send_result(sample: Str, fat: Percent? = none, passed: Bool? = none, protein: Percent = 3.5) {
+pub fn send_result(
+  sample: Str,
+  fat: Percent? = none,
+  passed: Bool? = none,
+  protein: Percent = 3.5,
+) {
   report = Report { sample, passed, fat, protein: if fat is none { none } else { some(protein) } }
   expect admin().post("/results", json.encode(report)).status() == 200
 }

@@ -10,13 +10,11 @@ import subprocess
 
 from server import call, psql, running, wait_until
 
-# In a small table any two requests share an index page, so Postgres runs one of them again. That
-# would hide a race that a real cooperative has.
+# If two requests share an index page, Postgres runs one of them again, which would hide the race.
+# So the farm has a long history, whose barcodes come between the resent ones and the mended ones.
 OTHER_MILK = """
-insert into farm (supplier_number, name) select n, 'Farm' from generate_series(1000, 1999) n;
-insert into load (tanker_id, driver_id, day) select 1, 1, '2025-02-01' from generate_series(1, 10);
-insert into collection (load_id, farm_id, liters, sample)
-  select load.id, farm.id, 1000, load.id || '-' || farm.id from load, farm where day = '2025-02-01';
+insert into load (tanker_id, driver_id, day) select 1, 1, '2025-01-01'::date - n from generate_series(1, 5000) n;
+insert into collection (load_id, farm_id, liters, sample) select id, 1, 1000, 'M' || id from load where driver_id = 1;
 analyze
 """
 
@@ -57,9 +55,9 @@ with running(), concurrent.futures.ThreadPoolExecutor() as pool:
             if is_canceled:
                 call("DELETE", f"/collections/{collection}", expect=[204])
             else:
-                call("PATCH", f"/collections/{collection}", {"sample": f"B{load}"})
+                call("PATCH", f"/collections/{collection}", {"sample": f"Z{load}"})
 
         assert resending.result()["code"] in ("sample_taken", "docket_withdrawn")
         assert send(load, f"A{load}", [409])["code"] == "docket_withdrawn"
         samples = [each["sample"] for each in call("GET", f"/loads/{load}/collections")["items"]]
-        assert samples == ([] if is_canceled else [f"B{load}"]), samples
+        assert samples == ([] if is_canceled else [f"Z{load}"]), samples
