@@ -69,6 +69,19 @@ pub spec fn tests_to_use(tests: [Test], day: Date, used_before: [Int]) -> [Test]
   }
 }
 
+// If the farm has a real test from the 30 days that end on `untested`'s day, these are all such.
+pub spec fn are_recent_if_possible(ids: [Int], untested: Collection, history: [Collection]) -> Bool {
+  if not history.any(source => has_recent_test(source, untested)) { return true }
+  every id in ids {
+    any source in history { source.id == id and has_recent_test(source, untested) }
+  }
+}
+
+pub spec fn has_recent_test(source: Collection, untested: Collection) -> Bool {
+  has_real_test(source, untested.farm_id)
+    and 0 <= time.epoch_day(untested.day) - time.epoch_day(source.day) < 30
+}
+
 pub spec fn age(used: Test, day: Date) -> Int { time.epoch_day(day) - time.epoch_day(used.day) }
 spec fn distance(used: Test, day: Date) -> Int { max(age(used, day), -age(used, day)) }
 

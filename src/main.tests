@@ -70,9 +70,9 @@ fn Model.tests_for(self, milk: Milk) -> List<Milk> {
   own = @milk.filter(
     it => it.farm == milk.farm and it.tested is not none and it.passed != some(false)
   )
-  kept = own.filter(it => milk.told is some(told) and told.averaged.has(it.id))
-  if not kept.is_empty() { return kept }
   recent = own.filter(it => milk.day - 29 <= it.day <= milk.day)
+  kept = recent.filter(it => milk.told is some(told) and told.averaged.has(it.id))
+  if not kept.is_empty() { return kept }
   if not recent.is_empty() { return recent }
   own.filter(it => own.all(other => (it.day - milk.day).abs() <= (other.day - milk.day).abs()))
 }
@@ -343,6 +343,27 @@ test "an estimate follows its tests as they're corrected, failed, withdrawn or c
       [:test(0, rich), :test(2, thin)],
       [second_is_lost],
       [:withdraw(0)],
+    ],
+  )
+}
+
+test "a stand-in follows the nearest test, and a recent one, as each comes and goes" {
+  untested = Stop { farm: 1, liters: 1000, tested: none }
+  other = Stop { ..untested, farm: 2 }
+  (thin, rich) = (Tested { fat: 401, protein: 330 }, Tested { fat: 450, protein: 361 })
+  recent_is_lost: Event = each(:verdict(0, false), :withdraw(0), :cancel(0))
+  compare_with_model(
+    [],
+    [
+      [
+        :load(3, untested, other),
+        :load(5, untested, other),
+        :load(6, untested, other),
+        :load(20, Stop { ..untested, tested: rich }, other),
+      ],
+      [:test(4, thin)],
+      [:test(0, rich)],
+      [recent_is_lost],
     ],
   )
 }

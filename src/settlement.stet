@@ -7,6 +7,7 @@
 import json { Json }
 import sql { Row }
 import time { Date, YearMonth }
+import ./estimates
 import ./history { History }
 import ./milk { Collection, has_distinct_ids }
 import ./pricing { Euros, Price }
@@ -200,6 +201,28 @@ pub proof fn no_change_means_no_lines(before: Ledger, after: Ledger, last_day: D
   }
 
   prove after.with_news(after.history.collections, last_day).is_empty()
+}
+
+// After a close, no estimate rests on a test that isn't recent if the farm has a recent one. That
+// goes for the statement's lines, and for each earlier line that it leaves as it was.
+pub proof fn a_close_leaves_no_stale_estimate(ledger: Ledger, last_day: Date, due: Collection) {
+  spec collections = ledger.history.collections
+
+  require has_distinct_ids(collections) and collections.has(due) and due.day <= last_day
+
+  // `lines_through` makes this call itself, so this only leaves out a run that panics.
+  require ledger.value_now(due) returns _
+
+  spec lines = ledger.lines_through(last_day)
+  claim every line in lines {
+    if line.collection_id == due.id {
+      estimates.are_recent_if_possible(line.valuation.estimated_from, due, collections)
+    }
+  }
+
+  claim lines.any(line => line.collection_id == due.id)
+    or (ledger.stated.get(due.id) is some(earlier)
+      and estimates.are_recent_if_possible(earlier.estimated_from, due, collections))
 }
 
 // If corrections take back more than a month earns, nothing is paid, and the rest is carried to the

@@ -96,6 +96,9 @@ pub fn value_of(
     }
   }
 
+  // Whatever it used before, it never rests on an old or a later test if there's a recent one.
+  claim estimates.are_recent_if_possible(result.estimated_from, collection, history)
+
   liters = collection.liters
   if reason_to_withhold(collection) is some(basis) { return Valuation { liters, basis, price } }
   if collection.tested_contents() is some(contents) {
@@ -187,6 +190,19 @@ pub proof fn other_results_leave_an_estimate_alone(
 
   estimates.only_the_kept_tests_matter(collection, history, used_before)
   estimates.only_the_kept_tests_matter(collection, later_history, used_before)
+}
+
+// An estimate that has no recent test left is only a stand-in, and is chosen as a new one is.
+pub proof fn a_stand_in_is_chosen_afresh(
+  collection: Collection,
+  history: [Collection],
+  price: Price,
+  used_before: [Int],
+) {
+  require not history.any(
+    each => used_before.has(each.id) and estimates.has_recent_test(each, collection)
+  )
+  claim value_of(collection, history, price, used_before) == value_of(collection, history, price, [])
 }
 
 pub proof fn only_the_chosen_tests_matter(
