@@ -10,10 +10,9 @@ SPEC.md doesn't settle these. Each says what the program does until the owner de
 5. **What's the price formula?** The usual Irish A + B − C: euros for each kg of protein and of fat, less a charge for each liter, at 1.03 kg a liter. There's no VAT, levy or bonus.
 6. **When does a meter "keep disagreeing"?** When at least 3 of the tanker's last 10 measured loads differ from the creamery's figure by over 0.5%. A manager can ask with other numbers.
 7. **May a farmer learn how busy the cooperative is?** Yes. Ids count up across all farms, so the gaps in a farmer's own show how many collections and statements the others have. A farmer also sees that a load with their milk on it was rejected, but not whose sample failed.
-8. **Should a stated estimate move to more recent tests when they come in?** No, so that a late result changes only its own collection. Say that a farm restarts in January, and the month closes before any result. A collection that's never tested then stays on last autumn's figures for good, which is €93 too much for 1,000 liters if fat has gone from 6% to 4%. The alternative is to estimate afresh at each close, which gives more corrections.
-9. **Is ten collections a day enough for any farm?** An eleventh is refused. There has to be some limit, or a flood of dockets could make a statement too large to issue.
-10. **Should one farm whose statement can't be issued hold up the next month for all?** It does. No request is known to cause that. An import by SQL can, with milk from before the first closed month, or with thousands of dockets in a day.
-11. **Should a manager be able to mend a load's day or tanker?** They can't. They cancel its collections, and record them and its intake again on a new load. Milk that was on a statement then shows as taken back and as new, a release has to be given again, and an estimate that used its test is revised without it.
+8. **Is ten collections a day enough for any farm?** An eleventh is refused. There has to be some limit, or a flood of dockets could make a statement too large to issue.
+9. **Should one farm whose statement can't be issued hold up the next month for all?** It does. No request is known to cause that. An import by SQL can, with milk from before the first closed month, or with thousands of dockets in a day.
+10. **Should a manager be able to mend a load's day or tanker?** They can't. They cancel its collections, and record them and its intake again on a new load. Milk that was on a statement then shows as taken back and as new, a release has to be given again, and an estimate that used its test is revised without it.
 
 ## Rules that must always hold
 1. Each of my collections is on exactly one statement. None is missed, and none is paid twice.
@@ -24,6 +23,7 @@ SPEC.md doesn't settle these. Each says what the program does until the owner de
 6. No other farmer can see my collections or my statements.
 7. Once a manager is told that a token is revoked or replaced, no new work is done for it.
 8. A docket that a driver sends again is never paid twice, and never undoes a manager's mend or cancellation, even if the two come at the same moment.
+9. After a close, no estimate rests on a test that isn't recent if the farm had a recent one that it could use.
 
 ## Other rules
 - Days and months go by Irish time. A collection's day is its load's, which can't be in the future.
@@ -33,7 +33,8 @@ SPEC.md doesn't settle these. Each says what the program does until the owner de
 - A collection that's recorded after its month's statement goes on the next. One from before the first closed month is refused.
 - A farm with no new lines gets no statement that month.
 - If corrections take back more than a month earns, the payment is €0, and the rest comes off later statements. Nobody is billed.
-- An estimate that's on a statement keeps the same tests, so a result for one collection doesn't change the estimate for another. It's only revised if one of those tests is corrected, fails or is withdrawn, or its collection is canceled or given another barcode.
+- An estimate that's on a statement keeps those of its tests that are recent and still stand. While it has one, no other collection's result changes it. It follows a correction to one of them, and loses one that fails or is withdrawn, or whose collection is canceled. If that collection is given another barcode, it follows that barcode's result.
+- Any other estimate is only a stand-in, and is chosen afresh at each close, as a new one is. If that changes its tests or its value, the next statement has one correction for the difference, even of €0. Otherwise it has no line.
 - A result that confirms an estimate shows as a correction of €0.
 - A lab report replaces the verdict or the contents that it gives, and leaves the other. It may come before its collection.
 - A release counts only while the sample has no verdict. If it then fails, the payment is taken back, and if the lab withdraws that result, the release counts again.

@@ -73,7 +73,8 @@ A statement's line is a `collection` or a `correction`. Its `amount` is what it 
 - It has one correction for each stated collection whose value, liters, basis, contents or averaged tests have changed, even if only by a new price for its month, and no others. Once its lines are saved, there are no more until a fact changes or more milk is due.
 - Each line adds only the difference between its collection's value now and what it was last given, at the price of the month that the milk was collected in.
 - An estimate is the average, to the nearest hundredth, of just the tests that its `estimated_from` names. Those are the same farm's real tests, and none of them failed. Untested milk that's due payment has an estimate whenever the farm has such a test.
-- An estimate keeps those of its last line's tests that still stand. If none do, it uses those of the 30 days that end on the collection's day, or else the nearest day's. While its tests stay as they were, no other collection's result changes it.
+- An estimate keeps those of its last line's tests that still stand and are recent, which means from the 30 days that end on the collection's day. While it has one, and those stay as they were, no other collection's result changes it. With none, it's chosen as a new one is: from the farm's recent tests, or else the nearest day's.
+- After a close, no estimate rests on a test that isn't recent if the farm has a recent one that didn't fail. That includes an estimate on an earlier statement that gets no new line.
 - A collection whose own sample passed has the same value whether or not its load is rejected, and is paid on its own test if it has one.
 - Milk is shown as `rejected` only if its load was rejected and its own sample failed.
 - A paid value is the price formula's, to the nearest cent. It's never negative, and richer milk is never worth less.

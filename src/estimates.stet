@@ -11,8 +11,9 @@ pub data Test { collection_id: Int, day: Date, contents: Contents }
 pub data Estimate { contents: Contents, tests: List<Test> }
 
 // `history` may be in any order. `used_before` has the collections whose tests made this one's last
-// estimate. Those are kept, so that another collection's late result doesn't change what this one
-// has been paid. Returns none if the farm has no real test.
+// estimate. The recent ones are kept, so that another collection's late result doesn't change what
+// this one has been paid. If there are none, that was only a stand-in, and the choice is made
+// afresh. Returns none if the farm has no real test.
 pub fn estimate(untested: Collection, history: [Collection], used_before: [Int]) -> Estimate? {
   claim (result is not none) == history.any(other => has_real_test(other, untested.farm_id))
   claim if result is some(made) {
@@ -57,20 +58,24 @@ spec fn own_test(source: Collection, farm_id: Int) -> Test? {
   Test { collection_id: source.id, day: source.day, contents }
 }
 
-// Those that were used before, or else those of the 30 days that end on `day`, or else those that
-// no other is nearer than.
+// The recent ones that were used before, or else all the recent ones, or else those that no other
+// is nearer than.
 pub spec fn tests_to_use(tests: [Test], day: Date, used_before: [Int]) -> [Test] {
-  if tests.any(each => used_before.has(each.collection_id)) {
-    tests.filter(each => used_before.has(each.collection_id))
-  } else if tests.any(each => 0 <= age(each, day) <= 29) {
-    tests.filter(each => 0 <= age(each, day) <= 29)
+  if tests.any(each => is_kept(each, day, used_before)) {
+    tests.filter(each => is_kept(each, day, used_before))
+  } else if tests.any(each => is_recent(each, day)) {
+    tests.filter(each => is_recent(each, day))
   } else {
     tests.filter(each => is_nearest(each, day, tests))
   }
 }
 
 // If the farm has a real test from the 30 days that end on `untested`'s day, these are all such.
-pub spec fn are_recent_if_possible(ids: [Int], untested: Collection, history: [Collection]) -> Bool {
+pub spec fn are_recent_if_possible(
+  ids: [Int],
+  untested: Collection,
+  history: [Collection],
+) -> Bool {
   if not history.any(source => has_recent_test(source, untested)) { return true }
   every id in ids {
     any source in history { source.id == id and has_recent_test(source, untested) }
@@ -82,7 +87,12 @@ pub spec fn has_recent_test(source: Collection, untested: Collection) -> Bool {
     and 0 <= time.epoch_day(untested.day) - time.epoch_day(source.day) < 30
 }
 
-pub spec fn age(used: Test, day: Date) -> Int { time.epoch_day(day) - time.epoch_day(used.day) }
+pub spec fn is_kept(used: Test, day: Date, used_before: [Int]) -> Bool {
+  is_recent(used, day) and used_before.has(used.collection_id)
+}
+
+pub spec fn is_recent(used: Test, day: Date) -> Bool { 0 <= age(used, day) <= 29 }
+spec fn age(used: Test, day: Date) -> Int { time.epoch_day(day) - time.epoch_day(used.day) }
 spec fn distance(used: Test, day: Date) -> Int { max(age(used, day), -age(used, day)) }
 
 pub spec fn is_nearest(used: Test, day: Date, tests: [Test]) -> Bool {
@@ -112,14 +122,20 @@ fn choose(tests: [Test], day: Date, used_before: [Int]) -> List<Test> {
   claim not result.is_empty() and every chosen in result { tests.has(chosen) }
   claim result == tests_to_use(tests, day, used_before)
 
-  kept = tests.filter(each => used_before.has(each.collection_id))
+  recent = recent_tests(tests, day)
+  kept = recent.filter(each => used_before.has(each.collection_id))
+  proof kept_tests_are_recent(tests, day, used_before)
   if not kept.is_empty() { return kept }
-
-  recent = tests.filter(each => 0 <= time.days_between(each.day, day) < recent_days)
   if not recent.is_empty() { return recent }
 
   nearest = tests.min_by(each => days_apart(each.day, day)) else panic("there's a test")
   tests.filter(each => days_apart(each.day, day) == days_apart(nearest.day, day))
+}
+
+fn recent_tests(tests: [Test], day: Date) -> List<Test> {
+  claim result == tests.filter(each => is_recent(each, day))
+
+  tests.filter(each => 0 <= time.days_between(each.day, day) < recent_days)
 }
 
 fn days_apart(a: Date, b: Date) -> Int { time.days_between(a, b).abs() }

@@ -44,3 +44,10 @@ test "an estimate keeps its tests when another result comes, but follows a corre
   expect fat_from([sampled(1, -4, 4), sampled(2, -2, 5)], used_before: [1]) == some(4)
   expect fat_from([sampled(1, -4, 4.4), sampled(2, -2, 5)], used_before: [1]) == some(4.4)
 }
+
+test "an estimate keeps only its recent tests, and is otherwise chosen afresh" {
+  history = [sampled(1, -30, 6), sampled(2, -29, 5), sampled(3, 0, 4), sampled(4, 1, 3)]
+  expect fat_from(history, used_before: [1, 2, 4]) == some(5)
+  expect fat_from(history, used_before: [each(1, 4)]) == some(4.5)
+  expect fat_from([sampled(1, -40, 6), sampled(2, 40, 4)], used_before: [1]) == some(5)
+}

@@ -10,15 +10,10 @@ pub type History {
   pub readonly farm_id: Int,
   pub readonly collections: List<Collection>,
   tested: List<Collection>,
-  test_days: Map<Int, Int>,  // by the collection's id
 }
   claim every each in @collections { each.farm_id == @farm_id }
   claim @tested == @collections.filter(each => has_real_test(each, @farm_id))
   claim is_in_order(@tested)
-  claim every each in @tested { @test_days.get(each.id) == some(day_of(each)) }
-  claim every id, _ in @test_days {
-    any each in @tested { each.id == id }
-  }
 
 spec fn is_in_order(collections: [Collection]) -> Bool {
   every later in 0..collections.size {
@@ -26,7 +21,7 @@ spec fn is_in_order(collections: [Collection]) -> Bool {
   }
 }
 
-// `collections` have to be in the order of their days, and each needs its own id.
+// `collections` have to be in the order of their days.
 pub fn History.new(farm_id: Int, take collections: List<Collection>) -> History {
   require collections.all(each => each.farm_id == farm_id)
   require collections.is_sorted_by(day_of)
@@ -34,26 +29,28 @@ pub fn History.new(farm_id: Int, take collections: List<Collection>) -> History 
 
   tested =
     collections.filter(each => each.tested_contents() is not none and each.passed != some(false))
-  test_days = Map.of(tested, each => (each.id, day_of(each)))
-  if test_days.size != tested.size { panic("each collection has its own id") }
-  History { farm_id, collections, tested, test_days }
+  History { farm_id, collections, tested }
 }
 
-// Returns the few collections that matter to an estimate for `untested`.
-pub fn History.near(self, untested: Collection, used_before: [Int]) -> [Collection] {
+// Returns the few collections that matter to an estimate for `untested`, whatever it used before.
+pub fn History.near(self, untested: Collection) -> [Collection] {
   require untested.farm_id == @farm_id
-  claim tests_to_use(own_tests(@farm_id, result), untested.day, used_before)
-    == tests_to_use(own_tests(@farm_id, @collections), untested.day, used_before)
 
-  (first, last) = @days_needed(untested, used_before)
+  spec tests = own_tests(@farm_id, @collections)
+  claim every used_before: [Int] {
+    tests_to_use(own_tests(@farm_id, result), untested.day, used_before)
+      == tests_to_use(tests, untested.day, used_before)
+  }
+
+  (first, last) = @days_needed(untested)
   proof picking_by_day_commutes(@farm_id, @collections, first, last)
-  proof other_days_dont_matter(
-    own_tests(@farm_id, @collections),
-    untested.day,
-    used_before,
-    first,
-    last,
-  )
+  prove every used_before: [Int] {
+    tests_to_use(between(tests, first, last), untested.day, used_before)
+      == tests_to_use(tests, untested.day, used_before)
+  } by {
+    other_days_dont_matter(tests, untested.day, used_before, first, last)
+  }
+
   @tested_between(first, last)
 }
 
@@ -66,25 +63,16 @@ fn History.tested_between(self, first: Int, last: Int) -> [Collection] {
   @tested[start..end]
 }
 
-// They span the tests that were used before, or else the recent days and a test on either side.
-fn History.days_needed(self, untested: Collection, used_before: [Int]) -> (Int, Int) {
+// They span the recent days, and a test on either side.
+fn History.days_needed(self, untested: Collection) -> (Int, Int) {
   spec tests = own_tests(@farm_id, @collections)
-  claim every used in tests_to_use(tests, untested.day, used_before) {
-    result.0 <= time.epoch_day(used.day) <= result.1
+  claim every used in tests {
+    if estimates.is_recent(used, untested.day) or estimates.is_nearest(used, untested.day, tests) {
+      result.0 <= time.epoch_day(used.day) <= result.1
+    }
   }
 
   proof each_test_is_a_collection(@farm_id, @collections)
-  kept = used_before.filter_map(id => @test_days.get(id))
-
-  prove kept.is_empty() != tests.any(each => used_before.has(each.collection_id))
-  if kept.min() is some(first) and kept.max() is some(last) {
-    prove every used in tests {
-      if used_before.has(used.collection_id) { first <= time.epoch_day(used.day) <= last }
-    }
-
-    return (first, last)
-  }
-
   day = day_of(untested)
   next = @tested.partition_point(each => day_of(each) <= day)
   before = if next > 0 { day_of(@tested[next - 1]) } else { day }

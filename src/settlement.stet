@@ -148,7 +148,7 @@ fn Ledger.value_now(self, collection: Collection) -> Valuation {
     []
   }
 
-  nearby = @history.near(collection, used_before)
+  nearby = @history.near(collection)
   proof valuation.only_the_chosen_tests_matter(
     collection, nearby, @history.collections, price, used_before,
   )
@@ -210,8 +210,8 @@ pub proof fn a_close_leaves_no_stale_estimate(ledger: Ledger, last_day: Date, du
 
   require has_distinct_ids(collections) and collections.has(due) and due.day <= last_day
 
-  // `lines_through` makes this call itself, so this only leaves out a run that panics.
-  require ledger.value_now(due) returns _
+  // `lines_through` calls `value_now` itself, so this only leaves out a run that panics.
+  require ledger.lines_through(last_day) returns _ and ledger.value_now(due) returns _
 
   spec lines = ledger.lines_through(last_day)
   claim every line in lines {
@@ -223,6 +223,11 @@ pub proof fn a_close_leaves_no_stale_estimate(ledger: Ledger, last_day: Date, du
   claim lines.any(line => line.collection_id == due.id)
     or (ledger.stated.get(due.id) is some(earlier)
       and estimates.are_recent_if_possible(earlier.estimated_from, due, collections))
+
+  if not lines.any(line => line.collection_id == due.id) {
+    prove not lines.map(line => line.collection_id).has(due.id)
+    prove not ledger.has_news(due)
+  }
 }
 
 // If corrections take back more than a month earns, nothing is paid, and the rest is carried to the

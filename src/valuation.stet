@@ -172,7 +172,8 @@ pub proof fn valuing_again_changes_nothing(
   estimates.the_choice_is_settled(collection, history, used_before)
 }
 
-// While a stated estimate's own tests stand, it's the same whatever becomes of other collections.
+// While a stated estimate has recent tests that stand, it's the same whatever becomes of other
+// collections.
 pub proof fn other_results_leave_an_estimate_alone(
   collection: Collection,
   history: [Collection],
@@ -180,11 +181,14 @@ pub proof fn other_results_leave_an_estimate_alone(
   price: Price,
   used_before: [Int],
 ) {
-  require history.any(
-    each => used_before.has(each.id) and estimates.has_real_test(each, collection.farm_id)
+  spec kept =
+    history.filter(each => used_before.has(each.id) and estimates.has_recent_test(each, collection))
+
+  require not kept.is_empty()
+  require kept == later_history.filter(
+    each => used_before.has(each.id) and estimates.has_recent_test(each, collection)
   )
-  require history.filter(each => used_before.has(each.id))
-    == later_history.filter(each => used_before.has(each.id))
+
   claim value_of(collection, history, price, used_before)
     == value_of(collection, later_history, price, used_before)
 
@@ -202,7 +206,8 @@ pub proof fn a_stand_in_is_chosen_afresh(
   require not history.any(
     each => used_before.has(each.id) and estimates.has_recent_test(each, collection)
   )
-  claim value_of(collection, history, price, used_before) == value_of(collection, history, price, [])
+  claim value_of(collection, history, price, used_before)
+    == value_of(collection, history, price, [])
 }
 
 pub proof fn only_the_chosen_tests_matter(

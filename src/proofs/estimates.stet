@@ -36,6 +36,17 @@ pub proof fn chosen_in_order(tests: [Test], day: Date, used_before: [Int]) {
   if not tests.is_empty() { one_is_nearest(tests, day) }
 }
 
+proof fn kept_tests_are_recent(tests: [Test], day: Date, used_before: [Int]) {
+  claim tests.filter(each => is_kept(each, day, used_before))
+    == tests
+      .filter(each => is_recent(each, day))
+      .filter(each => used_before.has(each.collection_id))
+
+  if not tests.is_empty() {
+    kept_tests_are_recent(tests[..tests.size - 1], day, used_before)
+  }
+}
+
 proof fn one_is_nearest(tests: [Test], day: Date) {
   require not tests.is_empty()
   claim any each in tests { is_nearest(each, day, tests) }
@@ -50,21 +61,22 @@ pub proof fn only_the_kept_tests_matter(
   history: [Collection],
   used_before: [Int],
 ) {
-  spec kept = history.filter(each => used_before.has(each.id))
+  spec kept = history.filter(each => used_before.has(each.id) and has_recent_test(each, untested))
 
-  require kept.any(each => has_real_test(each, untested.farm_id))
+  require not kept.is_empty()
 
   spec tests = own_tests(untested.farm_id, history)
   claim tests_to_use(tests, untested.day, used_before) == own_tests(untested.farm_id, kept)
 
-  picking_by_id_commutes(untested.farm_id, history, used_before)
+  picking_by_id_commutes(untested, history, used_before)
 }
 
-proof fn picking_by_id_commutes(farm_id: Int, history: [Collection], ids: [Int]) {
-  claim own_tests(farm_id, history).filter(each => ids.has(each.collection_id))
-    == own_tests(farm_id, history.filter(each => ids.has(each.id)))
+proof fn picking_by_id_commutes(untested: Collection, history: [Collection], ids: [Int]) {
+  spec kept = history.filter(each => ids.has(each.id) and has_recent_test(each, untested))
+  claim own_tests(untested.farm_id, history).filter(each => is_kept(each, untested.day, ids))
+    == own_tests(untested.farm_id, kept)
 
   if not history.is_empty() {
-    picking_by_id_commutes(farm_id, history[..history.size - 1], ids)
+    picking_by_id_commutes(untested, history[..history.size - 1], ids)
   }
 }

@@ -45,17 +45,24 @@ proof fn other_days_dont_matter(
   first: Int,
   last: Int,
 ) {
-  require every used in tests_to_use(tests, day, used_before) {
-    first <= time.epoch_day(used.day) <= last
+  require every used in tests {
+    if estimates.is_recent(used, day) or estimates.is_nearest(used, day, tests) {
+      first <= time.epoch_day(used.day) <= last
+    }
   }
 
   spec fewer = between(tests, first, last)
   claim tests_to_use(fewer, day, used_before) == tests_to_use(tests, day, used_before)
 
-  if tests.any(each => used_before.has(each.collection_id)) {
-    a_filter_keeps_to_its_days(tests, first, last, each => used_before.has(each.collection_id))
-  } else if tests.any(each => 0 <= estimates.age(each, day) <= 29) {
-    a_filter_keeps_to_its_days(tests, first, last, each => 0 <= estimates.age(each, day) <= 29)
+  if tests.any(each => estimates.is_kept(each, day, used_before)) {
+    a_filter_keeps_to_its_days(
+      tests,
+      first,
+      last,
+      each => estimates.is_kept(each, day, used_before),
+    )
+  } else if tests.any(each => estimates.is_recent(each, day)) {
+    a_filter_keeps_to_its_days(tests, first, last, each => estimates.is_recent(each, day))
   } else {
     estimates.chosen_in_order(tests, day, used_before)
     a_filter_keeps_to_its_days(tests, first, last, each => estimates.is_nearest(each, day, tests))
