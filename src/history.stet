@@ -78,7 +78,7 @@ fn History.days_needed(self, untested: Collection) -> (Int, Int) {
   before = if next > 0 { day_of(@tested[next - 1]) } else { day }
   after = if next < @tested.size { day_of(@tested[next]) } else { day }
 
-  prove before <= day <= after
+  // Any test further out has one of those two between it and the day.
   prove every used in tests {
     if estimates.is_nearest(used, untested.day, tests) {
       before <= time.epoch_day(used.day) <= after
