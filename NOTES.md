@@ -1,18 +1,7 @@
 # Notes
 
 ## Open questions
-SPEC.md doesn't settle these. Each says what the program does until the owner decides.
-
-1. **Is a farm on a rejected load paid while its own sample has no verdict?** No. The collection is on its statement at €0, and is paid as a correction once the sample passes. Some results never come, so a manager can release it for payment.
-2. **Is a farm paid if its sample failed but the creamery accepted the load?** Yes, since the milk was used. There are no penalties, and a farm that spoils a load isn't charged for the others' milk.
-3. **What's a "recent average"?** The plain mean of the farm's tests from the 30 days that end on the collection's day. If there are none, it's the farm's tests from the nearest day, before or after, however far off. A sample that failed isn't used.
-4. **What if a farm has no real test at all?** Nothing can be estimated, so the collection is on its statement at €0, and is paid as a correction once the farm has any test. That's so even if its sample passed on a rejected load.
-5. **What's the price formula?** The usual Irish A + B − C: euros for each kg of protein and of fat, less a charge for each liter, at 1.03 kg a liter. There's no VAT, levy or bonus.
-6. **When does a meter "keep disagreeing"?** When at least 3 of the tanker's last 10 measured loads differ from the creamery's figure by over 0.5%. A manager can ask with other numbers.
-7. **May a farmer learn how busy the cooperative is?** Yes. Ids count up across all farms, so the gaps in a farmer's own show how many collections and statements the others have. A farmer also sees that a load with their milk on it was rejected, but not whose sample failed.
-8. **Is ten collections a day enough for any farm?** An eleventh is refused. There has to be some limit, or a flood of dockets could make a statement too large to issue.
-9. **Should one farm whose statement can't be issued hold up the next month for all?** It does. No request is known to cause that. An import by SQL can, with milk from before the first closed month, or with thousands of dockets in a day.
-10. **Should a manager be able to mend a load's day or tanker?** They can't. They cancel its collections, and record them and its intake again on a new load. Milk that was on a statement then shows as taken back and as new, a release has to be given again, and an estimate that used its test is revised without it.
+There are none.
 
 ## Rules that must always hold
 1. Each of my collections is on exactly one statement. None is missed, and none is paid twice.
@@ -28,19 +17,29 @@ SPEC.md doesn't settle these. Each says what the program does until the owner de
 ## Other rules
 - Days and months go by Irish time. A collection's day is its load's, which can't be in the future.
 - Farms are paid on the tanker's liters, even if the creamery's figure differs or hasn't come. If the load is rejected later, the next statement corrects that.
+- A farm on a rejected load isn't paid while its own sample has no verdict. The collection is on its statement at €0, and is paid as a correction once the sample passes, or a manager releases it.
+- A release counts only while the sample has no verdict. If it then fails, the payment is taken back, and if the lab withdraws that result, the release counts again.
+- A farm whose sample failed is paid if the creamery accepted the load. There are no penalties, and a farm that spoils a load isn't charged for the others' milk.
+- The price formula is the usual Irish A + B − C: euros for each kg of protein and of fat, less a charge for each liter, at 1.03 kg a liter. There's no VAT, levy or bonus.
 - Milk is paid at the price for the month that it was collected in, and each collection is rounded once, with half a cent going up. Changing a closed month's price gives corrections on the next statements.
 - A month closes once it has a price and has ended. Months close in order, from the first that has milk, and not while the last one's statements are being issued.
+- So one farm whose statement can't be issued holds up the next month for all. No request is known to cause that. An import by SQL can, with milk from before the first closed month, or with thousands of dockets in a day.
+- A farm has at most ten collections in a day, and an eleventh is refused.
 - A collection that's recorded after its month's statement goes on the next. One from before the first closed month is refused.
 - A farm with no new lines gets no statement that month.
 - If corrections take back more than a month earns, the payment is €0, and the rest comes off later statements. Nobody is billed.
+- A test is recent for a collection if it's from the 30 days that end on the collection's day. A new estimate is the plain mean of the farm's recent tests, or else of its tests from the nearest day, before or after, however far off. A sample that failed isn't used.
+- If a farm has no real test at all, an untested collection is on its statement at €0, and is paid as a correction once the farm has any test. That's so even if its sample passed on a rejected load.
 - An estimate that's on a statement keeps those of its tests that are recent and still stand. While it has one, no other collection's result changes it. It follows a correction to one of them, and loses one that fails or is withdrawn, or whose collection is canceled. If that collection is given another barcode, it follows that barcode's result.
 - Any other estimate is only a stand-in, and is chosen afresh at each close, as a new one is. If that changes its tests or its value, the next statement has one correction for the difference, even of €0. Otherwise it has no line.
 - A result that confirms an estimate shows as a correction of €0.
 - A lab report replaces the verdict or the contents that it gives, and leaves the other. It may come before its collection.
-- A release counts only while the sample has no verdict. If it then fails, the payment is taken back, and if the lab withdraws that result, the release counts again.
 - A canceled collection is deleted if it has no line on a statement, even if an estimate there names it. Otherwise it's kept with 0 liters, and its payment is taken back.
 - Once a manager has canceled a collection or changed its barcode, a driver's docket with that load, farm and former barcode gets 409 `docket_withdrawn`, and changes nothing. That holds whatever its liters, for every barcode that the collection has had, and for good, even if the day is full or is before the first closed month. While any collection holds the barcode, the answer is `sample_taken`.
 - A manager may still record a withdrawn docket, or give a collection its barcode. A driver may use the barcode for another farm or on another load.
+- A load's day and tanker can't be mended. A manager cancels its collections, and records them and its intake again on a new load. Milk that was on a statement then shows as taken back and as new, a release has to be given again, and an estimate that used its test loses that test, as with any cancellation.
+- A meter keeps disagreeing when at least 3 of the tanker's last 10 measured loads differ from the creamery's figure by over 0.5%. A manager can ask with other numbers.
 - The meter report leaves out a load that has no dockets. One that has only some of them counts as disagreeing until the rest come.
+- A farmer may learn how busy the cooperative is. Ids count up across all farms, so the gaps in a farmer's own show how many collections and statements the others have. A farmer also sees that a load with their milk on it was rejected, but not whose sample failed.
 - No two collections have the same barcode, however far apart they are. Barcodes, registrations and supplier numbers are 1 to 40 capital letters, digits and hyphens.
 - Liters are whole, from 1 to 100,000. Fat and protein are from 0.01% to 20%, with two places. Prices are from €0 to €100, with four.

@@ -1,6 +1,6 @@
 # Milk Collection Statements
 
-A dairy cooperative's HTTP service, on Postgres. Drivers record each farm's liters and a sample's barcode, the creamery measures each load, and the lab reports days later or never. The service matches the three, prices the milk by its fat and protein, and gives each farm a monthly statement. A missing test is paid on the farm's recent average, and corrected on the next statement. [NOTES.md](NOTES.md) has the rules, and the questions that are open.
+A dairy cooperative's HTTP service, on Postgres. Drivers record each farm's liters and a sample's barcode, the creamery measures each load, and the lab reports days later or never. The service matches the three, prices the milk by its fat and protein, and gives each farm a monthly statement. A missing test is paid on the farm's recent average, and corrected on the next statement. [NOTES.md](NOTES.md) has the rules.
 
 ## Running it
 It needs Postgres 14 or later.
