@@ -96,4 +96,4 @@ The database doesn't check the price formula or which tests an estimate chose, a
 
 **Only tested:** when a month may close, that the job goes on to issue every listed farm, the reports, the daily limit on a farm's collections, that a resent docket is refused, that a token stops working when it's revoked, and which roles may use the other routes. The tests compare each statement's lines and totals with a plain model over generated histories, crash the server while it issues statements, race dockets, results and cancellations with a close, race a resent docket with a mend or a cancellation, and race two real copies of the server. Each of the database's rules above is tried with a write that breaks it.
 
-A close revalues each farm's whole history. With 2,000 farms and three years of milk, which is 1.1 million collections, it took about 5 to 8 minutes on four cores, while the lab's requests took at most 0.15 s (slow/large-cooperative.py). test/long-history.py issues the statements of a farm that has had ten collections a day for 15 years.
+A close revalues each farm's whole history. With 2,000 farms and three years of milk, which is 1.1 million collections, it took about 3 to 8 minutes on four cores, while the lab's requests took at most 0.2 s (slow/large-cooperative.py). test/long-history.py issues the statements of a farm that has had ten collections a day for 15 years.
