@@ -1,18 +1,21 @@
 # Notes
 
 ## Open questions
-There are none.
+- What should happen when a farm gives up its VAT registration? It has only a first day. Setting that to null, or to a later day, pays flat-rate VAT on the milk from while it was registered too. So for now that's only for mending a mistake.
+- May drivers and the creamery see a farm's `registered_from`? They do, since they see the farm.
 
 ## Rules that must always hold
 1. Each of my collections is on exactly one statement. None is missed, and none is paid twice.
-2. A late result adds only the difference. All that I've been credited for a collection comes to what it's worth.
+2. A late result adds only the difference. After a close, my lines for a collection come to its value, its levy and its VAT.
 3. An estimate for my milk uses only my own farm's real tests, and never another farm's or another estimate.
 4. If a load is rejected and my own sample passed, I'm paid in full.
 5. A statement that I've been given never changes, and it adds up.
-6. No other farmer can see my collections or my statements.
+6. No other farmer can see my collections, my statements or my charges.
 7. Once a manager is told that a token is revoked or replaced, no new work is done for it.
 8. A docket that a driver sends again is never paid twice, and never undoes a manager's mend or cancellation, even if the two come at the same moment.
 9. After a close, no estimate rests on a test that isn't recent if the farm had a recent one that it could use.
+10. No more is ever taken for a charge than its amount. All that was taken for a canceled one comes back exactly once, even if it's canceled during a close.
+11. A statement takes for charges only money that it would otherwise pay me.
 
 ## Other rules
 - Days and months go by Irish time. A collection's day is its load's, which can't be in the future.
@@ -20,14 +23,23 @@ There are none.
 - A farm on a rejected load isn't paid while its own sample has no verdict. The collection is on its statement at €0, and is paid as a correction once the sample passes, or a manager releases it.
 - A release counts only while the sample has no verdict. If it then fails, the payment is taken back, and if the lab withdraws that result, the release counts again.
 - A farm whose sample failed is paid if the creamery accepted the load. There are no penalties, and a farm that spoils a load isn't charged for the others' milk.
-- The price formula is the usual Irish A + B − C: euros for each kg of protein and of fat, less a charge for each liter, at 1.03 kg a liter. There's no VAT, levy or bonus.
-- Milk is paid at the price for the month that it was collected in, and each collection is rounded once, with half a cent going up. Changing a closed month's price gives corrections on the next statements.
+- The price formula is the usual Irish A + B − C: euros for each kg of protein and of fat, less a charge for each liter, at 1.03 kg a liter. There's no bonus.
+- A collection's levy is its liters times `levy_per_liter`, but never more than its value. Its VAT is `vat_percent` percent of its value, and is paid to the farm. Milk from the farm's `registered_from` day on gets no VAT, even if it's already on a statement.
+- Milk has the price, the levy and the VAT rate of the month that it was collected in. A collection's value, levy and VAT are each rounded once, with half a cent going up. A change in any of the three, whatever its cause, gives a correction on the next statement. A new rate that changes none of them doesn't.
+- A price that's sent without its levy or its VAT rate keeps that month's figure. That's 0 at first, whatever the month before had. A null for either is refused.
 - A month closes once it has a price and has ended. Months close in order, from the first that has milk, and not while the last one's statements are being issued.
 - So one farm whose statement can't be issued holds up the next month for all. No request is known to cause that. An import by SQL can, with milk from before the first closed month, or with thousands of dockets in a day.
 - A farm has at most ten collections in a day, and an eleventh is refused.
 - A collection that's recorded after its month's statement goes on the next. One from before the first closed month is refused.
-- A farm with no new lines gets no statement that month.
+- A farm with no new lines and no refund gets no statement that month, even if it owes a charge.
 - If corrections take back more than a month earns, the payment is €0, and the rest comes off later statements. Nobody is billed.
+- A statement has available what's brought forward, plus its collections, corrections, VAT and refunds, less levies. Charges are taken only while that's above zero.
+- Charges whose `from_month` is the statement's month or earlier go in order of `from_month`, then id. Each takes the least of what it still owes, its `per_month` and what's left. Missed installments aren't caught up.
+- What isn't taken stays owed on the charge, and isn't in `carried_forward`. What was taken stays taken, even if the milk is later corrected.
+- A canceled charge owes nothing, and the farm's next statement refunds all that was taken for it. Until then it still shows that as `taken`. A refund goes toward a debt and other charges before it's paid.
+- A charge that's made or canceled during a close counts for that month only if the farm's turn hasn't begun.
+- A charge can't be changed or brought back, and its reference can never be used again, by any farm. Its `from_month` may be any month, even one that's closed or has no price.
+- The bank's list for a month has its payments above €0. It gets 409 `not_issued` until the month is closed and no farm is waiting, even if the month has no price.
 - A test is recent for a collection if it's from the 30 days that end on the collection's day. A new estimate is the plain mean of the farm's recent tests, or else of its tests from the nearest day, before or after, however far off. A sample that failed isn't used.
 - If a farm has no real test at all, an untested collection is on its statement at €0, and is paid as a correction once the farm has any test. That's so even if its sample passed on a rejected load.
 - An estimate that's on a statement keeps those of its tests that are recent and still stand. While it has one, no other collection's result changes it. It follows a correction to one of them, and loses one that fails or is withdrawn, or whose collection is canceled. If that collection is given another barcode, it follows that barcode's result.
@@ -40,6 +52,6 @@ There are none.
 - A load's day and tanker can't be mended. A manager cancels its collections, and records them and its intake again on a new load. Milk that was on a statement then shows as taken back and as new, a release has to be given again, and an estimate that used its test loses that test, as with any cancellation.
 - A meter keeps disagreeing when at least 3 of the tanker's last 10 measured loads differ from the creamery's figure by over 0.5%. A manager can ask with other numbers.
 - The meter report leaves out a load that has no dockets. One that has only some of them counts as disagreeing until the rest come.
-- A farmer may learn how busy the cooperative is. Ids count up across all farms, so the gaps in a farmer's own show how many collections and statements the others have. A farmer also sees that a load with their milk on it was rejected, but not whose sample failed.
-- No two collections have the same barcode, however far apart they are. Barcodes, registrations and supplier numbers are 1 to 40 capital letters, digits and hyphens.
-- Liters are whole, from 1 to 100,000. Fat and protein are from 0.01% to 20%, with two places. Prices are from €0 to €100, with four.
+- A farmer may learn how busy the cooperative is. Ids count up across all farms, so the gaps in a farmer's own show how many collections, statements and charges the others have. A farmer also sees that a load with their milk on it was rejected, but not whose sample failed.
+- No two collections have the same barcode, however far apart they are. Barcodes, registrations, supplier numbers and charges' references are 1 to 40 capital letters, digits and hyphens. Names and descriptions have 1 to 100 characters, and can't be blank.
+- Liters are whole, from 1 to 100,000. Fat and protein are from 0.01% to 20%, with two places. Prices are from €0 to €100, with four. A levy is from €0 to €1, with five, and VAT from 0% to 30%, with two. A charge's `amount` and `per_month` are from €0.01 to €1,000,000.
