@@ -381,5 +381,24 @@ pub Migrations is db.Schema {
           where load_id = old.load_id and farm_id = old.farm_id and sample = old.sample)
         """,
     ),
+    // An older build would leave levies and VAT off its statements, so it must not start.
+    db.step(
+      "add_month_levy_and_vat",
+      """
+        alter table month
+          add column levy_per_liter numeric(6, 5) not null default 0
+            check (levy_per_liter between 0 and 1),
+          add column vat_percent numeric(4, 2) not null default 0
+            check (vat_percent between 0 and 30)
+        """,
+    ).block_rollback(),
+    db.step(
+      "add_line_rates",
+      """
+        alter table statement_line
+          add column levy_per_liter numeric(6, 5) not null default 0,
+          add column vat_percent numeric(4, 2) not null default 0
+        """,
+    ),
   ]
 }

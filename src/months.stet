@@ -11,7 +11,7 @@ import server/verbs { Verbs }
 import ./access { Manager, User }
 import ./calendar
 import ./paging { Paging }
-import ./pricing { Price }
+import ./pricing { LevyRate, Price, Rate, VatRate }
 
 pub fn add_routes(edit router: http.Router<access.Bearer>) {
   router.query("GET /months", list_months)
@@ -39,8 +39,19 @@ fn find(_: User, edit tx: Tx, month: YearMonth) -> Month {
   error.found(tx.find<Month>(months(), month))
 }
 
+// A levy or a VAT rate that's left out keeps the month's figure.
+data NewPrice {
+  protein_per_kg: Rate,
+  fat_per_kg: Rate,
+  charge_per_liter: Rate,
+  levy_per_liter: LevyRate? = none,
+  vat_percent: VatRate? = none,
+}
+
+NewPrice is Json { null_is_none = false }
+
 // If the month is closed, a new price is paid as corrections on the next statements.
-fn set_price(manager: Manager, edit tx: Tx, month: YearMonth, price: Price) -> Month {
+fn set_price(manager: Manager, edit tx: Tx, month: YearMonth, price: NewPrice) -> Month {
   tx.execute("""
     insert into {access.editable_months(manager)} (id, protein_per_kg, fat_per_kg, charge_per_liter)
     values ({month}, {price.protein_per_kg}, {price.fat_per_kg}, {price.charge_per_liter})
@@ -48,6 +59,12 @@ fn set_price(manager: Manager, edit tx: Tx, month: YearMonth, price: Price) -> M
       protein_per_kg = excluded.protein_per_kg,
       fat_per_kg = excluded.fat_per_kg,
       charge_per_liter = excluded.charge_per_liter
+    """)
+  tx.must_change("""
+    update {access.editable_months(manager)} set
+      levy_per_liter = coalesce({price.levy_per_liter}, levy_per_liter),
+      vat_percent = coalesce({price.vat_percent}, vat_percent)
+    where id = {month}
     """)
   find(manager.user, edit tx, month)
 }

@@ -20,6 +20,40 @@ test "a manager sets a month's price, which farmers can read" {
   })
 }
 
+// `more` has any fields to send after the three that a price needs.
+fn put_price(month: Str, more: Str) -> scenarios.Reply {
+  body = `{"protein_per_kg":7,"fat_per_kg":4.5,"charge_per_liter":0.04` + more + `}`
+  admin().put("/months/{month}/price", body)
+}
+
+fn rates_after(month: Str, more: Str) -> Text {
+  reply = put_price(month, more)
+  "{reply.json_at("price.levy_per_liter")} {reply.json_at("price.vat_percent")}"
+}
+
+test "a levy or a VAT rate that's left out keeps that month's figure, which is 0 at first" {
+  with_cooperative(() => {
+    expect rates_after("2027-01", `,"levy_per_liter":0.00351`) == "0.00351 0.00"
+    expect rates_after("2027-01", `,"vat_percent":4.5`) == "0.00351 4.50"
+    expect rates_after("2027-01", "") == "0.00351 4.50"
+    expect rates_after("2027-02", "") == "0.00000 0.00"
+    expect rates_after("2027-01", `,"levy_per_liter":0`) == "0.00000 4.50"
+  })
+}
+
+test "a levy is from €0 to €1 with five places, and VAT from 0% to 30% with two" {
+  with_cooperative(() => {
+    expect rates_after("2027-01", `,"levy_per_liter":1,"vat_percent":30`) == "1.00000 30.00"
+    for levy in ["-0.00001", "1.00001", "0.000001", "null"] {
+      expect put_price("2027-01", `,"levy_per_liter":` + levy).status() == 400
+    }
+
+    for vat in ["-0.01", "30.01", "4.505", "null"] {
+      expect put_price("2027-01", `,"vat_percent":` + vat).status() == 400
+    }
+  })
+}
+
 fn refusal_to_close(month: Str) -> Text {
   admin().post("/months/{month}/close", "").text_at("code")
 }

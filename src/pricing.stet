@@ -16,9 +16,20 @@ pub type Hundredths = Decimal(2)
 pub type Rate = TenThousandths where 0 <= it <= 100
 pub type TenThousandths = Decimal(4)
 
+pub type LevyRate = HundredThousandths where 0 <= it <= 1
+pub type HundredThousandths = Decimal(5)
+pub type VatRate = Hundredths where 0 <= it <= 30
+
 pub data Contents { fat: Percent, protein: Percent }
 
-pub data Price { protein_per_kg: Rate, fat_per_kg: Rate, charge_per_liter: Rate }
+pub data Price {
+  protein_per_kg: Rate,
+  fat_per_kg: Rate,
+  charge_per_liter: Rate,
+  levy_per_liter: LevyRate = 0,
+  vat_percent: VatRate = 0,
+}
+
 pub Price is Json
 pub Price is Row
 
