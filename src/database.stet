@@ -400,5 +400,28 @@ pub Migrations is db.Schema {
           add column vat_percent numeric(4, 2) not null default 0
         """,
     ),
+    db.step(
+      "add_line_levy_and_vat",
+      """
+        alter table statement_line
+          add column levy numeric(18, 2) not null default 0,
+          add column vat numeric(18, 2) not null default 0,
+          add column levy_added numeric(18, 2) not null default 0,
+          add column vat_added numeric(18, 2) not null default 0
+        """,
+    ),
+    db.step(
+      "add_statement_levies_and_vat",
+      """
+        alter table statement
+          add column vat numeric(18, 2) not null default 0,
+          add column levies numeric(18, 2) not null default 0,
+          drop constraint payment_adds_up,
+          add constraint payment_adds_up check (
+            payment = greatest(brought_forward + collections + corrections + vat - levies, 0)
+            and carried_forward
+              = least(brought_forward + collections + corrections + vat - levies, 0))
+        """,
+    ),
   ]
 }

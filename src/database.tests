@@ -363,3 +363,45 @@ test "a docket that an earlier release recorded can't be resent once it's mended
     },
   )
 }
+
+// January paid €383.33 for one collection.
+const rows_from_the_fourth_release: Sql = """
+  insert into month values ('2026-01', 7, 4.5, 0.04);
+  update month set is_closed = true;
+  insert into farm values (1, '101', 'Farm');
+  insert into tanker values (1, 'T1');
+  insert into load values (1, 1, 1, '2026-01-10');
+  insert into collection values (1, 1, 1, 1000, 'S1');
+  insert into lab_result values (1, 'S1', true, 4, 3.3);
+  with issued as (insert into statement values
+    (default, 1, '2026-01', now(), 0, 383.33, 0, 383.33, 0))
+  insert into statement_line values
+    (1, 1, 1, 'collection', '2026-01-10', 383.33, 1000, 'tested', 4, 3.3, array[]::bigint[],
+      7, 4.5, 0.04, 383.33)
+  """
+
+const steps_in_the_fourth_release = 39
+
+test "a statement from before levies and VAT keeps its figures until its month is given them" {
+  test_db.run(
+    main.main,
+    Migrations.steps[..steps_in_the_fourth_release],
+    inserts: [rows_from_the_fourth_release],
+    () => {
+      january = scene.statement_of(1, "2026-01")
+      expect scene.fields_at(january, "totals", "collections vat levies payment")
+        == "383.33 0.00 0.00 383.33"
+      expect scene.rows_at(january, "lines", "amount vat levy valuation.vat valuation.levy")
+        == ["383.33 0.00 0.00 0.00 0.00"]
+      scene.close_at_full_price("2026-02")
+      expect not scene.has_statement(1, "2026-02")
+
+      scene.set_price("2026-01", scene.full_price)
+      scene.close_at_full_price("2026-03")
+      march = scene.statement_of(1, "2026-03")
+      expect scene.rows_at(march, "lines", "kind amount vat levy") == ["correction 0.00 17.25 3.50"]
+      expect march.json_at("totals.payment") == "13.75"
+      expect scene.statement_of(1, "2026-01").body == january.body
+    },
+  )
+}

@@ -55,9 +55,11 @@ fn save(edit tx: Tx, books: Books, due: Due, lines: [Line]) {
   totals = settlement.totals(lines, brought_forward)
   statement_id = row.required(tx.execute_one<Int>("""
     insert into {books.statements}
-      (farm_id, month, brought_forward, collections, corrections, payment, carried_forward)
+      (farm_id, month, brought_forward, collections, corrections, vat, levies, payment,
+        carried_forward)
     values ({due.farm_id}, {due.month}, {totals.brought_forward}, {totals.collections},
-      {totals.corrections}, {totals.payment}, {totals.carried_forward})
+      {totals.corrections}, {totals.vat}, {totals.levies}, {totals.payment},
+      {totals.carried_forward})
     returning id
     """))
   saved = lines.map(line => SavedLine { statement_id, farm_id: due.farm_id, line })

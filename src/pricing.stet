@@ -1,5 +1,6 @@
 // What milk is worth, by the Irish A + B - C: a price for each kilogram of protein and of fat, less
-// a charge for each liter that's processed.
+// a charge for each liter that's processed. A levy comes off that value, and flat-rate VAT is
+// added.
 
 import json { Json }
 import sql { Row }
@@ -75,4 +76,13 @@ pub proof fn richer_milk_is_never_worth_less(
 ) {
   require thinner.fat <= richer.fat and thinner.protein <= richer.protein
   claim worth(liters, thinner, price) <= worth(liters, richer, price)
+}
+
+// A levy and VAT are each rounded once, with half a cent going up.
+pub fn levy_on(liters: Liters, value: Euros, price: Price) -> Euros {
+  min(Euros.units((liters * price.levy_per_liter.units + 500) / 1000), value)
+}
+
+pub fn vat_on(value: Euros, price: Price) -> Euros {
+  Euros.units((value.units * price.vat_percent.units + 5000) / 10_000)
 }

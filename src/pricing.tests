@@ -18,3 +18,15 @@ test "the largest collection fits at the highest price" {
   highest = Price { protein_per_kg: 100, fat_per_kg: 100, charge_per_liter: 0 }
   expect worth(100_000, Contents { fat: 20, protein: 20 }, highest) == 4_120_000
 }
+
+test "half a cent of levy or VAT is rounded up" {
+  expect levy_on(1010, 387.16, Price { ..price, levy_per_liter: 0.0035 }) == 3.54  // 3.535
+  expect levy_on(1, 0.38, Price { ..price, levy_per_liter: 0.00499 }) == 0
+  expect vat_on(1, Price { ..price, vat_percent: 4.5 }) == 0.05
+  expect vat_on(49.99, Price { ..price, vat_percent: 0.01 }) == 0  // 0.004999
+}
+
+test "a levy is never more than the milk's value" {
+  value: Euros = each(0, 383.33, 999.99)
+  expect levy_on(1000, value, Price { ..price, levy_per_liter: 1 }) == value
+}

@@ -110,10 +110,13 @@ pub fn column(page: Reply, field: Str) -> List<Text> {
   List.filled_by(page.int_at("items.size"), at => page.text_at("items.{at}.{field}"))
 }
 
+pub fn set_price(month: Str, price: Price) {
+  expect admin().put("/months/{month}/price", json.encode(price)).status() == 200
+}
+
 // At €10, each point of fat in 1,000 liters is worth €103.
 pub fn set_fat_price(month: Str, fat_per_kg: Rate = 10) {
-  body = json.encode(Price { protein_per_kg: 0, fat_per_kg, charge_per_liter: 0 })
-  expect admin().put("/months/{month}/price", body).status() == 200
+  set_price(month, Price { protein_per_kg: 0, fat_per_kg, charge_per_liter: 0 })
 }
 
 pub fn await_statements(month: Str) {
@@ -129,9 +132,25 @@ pub fn close_month(month: Str, fat_per_kg: Rate = 10) {
 pub const usual_price = Price { protein_per_kg: 7, fat_per_kg: 4.5, charge_per_liter: 0.04 }
 
 pub fn close_month_at(month: Str, price: Price) {
-  expect admin().put("/months/{month}/price", json.encode(price)).status() == 200
+  set_price(month, price)
   expect admin().post("/months/{month}/close", "").status() == 202
   await_statements(month)
+}
+
+// At this price those liters also have €17.25 of VAT and a levy of €3.50, so they bring €397.08.
+pub const full_price = Price { ..usual_price, levy_per_liter: 0.0035, vat_percent: 4.5 }
+
+pub fn close_at_full_price(month: Str) { close_month_at(month, full_price) }
+
+// Records and tests those liters, on a load of their own.
+pub fn collect_standard(day: Str, farm_id: Int = 1) {
+  sample: Text = "{farm_id}-{day}"
+  _ = new_load(day, [(farm_id, sample)])
+  send_result(sample, 4, protein: 3.3)
+}
+
+pub fn has_statement(farm_id: Int, month: Str) -> Bool {
+  admin().get("/statements?farm_id={farm_id}&month={month}").int_at("items.size") > 0
 }
 
 pub fn statement_of(farm_id: Int, month: Str) -> Reply {
@@ -139,12 +158,21 @@ pub fn statement_of(farm_id: Int, month: Str) -> Reply {
   admin().get("/statements/{id}")
 }
 
+// Returns the named fields of the object at `path`, with spaces between them.
+pub fn fields_at(reply: Reply, path: Str, fields: Str) -> Text {
+  fields.words().map(field => reply.json_at("{path}.{field}").replace(`"`, "")).join(" ")
+}
+
+// Returns the same for each object in a list.
+pub fn rows_at(reply: Reply, path: Str, fields: Str) -> List<Text> {
+  List.filled_by(reply.int_at("{path}.size"), at => fields_at(reply, "{path}.{at}", fields))
+}
+
+pub fn totals_of(farm_id: Int, month: Str, fields: Str) -> Text {
+  fields_at(statement_of(farm_id, month), "totals", fields)
+}
+
 // Returns each line as its kind, its collection's id, its basis and its amount.
 pub fn lines_of(farm_id: Int, month: Str) -> List<Text> {
-  statement = statement_of(farm_id, month)
-  List.filled_by(statement.int_at("lines.size"), at => {
-    ["kind", "collection_id", "valuation.basis", "amount"]
-      .map(field => statement.json_at("lines.{at}.{field}").replace(`"`, ""))
-      .join(" ")
-  })
+  rows_at(statement_of(farm_id, month), "lines", "kind collection_id valuation.basis amount")
 }

@@ -17,10 +17,23 @@ pub type Kind = collection | correction
 pub Kind is Json
 pub Kind is Row
 
-// `amount` is what this line adds to the statement.
-pub data Line { kind: Kind, collection_id: Int, day: Date, amount: Euros, valuation: Valuation }
+// `amount`, `levy` and `vat` are what this line adds to its collection's value, levy and VAT.
+pub data Line {
+  kind: Kind,
+  collection_id: Int,
+  day: Date,
+  amount: Euros,
+  levy: Euros,
+  vat: Euros,
+  valuation: Valuation,
+}
+
 pub Line is Json
-pub Line is Row
+
+pub Line is Row {
+  levy as "levy_added"
+  vat as "vat_added"
+}
 
 // All that's known of one farm.
 pub data Ledger {
@@ -106,6 +119,8 @@ spec fn Ledger.has_news(self, collection: Collection) -> Bool {
   earlier = @stated.get(collection.id) else return true
   now = @value_now(collection)
   now.value != earlier.value
+    or now.levy != earlier.levy
+    or now.vat != earlier.vat
     or now.liters != earlier.liters
     or now.basis != earlier.basis
     or now.fat != earlier.fat
@@ -119,12 +134,27 @@ spec fn Ledger.credited(self, collection_id: Int) -> Euros {
 
 fn Ledger.line_for(self, collection: Collection) -> Line? {
   (collection_id, day, now) = (collection.id, collection.day, @value_now(collection))
-  earlier = @stated.get(collection_id)
-    else return Line { kind: :collection, collection_id, day, amount: now.value, valuation: now }
+  earlier = @stated.get(collection_id) else return Line {
+    kind: :collection,
+    collection_id,
+    day,
+    amount: now.value,
+    levy: now.levy,
+    vat: now.vat,
+    valuation: now,
+  }
 
-  // A new price isn't news unless it changes the value.
+  // A new price isn't news unless it changes the value, the levy or the VAT.
   if Valuation { ..now, price: earlier.price } == earlier { return none }
-  Line { kind: :correction, collection_id, day, amount: now.value - earlier.value, valuation: now }
+  Line {
+    kind: :correction,
+    collection_id,
+    day,
+    amount: now.value - earlier.value,
+    levy: now.levy - earlier.levy,
+    vat: now.vat - earlier.vat,
+    valuation: now,
+  }
 }
 
 // Milk is paid at the price for the month that it was collected in, however late that's done.
@@ -236,6 +266,8 @@ pub data Totals {
   brought_forward: Euros,
   collections: Euros,
   corrections: Euros,
+  vat: Euros,
+  levies: Euros,
   payment: Euros,
   carried_forward: Euros,
 }
@@ -249,7 +281,8 @@ pub fn totals(lines: [Line], brought_forward: Euros) -> Totals {
     == lines.filter(line => line.kind == :collection).sum(line => line.amount)
   claim result.corrections
     == lines.filter(line => line.kind == :correction).sum(line => line.amount)
-  claim result.payment + result.carried_forward == brought_forward + lines.sum(line => line.amount)
+  claim result.payment + result.carried_forward
+    == brought_forward + lines.sum(line => line.amount) + result.vat - result.levies
 
   // A farmer is never billed, and nothing that they're owed is held over.
   claim result.payment >= 0 and result.carried_forward <= 0
@@ -257,11 +290,14 @@ pub fn totals(lines: [Line], brought_forward: Euros) -> Totals {
 
   all_lines = lines.sum(line => line.amount)
   corrections = lines.filter(line => line.kind == :correction).sum(line => line.amount)
-  balance = brought_forward + all_lines
+  (vat, levies) = (lines.sum(line => line.vat), lines.sum(line => line.levy))
+  balance = brought_forward + all_lines + vat - levies
   Totals {
     brought_forward,
     collections: all_lines - corrections,
     corrections,
+    vat,
+    levies,
     payment: max(balance, 0),
     carried_forward: min(balance, 0),
   }

@@ -98,6 +98,8 @@ test "an overpayment is carried forward until it's been earned" {
     brought_forward: -6,
     collections: 103,
     corrections: -309,
+    vat: 0,
+    levies: 0,
     payment: 0,
     carried_forward: -212,
   }

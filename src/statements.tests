@@ -1,7 +1,9 @@
 import keys { KeyChecks }
 import server/scenarios
+import ./pricing { Price }
 import ./scene {
   admin, close_month, close_month_at, column, lines_of, new_load, new_user, reject, send_result,
+  close_at_full_price, collect_standard, full_price, has_statement, rows_at, totals_of,
   statement_of, usual_price, with_cooperative,
 }
 
@@ -60,7 +62,7 @@ test "what's taken back from a farm with no milk comes off its next payment" {
     for month in ["2026-12", "2027-01", "2027-02"] { close_month(month) }
     expect statement_of(1, "2026-12").json_at("totals.payment") == "0.00"
     expect statement_of(1, "2027-02").json_at("totals") == """
-      \{"brought_forward":-103.00,"collections":412.00,"corrections":0.00,"payment":309.00,"carried_forward":0.00}
+      \{"brought_forward":-103.00,"collections":412.00,"corrections":0.00,"vat":0.00,"levies":0.00,"payment":309.00,"carried_forward":0.00}
       """
   })
 }
@@ -160,5 +162,68 @@ test "a stand-in that moves to a test with the same figures has a correction of 
     send_result("2026-01-31", 6, protein: 4.2)
     expect lines_at_close("2026-02")
       == ["correction 2 estimated 0.00 [3]", "correction 3 tested 0.00 []"]
+  })
+}
+
+// Returns each line's kind and day, and what it adds in value, VAT and levy.
+fn additions(farm_id: Int, month: Str) -> List<Text> {
+  rows_at(statement_of(farm_id, month), "lines", "kind day amount vat levy")
+}
+
+test "a late result corrects VAT at the rate for the month of collection" {
+  with_cooperative(() => {
+    collect_standard("2025-12-30")
+    collect_on(["2025-12-31"])
+    close_month_at("2025-12", Price { ..full_price, vat_percent: 5.1 })
+    expect totals_of(1, "2025-12", "collections vat levies payment") == "766.66 39.10 7.00 798.76"
+
+    send_result("2025-12-31", 4.4, protein: 3.3)
+    close_at_full_price("2026-01")
+    expect additions(1, "2026-01") == ["correction 2025-12-31 18.54 0.95 0.00"]
+    expect totals_of(1, "2026-01", "payment") == "19.49"
+    expect scene.fields_at(statement_of(1, "2026-01"), "lines.0.valuation", "value vat levy")
+      == "401.87 20.50 3.50"
+  })
+}
+
+test "only milk that's paid for has VAT and a levy" {
+  with_cooperative(() => {
+    reject(new_load("2026-01-10", [(1, "S1"), (2, "S2"), (3, "S3")]))
+    accepted = new_load("2026-01-10", [])
+    expect scene.post_collection(admin(), accepted, scene.new_farm("104"), 1010, "S4").status()
+      == 201
+    scene.accept(accepted, 1010)
+    for sample in ["S1", "S2", "S3", "S4"] { send_result(sample, 4, protein: 3.3) }
+    send_result("S1", passed: true)
+    send_result("S2", passed: false)
+    close_at_full_price("2026-01")
+    expect [1, 2, 3, 4].map(farm => totals_of(farm, "2026-01", "collections vat levies payment"))
+      == [
+        "383.33 17.25 3.50 397.08",
+        "0.00 0.00 0.00 0.00",
+        "0.00 0.00 0.00 0.00",
+        "387.16 17.42 3.54 401.04",
+      ]
+
+    expect admin().post("/collections/3/release", "").status() == 200
+    close_at_full_price("2026-02")
+    expect totals_of(3, "2026-02", "payment") == "397.08"
+  })
+}
+
+test "a new levy or VAT rate for a closed month is a correction only if it changes a cent" {
+  with_cooperative(() => {
+    collect_standard("2026-01-10")
+    close_at_full_price("2026-01")
+    scene.set_price("2026-01", Price { ..full_price, vat_percent: 5.1 })
+    close_at_full_price("2026-02")
+    expect additions(1, "2026-02") == ["correction 2026-01-10 0.00 2.30 0.00"]
+
+    expect admin().patch("/collections/1", `{"liters":1}`).status() == 200
+    close_at_full_price("2026-03")
+    expect additions(1, "2026-03") == ["correction 2026-01-10 -382.95 -19.53 -3.50"]
+    scene.set_price("2026-01", Price { ..full_price, levy_per_liter: 0.0045 })
+    close_at_full_price("2026-04")
+    expect not has_statement(1, "2026-04")
   })
 }

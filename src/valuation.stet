@@ -27,6 +27,8 @@ pub data Valuation {
   estimated_from: List<Int> = [],
   price: Price,
   value: Euros = 0,
+  levy: Euros = 0,
+  vat: Euros = 0,
 }
 
 pub Valuation is Json { writes_null = true }
@@ -142,6 +144,8 @@ fn paid(
     estimated_from,
     price,
     value,
+    levy: pricing.levy_on(liters, value, price),
+    vat: pricing.vat_on(value, price),
   }
 }
 
