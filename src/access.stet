@@ -401,6 +401,7 @@ pub fn due_times() -> jobs_sql.Times<DueStatements, tables.Nobody> {
 
 // One farm's rows.
 pub data Books {
+  farm: Rows<Farms>,
   due: Writable<DueStatements, Everyone>,
   matches: Rows<Matched>,
   statements: Writable<Statements, Everyone>,
@@ -409,6 +410,7 @@ pub data Books {
 
 pub fn books_of(farm_id: Int) -> Books {
   Books {
+    farm: Farms.rows().where("id = {farm_id}").read_only(),
     due: DueStatements.rows().where("farm_id = {farm_id}"),
     matches: all_matched().where("farm_id = {farm_id}"),
     statements: Statements.rows().where("farm_id = {farm_id}"),

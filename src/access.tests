@@ -19,6 +19,7 @@ const routes: List<(Text, List<Role>)> = [
   ("DELETE /accounts/99/token", []),
   ("GET /farms", [:farmer, :driver, :creamery]),
   ("POST /farms", []),
+  ("PUT /farms/1/vat", []),
   ("GET /tankers", [:driver, :creamery]),
   ("POST /tankers", []),
   ("GET /loads", [:driver, :creamery]),
@@ -103,6 +104,7 @@ fn set_up_farm(name: Str) -> Customer {
       "PATCH DELETE /collections/:id",
       "/collections/:id/release",
       "POST /farms",
+      "/farms/:id/vat",
     ],
   }
 }
@@ -178,6 +180,7 @@ test "no request gets a 500 or breaks one of the database's rules" (seed: reques
 test "a day in the year 0, which Postgres doesn't have, is refused" {
   with_cooperative(() => {
     expect post_load(admin(), 1, "0000-01-01").status() == 400
+    expect admin().put("/farms/1/vat", `{"registered_from":"0000-01-01"}`).status() == 400
     for path in [
       "/loads?day=0000-01-01", "/collections?from=0000-01-01", "/collections?to=0000-01-01",
     ] {

@@ -423,5 +423,6 @@ pub Migrations is db.Schema {
               = least(brought_forward + collections + corrections + vat - levies, 0))
         """,
     ),
+    db.step("add_vat_registration", "alter table farm add column registered_from date"),
   ]
 }

@@ -23,3 +23,20 @@ test "a driver sees every farm, and a farmer only their own" {
     expect seen.int_at("items.size") == 1 and seen.int_at("items.0.id") == farm_id
   })
 }
+
+test "a farm shows the day that it's registered for VAT from, until that's set to null" {
+  with_server(() => {
+    for number in ["101", "102"] { _ = new_farm(number) }
+    registered = `{"registered_from":"2026-01-15"}`
+    expect admin().put("/farms/2/vat", registered).text_at("registered_from") == "2026-01-15"
+    expect admin().put("/farms/3/vat", registered).status() == 404
+    for body in [`{}`, `{"registered_from":"2026-02-30"}`] {
+      expect admin().put("/farms/2/vat", body).status() == 400
+    }
+
+    expect scene.rows_at(admin().get("/farms"), "items", "registered_from")
+      == ["null", "2026-01-15"]
+    expect admin().put("/farms/2/vat", `{"registered_from":null}`).json_at("registered_from")
+      == "null"
+  })
+}

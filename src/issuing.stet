@@ -31,7 +31,9 @@ data Stated is Row { collection_id: Int, valuation: Valuation }
 
 fn read_ledger(edit tx: Tx, books: Books, farm_id: Int) -> Ledger {
   collections = tx.all<Collection>("""
-    select *, load_status = 'rejected' as is_load_rejected from {books.matches} order by day, id
+    select *, load_status = 'rejected' as is_load_rejected,
+      (select registered_from from {books.farm}) as registered_from
+    from {books.matches} order by day, id
     """)
   prices = tx.all<Priced>("select * from {access.months()} where is_closed")
   stated = tx.all<Stated>("""

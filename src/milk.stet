@@ -16,12 +16,18 @@ pub data Collection {
   passed: Bool? = none,
   fat: Percent? = none,
   protein: Percent? = none,
+  // The day from which its farm is registered for VAT, and so gets none at the flat rate.
+  registered_from: Date? = none,
 }
 
 pub Collection is Row
 
 pub fn Collection.tested_contents(self) -> Contents? {
   Contents { fat: try @fat, protein: try @protein }
+}
+
+pub fn Collection.gets_vat(self) -> Bool {
+  if @registered_from is some(first_day) { @day < first_day } else { true }
 }
 
 // This is true of any that come from the database, where the id is the key.

@@ -227,3 +227,35 @@ test "a new levy or VAT rate for a closed month is a correction only if it chang
     expect not has_statement(1, "2026-04")
   })
 }
+
+test "a VAT registration and a new levy each correct milk that's already on a statement" {
+  with_cooperative(() => {
+    for day in ["2026-01-14", "2026-01-15"] { collect_standard(day) }
+    collect_standard("2026-01-15", farm_id: 2)
+    close_at_full_price("2026-01")
+    expect totals_of(1, "2026-01", "payment") == "794.16"
+
+    expect admin().put("/farms/1/vat", `{"registered_from":"2026-01-15"}`).status() == 200
+    close_at_full_price("2026-02")
+    expect additions(1, "2026-02") == ["correction 2026-01-15 0.00 -17.25 0.00"]
+    expect totals_of(1, "2026-02", "payment carried_forward") == "0.00 -17.25"
+    expect not has_statement(2, "2026-02")
+
+    expect admin().put("/farms/1/vat", `{"registered_from":null}`).status() == 200
+    close_at_full_price("2026-03")
+    expect additions(1, "2026-03") == ["correction 2026-01-15 0.00 17.25 0.00"]
+    expect totals_of(1, "2026-03", "payment carried_forward") == "0.00 0.00"
+
+    old_fields = `{"protein_per_kg":7,"fat_per_kg":4.5,"charge_per_liter":0.04`
+    expect admin().put("/months/2026-01/price", old_fields + `}`).status() == 200
+    close_at_full_price("2026-04")
+    expect not has_statement(1, "2026-04")
+
+    expect admin().put("/months/2026-01/price", old_fields + `,"levy_per_liter":0.0045}`).status()
+      == 200
+    close_at_full_price("2026-05")
+    expect additions(1, "2026-05")
+      == ["correction 2026-01-14 0.00 0.00 1.00", "correction 2026-01-15 0.00 0.00 1.00"]
+    expect totals_of(1, "2026-05", "payment carried_forward") == "0.00 -2.00"
+  })
+}

@@ -104,12 +104,12 @@ pub fn value_of(
   liters = collection.liters
   if reason_to_withhold(collection) is some(basis) { return Valuation { liters, basis, price } }
   if collection.tested_contents() is some(contents) {
-    return paid(liters, :tested, contents, price, [])
+    return paid(collection, :tested, contents, price, [])
   }
 
   made = estimates.estimate(collection, history, used_before)
     else return Valuation { liters, basis: :awaiting_test, price }
-  paid(liters, :estimated, made.contents, price, made.tests.map(used => used.collection_id))
+  paid(collection, :estimated, made.contents, price, made.tests.map(used => used.collection_id))
 }
 
 spec fn is_due_payment(collection: Collection) -> Bool {
@@ -129,12 +129,13 @@ fn reason_to_withhold(collection: Collection) -> Basis? {
 }
 
 fn paid(
-  liters: Liters,
+  collection: Collection,
   basis: Basis,
   contents: pricing.Contents,
   price: Price,
   take estimated_from: List<Int>,
 ) -> Valuation {
+  liters = collection.liters
   value = pricing.worth(liters, contents, price)
   Valuation {
     liters,
@@ -145,7 +146,7 @@ fn paid(
     price,
     value,
     levy: pricing.levy_on(liters, value, price),
-    vat: pricing.vat_on(value, price),
+    vat: if collection.gets_vat() { pricing.vat_on(value, price) } else { 0 },
   }
 }
 
