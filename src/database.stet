@@ -424,5 +424,52 @@ pub Migrations is db.Schema {
         """,
     ),
     db.step("add_vat_registration", "alter table farm add column registered_from date"),
+    // These two ask all that the rules they replace did. Each rule costs a query for every line,
+    // which is why they aren't added beside those.
+    db_rules.on_insert(
+      "line_adds_each_difference",
+      "statement_line",
+      """
+        (select sum(line.amount) = new.value
+            and sum(line.levy_added) = new.levy
+            and sum(line.vat_added) = new.vat
+          from statement_line line
+          where line.collection_id = new.collection_id and line.statement_id <= new.statement_id)
+        """,
+    ),
+    db_rules.drop("line_adds_the_difference"),
+    db_rules.on_insert(
+      "milk_has_its_own_months_rates",
+      "statement_line",
+      """
+        exists (
+          select 1 from collection
+          join load on load.id = collection.load_id
+          join month on month.id = to_char(new.day, 'YYYY-MM')
+          where collection.id = new.collection_id
+            and collection.liters = new.liters
+            and load.day = new.day
+            and month.is_closed
+            and month.protein_per_kg = new.protein_per_kg
+            and month.fat_per_kg = new.fat_per_kg
+            and month.charge_per_liter = new.charge_per_liter
+            and month.levy_per_liter = new.levy_per_liter
+            and month.vat_percent = new.vat_percent)
+        and new.levy = least(round(new.liters * new.levy_per_liter, 2), new.value)
+        and new.vat = case
+          when new.day >= (select registered_from from farm where id = new.farm_id) then 0
+          else round(new.value * new.vat_percent / 100, 2) end
+        """,
+    ),
+    db_rules.drop("milk_has_its_own_months_price"),
+    // Once is enough, since a statement's lines all come with it and never change.
+    db_rules.on_insert(
+      "levies_and_vat_add_up",
+      "statement",
+      """
+        (select coalesce(sum(levy_added), 0) = new.levies and coalesce(sum(vat_added), 0) = new.vat
+          from statement_line where statement_id = new.id)
+        """,
+    ),
   ]
 }

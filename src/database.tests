@@ -63,19 +63,29 @@ data Forged {
   price: Price = january_price,
   total: Int = 88,
   payment: Int = 88,
+  levy: Figure = Figure {},
+  vat: Figure = Figure {},
 }
+
+// A levy or VAT, as it is on the valuation, on the line and in the statement's totals.
+data Figure { whole: Int = 0, added: Int = 0, total: Int = 0 }
+
+fn throughout(euros: Int) -> Figure { Figure { whole: euros, added: euros, total: euros } }
 
 fn Forged.outcome(self) -> Text {
   (collections, corrections) = if @kind == "collection" { (@total, 0) } else { (0, @total) }
   outcome_of([
     """
       insert into statement values
-        (9, 1, '2027-02', now(), 0, {collections}, {corrections}, {@payment}, 0)
+        (9, 1, '2027-02', now(), 0, {collections}, {corrections}, {@payment}, 0,
+          {@vat.total}, {@levy.total})
       """,
     """
       insert into statement_line values (9, 2, 1, {@kind}, {@day}::date, {@amount}, {@liters},
         {@basis}, {@fat}, {@protein}, {@estimated_from}::bigint[],
-        {@price.protein_per_kg}, {@price.fat_per_kg}, {@price.charge_per_liter}, 500)
+        {@price.protein_per_kg}, {@price.fat_per_kg}, {@price.charge_per_liter}, 500,
+        {@price.levy_per_liter}, {@price.vat_percent},
+        {@levy.whole}, {@vat.whole}, {@levy.added}, {@vat.added})
       """,
   ])
 }
@@ -84,7 +94,7 @@ test "the database refuses a statement that breaks a rule" {
   with_february_due(() => {
     expect Forged { kind: "collection" }.outcome().contains("collection_is_stated_once")
     expect Forged { amount: 500, total: 500, payment: 500 }.outcome()
-      .contains("line_adds_the_difference")
+      .contains("line_adds_each_difference")
     expect Forged { total: 89, payment: 89 }.outcome().contains("statement_adds_up")
     expect Forged { payment: 89 }.outcome().contains("payment_adds_up")
     expect Forged { kind: "bonus", total: 0, payment: 0 }.outcome()
@@ -104,10 +114,41 @@ test "the database refuses a line that isn't its docket's milk at its own month'
       Forged { price: Price { ..january_price, charge_per_liter: 1 } },
       Forged { liters: 999 },
     ] {
-      expect forged.outcome().contains("milk_has_its_own_months_price")
+      expect forged.outcome().contains("milk_has_its_own_months_rates")
     }
 
     expect Forged {}.outcome() == "saved"
+  })
+}
+
+test "the database refuses a levy or VAT that's wrong, or doesn't add up" {
+  with_february_due(() => {
+    price = Price { ..january_price, levy_per_liter: 0.003, vat_percent: 2 }
+    scene.set_price("2027-01", price)
+    right = Forged { price, levy: throughout(3), vat: throughout(10), payment: 95 }
+    for forged in [
+      Forged { ..right, price: Price { ..price, levy_per_liter: 0 }, levy: Figure {}, payment: 98 },
+      Forged { ..right, price: Price { ..price, vat_percent: 0 }, vat: Figure {}, payment: 85 },
+      Forged { ..right, levy: throughout(4), payment: 94 },
+      Forged { ..right, vat: Figure {}, payment: 85 },
+    ] {
+      expect forged.outcome().contains("milk_has_its_own_months_rates")
+    }
+
+    for (forged, rule) in [
+      (Forged { ..right, levy: Figure { whole: 3 }, payment: 98 }, "line_adds_each_difference"),
+      (Forged { ..right, vat: Figure { whole: 10 }, payment: 85 }, "line_adds_each_difference"),
+      (Forged { ..right, levy: Figure { whole: 3, added: 3 }, payment: 98 }, "levies_and_vat"),
+      (Forged { ..right, vat: Figure { whole: 10, added: 10 }, payment: 85 }, "levies_and_vat"),
+      (Forged { ..right, payment: 88 }, "payment_adds_up"),
+    ] {
+      expect forged.outcome().contains(rule)
+    }
+
+    expect outcome_of(["update farm set registered_from = '2027-01-10'"]) == "saved"
+    expect right.outcome().contains("milk_has_its_own_months_rates")
+    expect outcome_of(["update farm set registered_from = '2027-01-11' where id = 1"]) == "saved"
+    expect right.outcome() == "saved"
   })
 }
 

@@ -1,5 +1,6 @@
 // Runs generated histories on both the server and a plain model, and compares every statement. The
 // model is written from SPEC.md and NOTES.md, and calls none of the server's code.
+import arrays
 import json
 import keys { KeyChecks }
 import time { Date, YearMonth }
@@ -20,10 +21,13 @@ type Which = Int where 0 <= it < 8
 type Liters = Int where 1 <= it <= 100_000
 type Hundredths = Int where 1 <= it <= 2000
 type Cents = Int where 0 <= it <= 10_000
+type Millicents = Int where 0 <= it <= 100_000
+type VatHundredths = Int where 0 <= it <= 3000
 type Two = Decimal(2)
+type Five = Decimal(5)
 
 data Tested { fat: Hundredths, protein: Hundredths }
-data Prices { protein: Cents, fat: Cents, charge: Cents }
+data Prices { protein: Cents, fat: Cents, charge: Cents, levy: Millicents, vat: VatHundredths }
 data Stop { farm: Farm, liters: Liters, tested: Tested? }
 
 type Event =
@@ -36,6 +40,7 @@ type Event =
   | amend(Which, Liters)
   | cancel(Which)
   | reprice(Which, Prices)
+  | register(Farm, Day?)
   | crash
 
 type Events = List<Event> where it.size <= 8
@@ -47,6 +52,8 @@ data Told {
   contents: Tested? = none,
   averaged: List<Int> = [],
   cents: Int = 0,
+  levy: Int = 0,
+  vat: Int = 0,
 }
 
 data Milk {
@@ -64,7 +71,12 @@ data Milk {
   told: Told? = none,
 }
 
-data Model { milk: List<Milk> = [], prices: List<Prices>, debts: List<Int> = [0, 0, 0] }
+data Model {
+  milk: List<Milk> = [],
+  prices: List<Prices>,
+  debts: List<Int> = [0, 0, 0],
+  registered_from: List<Day?> = [none, none, none],
+}
 
 fn Model.tests_for(self, milk: Milk) -> List<Milk> {
   own = @milk.filter(
@@ -97,14 +109,20 @@ fn Model.worth(self, milk: Milk) -> Told {
   price = @prices[month_ends.count(end => end <= milk.day)]
   millionths =
     milk.liters * (103 * (fat * price.fat + protein * price.protein) - 1_000_000 * price.charge)
+  cents = rounded(max(millionths, 0), 1_000_000)
+  is_registered = @registered_from[milk.farm] is some(day) and milk.day >= day
   Told {
     liters,
     basis: if milk.tested is none { "estimated" } else { "tested" },
     contents: Tested { fat, protein },
     averaged: if milk.tested is none { sources.map(it => it.id) } else { [] },
-    cents: rounded(max(millionths, 0), 1_000_000),
+    cents,
+    levy: min(rounded(liters * price.levy, 1000), cents),
+    vat: if is_registered { 0 } else { rounded(cents * price.vat, 10_000) },
   }
 }
+
+fn date_of(day: Int) -> Date { first_day.plus_days(day) else panic("that's a date") }
 
 fn month_name(month: Int) -> YearMonth {
   first_day.year_month().plus_months(month) else panic("that's a month")
@@ -115,6 +133,8 @@ fn send_price(month: Int, price: Prices) {
     .put("protein_per_kg", Two.units(price.protein))
     .put("fat_per_kg", Two.units(price.fat))
     .put("charge_per_liter", Two.units(price.charge))
+    .put("levy_per_liter", Five.units(price.levy))
+    .put("vat_percent", Two.units(price.vat))
   expect admin().put("/months/{month_name(month)}/price", body.finish()).status() == 200
 }
 
@@ -130,8 +150,7 @@ fn Model.apply(edit self, event: Event) {
   live = List.filled_by(@milk.size, at => at).filter(at => @milk[at].liters > 0)
   match event {
     :load(day, first, second) => {
-      date = first_day.plus_days(day) else panic("that's a date")
-      load_id = post_load(admin(), 1, "{date}").int_at("id")
+      load_id = post_load(admin(), 1, "{date_of(day)}").int_at("id")
       for stop in [first, second] {
         sample: Text = "S{@milk.size}"
         reply = post_collection(admin(), load_id, stop.farm, stop.liters, sample)
@@ -156,6 +175,11 @@ fn Model.apply(edit self, event: Event) {
     :reprice(which, price) => {
       @prices[which % 4] = price
       send_price(which % 4, price)
+    }
+    :register(farm, day) => {
+      @registered_from[farm] = day
+      date: Text = if day is some(first) { json.quote("{date_of(first)}") } else { "null" }
+      expect admin().put("/farms/{farm}/vat", `{"registered_from":` + date + `}`).status() == 200
     }
     :crash => {
       kill()
@@ -211,21 +235,21 @@ fn Milk.apply(edit self, event: Event) {
       @liters = 0
       @tested = none
     }
-    :load(_, _, _) | :reprice(_, _) | :crash | :intake(_, _) =>
+    :load(_, _, _) | :reprice(_, _) | :register(_, _) | :crash | :intake(_, _) =>
       panic("that isn't about one collection")
   }
 }
 
-// What a farm's statement says. A line has its collection's id and the cents that it adds. The
-// totals are in the order of `total_names`.
+// What a farm's statement says. A line has its collection's id, and the cents that it adds in
+// value, levy and VAT. The totals are in the order of `total_names`.
 data Said {
-  new: List<(Int, Int, Told)> = [],
-  corrections: List<(Int, Int, Told)> = [],
+  new: List<(Int, [Int; 3], Told)> = [],
+  corrections: List<(Int, [Int; 3], Told)> = [],
   totals: List<Int> = [],
 }
 
 const total_names: List<Text> = [
-  "brought_forward", "collections", "corrections", "payment", "carried_forward",
+  "brought_forward", "collections", "corrections", "vat", "levies", "payment", "carried_forward",
 ]
 
 // Returns none if the farm gets no statement.
@@ -237,9 +261,10 @@ fn Model.close(edit self, farm: Int, month: Int) -> Said? {
     if milk.farm != farm or milk.day >= month_ends[month] or is_deleted { continue }
     now = @worth(milk)
     match milk.told {
-      none => said.new.push((milk.id, now.cents, now))
+      none => said.new.push((milk.id, [now.cents, now.levy, now.vat], now))
       some(before) => if now != before {
-        said.corrections.push((milk.id, now.cents - before.cents, now))
+        added = [now.cents - before.cents, now.levy - before.levy, now.vat - before.vat]
+        said.corrections.push((milk.id, added, now))
       }
     }
 
@@ -247,9 +272,11 @@ fn Model.close(edit self, farm: Int, month: Int) -> Said? {
   }
 
   if said == Said {} { return none }
-  (earned, corrected) = (said.new.sum(it => it.1), said.corrections.sum(it => it.1))
-  owed = earned + corrected - @debts[farm]
-  said.totals = [-@debts[farm], earned, corrected, max(owed, 0), min(owed, 0)]
+  (earned, corrected) = (said.new.sum(it => it.1[0]), said.corrections.sum(it => it.1[0]))
+  lines = said.new + said.corrections
+  (levies, vat) = (lines.sum(it => it.1[1]), lines.sum(it => it.1[2]))
+  owed = earned + corrected + vat - levies - @debts[farm]
+  said.totals = [-@debts[farm], earned, corrected, vat, levies, max(owed, 0), min(owed, 0)]
   @debts[farm] = max(-owed, 0)
   said
 }
@@ -264,6 +291,8 @@ fn told_at(statement: Reply, path: Str) -> Told {
     basis: statement.text_at("{path}.basis"),
     averaged: json.decode<List<Int>>(statement.json_at("{path}.estimated_from")).sorted(),
     cents: hundredths_at(statement, "{path}.value"),
+    levy: hundredths_at(statement, "{path}.levy"),
+    vat: hundredths_at(statement, "{path}.vat"),
   }
 
   if statement.json_at("{path}.fat") != "null" {
@@ -285,7 +314,7 @@ fn said_to(farmer: TestClient, month: Int) -> Said? {
   for at in 0..statement.int_at("lines.size") {
     line = (
       statement.int_at("lines.{at}.collection_id"),
-      hundredths_at(statement, "lines.{at}.amount"),
+      arrays.map(["amount", "levy", "vat"], name => hundredths_at(statement, "lines.{at}.{name}")),
       told_at(statement, "lines.{at}.valuation"),
     )
     if statement.text_at("lines.{at}.kind") == "collection" {
@@ -304,7 +333,13 @@ fn compare_with_model(loads: [(Day, Stop, Stop)], months: [Events]) {
   with_cooperative(() => {
     farmers = [new_user("aoife", :farmer, 1), new_user("brid", :farmer, 2)]
     var model = Model {
-      prices: List.filled_by(4, at => Prices { protein: 700 + at, fat: 450, charge: 4 }),
+      prices: List.filled_by(4, at => Prices {
+        protein: 700 + at,
+        fat: 450,
+        charge: 4,
+        levy: 350 + at,
+        vat: 450 + at,
+      }),
     }
 
     for month, price in model.prices { send_price(month, price) }
