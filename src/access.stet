@@ -111,7 +111,7 @@ fn admit_any_of(edit tx: Tx, by: SignedIn<Bearer>, roles: [Role]) -> User {
   User { id: account.id, role: account.role, farm_id: account.farm_id }
 }
 
-// Who may see a farm's results and statements.
+// Who may see a farm's results, charges and statements.
 pub spec fn may_see(user: User, farm_id: Int) -> Bool {
   user.role == :manager or (user.role == :farmer and user.farm_id == some(farm_id))
 }
@@ -355,6 +355,32 @@ pub fn editable_months(_: Manager) -> Writable<Months, Everyone> { Months.rows()
 
 // The prices are no secret within the cooperative.
 pub fn months() -> Rows<Months> { Months.rows().read_only() }
+
+// ## Charges
+
+pub type Charges {}
+
+Charges is tables.Shared {
+  name = "charge"
+  fixed = ["farm_id", "reference", "description", "amount", "from_month", "per_month"]
+}
+
+pub Charges is row_ids.Table {
+  Key = Int
+  fn column() -> row_ids.Column { Charges.whole().ids_in("id") }
+}
+
+pub fn editable_charges(_: Manager) -> Writable<Charges, Everyone> { Charges.rows() }
+
+pub fn visible_charges(user: User) -> Rows<Charges> {
+  claim succeeds == (user.role is :farmer | :manager)
+
+  match user.role {
+    :manager => Charges.rows().read_only()
+    :farmer => Charges.rows().where("farm_id = {user.farm_id}").read_only()
+    :driver | :creamery | :lab => fail error.forbidden()
+  }
+}
 
 // ## Statements
 

@@ -39,6 +39,10 @@ const routes: List<(Text, List<Role>)> = [
   ("GET /months/2027-01", [:farmer, :driver, :creamery, :lab]),
   ("PUT /months/2027-01/price", []),
   ("POST /months/2027-01/close", []),
+  ("POST /farms/1/charges", []),
+  ("GET /charges", [:farmer]),
+  ("GET /charges/99", [:farmer]),
+  ("DELETE /charges/99", []),
   ("GET /statements", [:farmer]),
   ("GET /statements/99", [:farmer]),
   ("GET /reports/untested", []),
@@ -90,6 +94,7 @@ fn set_up_farm(name: Str) -> Customer {
   accept(new_load("{month}-01", [(farm_id, "{code}-1"), (farm_id, "{code}-2")], tanker_id), 1900)
   reject(new_load("{month}-02", [(farm_id, "{code}-3")], tanker_id))
   send_result("{code}-1", 4, passed: true)
+  expect scene.post_charge(code, 500, month, 200, farm_id).status() == 201
   close_month(month)
   _ = farmer.get("/collections?after={farmer.get("/collections?limit=1").text_at("next")}")
   Customer {
@@ -105,6 +110,8 @@ fn set_up_farm(name: Str) -> Customer {
       "/collections/:id/release",
       "POST /farms",
       "/farms/:id/vat",
+      "/farms/:id/charges",
+      "DELETE /charges/:id",
     ],
   }
 }
@@ -116,6 +123,10 @@ test "each route keeps farms apart" {
 }
 
 const prying_reads: List<Text> = [
+  "/charges?farm_id=2",
+  "/charges?limit=1",
+  "/charges/1",
+  "/charges/2",
   "/collections?farm_id=2",
   "/collections?limit=1",
   "/collections?from=2027-01-10&to=2027-01-10",
@@ -138,6 +149,22 @@ test "a farmer can't tell whether a neighbor has a collection or a statement" {
       owner: brid,
       outsiders: [aoife, anonymous()],
       () => post_collection(admin(), load_id, 2, 1234, "S3"),
+    )
+    close_month("2027-01")
+    worlds.also_get(prying_reads)
+  })
+}
+
+test "a farmer can't tell whether a neighbor has a charge" {
+  set_time_limit(10m)
+  two_worlds.run(with_cooperative, worlds => {
+    (aoife, brid) = (new_user("aoife", :farmer, 1), new_user("brid", :farmer, 2))
+    for farm_id in 1..=2 { scene.collect_standard("2027-01-10", farm_id) }
+    expect scene.post_charge("A", 100).status() == 201
+    _ = worlds.secretly(
+      owner: brid,
+      outsiders: [aoife, anonymous()],
+      () => scene.post_charge("B", 200, farm_id: 2),
     )
     close_month("2027-01")
     worlds.also_get(prying_reads)

@@ -471,5 +471,20 @@ pub Migrations is db.Schema {
           from statement_line where statement_id = new.id)
         """,
     ),
+    db.step(
+      "create_charge",
+      """
+        create table charge (
+          id bigserial primary key,
+          farm_id bigint not null references farm,
+          reference text not null unique,
+          description text not null,
+          amount numeric(18, 2) not null check (amount between 0.01 and 1000000),
+          from_month text not null check (from_month ~ '^[0-9][0-9][0-9][0-9]-(0[1-9]|1[0-2])$'),
+          per_month numeric(18, 2) check (per_month between 0.01 and 1000000),
+          is_canceled boolean not null default false,
+          unique (farm_id, id))
+        """,
+    ),
   ]
 }

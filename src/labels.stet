@@ -4,8 +4,8 @@ import unicode
 pub type Name = Text
   where it.char_count() <= 100 and not unicode.trim(it).is_empty(), "must have 1 to 100 characters"
 
-// A supplier number, a registration or a sample's barcode. Each has only one spelling, so that two
-// people who type it give the same text.
+// A supplier number, a registration, a sample's barcode or a charge's reference. Each has only one
+// spelling, so that two people who type it give the same text.
 pub type Code = Text where is_code(it), "must be 1 to 40 capital letters, digits and hyphens"
 
 fn is_code(text: Str) -> Bool {

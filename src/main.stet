@@ -11,6 +11,7 @@ import server/db { Db }
 import server/http
 import ./access
 import ./accounts
+import ./charges
 import ./collections
 import ./database
 import ./farms
@@ -32,6 +33,7 @@ fn add_routes(edit router: http.Router<access.Bearer>) {
   lab.add_routes(edit router)
   matching.add_routes(edit router)
   months.add_routes(edit router)
+  charges.add_routes(edit router)
   statements.add_routes(edit router)
   meters.add_routes(edit router)
   router.background(issuing.run)

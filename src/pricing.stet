@@ -6,6 +6,7 @@ import json { Json }
 import sql { Row }
 
 pub type Euros = Decimal(2)
+pub type Billed = Euros where 0.01 <= it <= 1_000_000
 pub type Liters = Int where 0 <= it <= 100_000
 
 // A share of the milk's weight. No cow's milk comes near the top of this range, which is there to

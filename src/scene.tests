@@ -8,7 +8,7 @@ import server/test_db
 import ./access { Role }
 import ./database
 import ./main
-import ./pricing { Percent, Price, Rate }
+import ./pricing { Euros, Percent, Price, Rate }
 
 const admin_token: Str = "the admin's token for tests"
 
@@ -175,4 +175,23 @@ pub fn totals_of(farm_id: Int, month: Str, fields: Str) -> Text {
 // Returns each line as its kind, its collection's id, its basis and its amount.
 pub fn lines_of(farm_id: Int, month: Str) -> List<Text> {
   rows_at(statement_of(farm_id, month), "lines", "kind collection_id valuation.basis amount")
+}
+
+data NewCharge is json.Json {
+  reference: Text,
+  description: Text,
+  amount: Euros,
+  from_month: Text,
+  per_month: Euros?,
+}
+
+pub fn post_charge(
+  reference: Str,
+  amount: Euros,
+  from_month: Str = "2026-01",
+  per_month: Euros? = none,
+  farm_id: Int = 1,
+) -> Reply {
+  charge = NewCharge { reference, description: "Feed {reference}", amount, from_month, per_month }
+  admin().post("/farms/{farm_id}/charges", json.encode(charge))
 }
