@@ -5,7 +5,7 @@ import error
 import json { Json }
 import keys
 import sql { Everyone, Row, Rows, Writable }
-import time { Date }
+import time { Date, YearMonth }
 import server/auth
 import server/db { Tx }
 import server/http { SignedIn }
@@ -15,7 +15,7 @@ import server/row_ids { Id }
 import server/tables
 import server/verbs
 import ./loads
-import ./pricing { Percent }
+import ./pricing { Euros, Percent }
 
 // ## Callers
 
@@ -372,12 +372,39 @@ pub Charges is row_ids.Table {
 
 pub fn editable_charges(_: Manager) -> Writable<Charges, Everyone> { Charges.rows() }
 
-pub fn visible_charges(user: User) -> Rows<Charges> {
+// `taken` is what statements have taken for it, less refunds.
+pub data ChargeBalance {
+  id: Id<Charges>,
+  farm_id: Int,
+  reference: Text,
+  description: Text,
+  amount: Euros,
+  from_month: YearMonth,
+  per_month: Euros?,
+  is_canceled: Bool,
+  taken: Euros,
+  owed: Euros,
+}
+
+pub ChargeBalance is Json { writes_null = true }
+pub ChargeBalance is Row
+
+fn all_charges() -> Rows<ChargeBalance> {
+  """
+    select charge.*, so_far.taken,
+      case when charge.is_canceled then 0 else charge.amount - so_far.taken end as owed
+    from {Charges.rows()}, lateral (
+      select coalesce(sum(deduction.taken), 0) as taken from {Deductions.rows()}
+      where deduction.charge_id = charge.id) so_far
+    """
+}
+
+pub fn visible_charges(user: User) -> Rows<ChargeBalance> {
   claim succeeds == (user.role is :farmer | :manager)
 
   match user.role {
-    :manager => Charges.rows().read_only()
-    :farmer => Charges.rows().where("farm_id = {user.farm_id}").read_only()
+    :manager => all_charges()
+    :farmer => all_charges().where("farm_id = {user.farm_id}")
     :driver | :creamery | :lab => fail error.forbidden()
   }
 }
@@ -400,6 +427,9 @@ Statements is tables.Shared { name = "statement" }
 pub type Lines {}
 Lines is tables.Shared { name = "statement_line" }
 
+pub type Deductions {}
+Deductions is tables.Shared { name = "deduction" }
+
 pub fn visible_statements(user: User) -> Rows<Statements> {
   claim succeeds == (user.role is :farmer | :manager)
 
@@ -418,6 +448,14 @@ pub fn visible_lines(user: User) -> Rows<Lines> {
     .read_only()
 }
 
+pub fn visible_deductions(user: User) -> Rows<Deductions> {
+  claim succeeds == (user.role is :farmer | :manager)
+
+  Deductions.rows()
+    .where("statement_id in (select statement.id from {visible_statements(user)})")
+    .read_only()
+}
+
 // ## The job that issues statements
 // It has no caller, so package.stet lets only issuing.stet use these.
 
@@ -430,8 +468,10 @@ pub data Books {
   farm: Rows<Farms>,
   due: Writable<DueStatements, Everyone>,
   matches: Rows<Matched>,
+  charges: Rows<ChargeBalance>,
   statements: Writable<Statements, Everyone>,
   lines: Writable<Lines, Everyone>,
+  deductions: Writable<Deductions, Everyone>,
 }
 
 pub fn books_of(farm_id: Int) -> Books {
@@ -439,7 +479,9 @@ pub fn books_of(farm_id: Int) -> Books {
     farm: Farms.rows().where("id = {farm_id}").read_only(),
     due: DueStatements.rows().where("farm_id = {farm_id}"),
     matches: all_matched().where("farm_id = {farm_id}"),
+    charges: all_charges().where("farm_id = {farm_id}"),
     statements: Statements.rows().where("farm_id = {farm_id}"),
     lines: Lines.rows().where("farm_id = {farm_id}"),
+    deductions: Deductions.rows().where("farm_id = {farm_id}"),
   }
 }

@@ -1,18 +1,16 @@
 // A charge is a farm's bill, as for feed. Managers make and cancel them, and statements take them
-// from the farm's pay.
+// from the farm's pay (deductions.stet).
 
 import error
 import json { Json }
-import sql { Row }
 import time { YearMonth }
 import server/db { Page, Tx }
 import server/http { Created }
-import server/row_ids { Id }
 import server/verbs { Verbs }
-import ./access { Charges, Manager, User }
+import ./access { ChargeBalance, Manager, User }
 import ./labels { Code, Name }
 import ./paging { Paging }
-import ./pricing { Billed, Euros }
+import ./pricing { Billed }
 
 pub fn add_routes(edit router: http.Router<access.Bearer>) {
   router.query("GET /charges", list_charges)
@@ -21,47 +19,24 @@ pub fn add_routes(edit router: http.Router<access.Bearer>) {
   router.change("DELETE /charges/:id", cancel)
 }
 
-data Charge {
-  id: Id<Charges>,
-  farm_id: Int,
-  reference: Text,
-  description: Text,
-  amount: Euros,
-  from_month: YearMonth,
-  per_month: Euros?,
-  is_canceled: Bool,
-  taken: Euros,
-  owed: Euros,
-}
-
-Charge is Json { writes_null = true }
-Charge is Row
-
-fn seen_by(user: User) -> sql.Rows<Charge> {
-  """
-    select *, 0 as taken, case when is_canceled then 0 else amount end as owed
-    from {access.visible_charges(user)}
-    """
-}
-
 data Filter is http.Query { farm_id: Int? = none }
 
-fn list_charges(user: User, edit tx: Tx, filter: Filter, paging: Paging) -> Page<Charge> {
+fn list_charges(user: User, edit tx: Tx, filter: Filter, paging: Paging) -> Page<ChargeBalance> {
   claim if succeeds {
     every shown in result.items { access.may_see(user, shown.farm_id) }
   }
 
-  var rows = seen_by(user)
+  var rows = access.visible_charges(user)
   if filter.farm_id is some(farm_id) { rows = rows.where("farm_id = {farm_id}") }
-  page = tx.page<Charge>(rows, "id", paging.page())
+  page = tx.page<ChargeBalance>(rows, "id", paging.page())
   for shown in page.items { access.confirm_visible(user, shown.farm_id) }
   page
 }
 
-fn find(user: User, edit tx: Tx, id: Int) -> Charge {
+fn find(user: User, edit tx: Tx, id: Int) -> ChargeBalance {
   claim if succeeds { access.may_see(user, result.farm_id) }
 
-  found = error.found(tx.find<Charge>(seen_by(user), id))
+  found = error.found(tx.find<ChargeBalance>(access.visible_charges(user), id))
   access.confirm_visible(user, found.farm_id)
   found
 }
@@ -74,7 +49,7 @@ data NewCharge is Json {
   per_month: Billed? = none,
 }
 
-fn add_charge(manager: Manager, edit tx: Tx, id: Int, new: NewCharge) -> Created<Charge> {
+fn add_charge(manager: Manager, edit tx: Tx, id: Int, new: NewCharge) -> Created<ChargeBalance> {
   farm_id =
     error.found(tx.one<Int>("select id from {access.visible_farms(manager.user)} where id = {id}"))
   charge_id = tx.execute_one<Int>("""
@@ -88,7 +63,8 @@ fn add_charge(manager: Manager, edit tx: Tx, id: Int, new: NewCharge) -> Created
   Created(find(manager.user, edit tx, charge_id))
 }
 
-// The row is kept, and so its reference stays taken.
+// It records no refund, since a statement that's being issued may still take more. Each statement
+// refunds whatever it finds has been taken for a canceled charge.
 fn cancel(manager: Manager, edit tx: Tx, id: Int) {
   tx.must_change("update {access.editable_charges(manager)} set is_canceled = true where id = {id}")
 }

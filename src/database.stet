@@ -486,5 +486,34 @@ pub Migrations is db.Schema {
           unique (farm_id, id))
         """,
     ),
+    // Each row is what one statement took for one charge, or refunded.
+    db.step(
+      "create_deduction",
+      """
+        create table deduction (
+          statement_id bigint not null,
+          charge_id bigint not null,
+          farm_id bigint not null,
+          taken numeric(18, 2) not null check (taken <> 0),
+          owed numeric(18, 2) not null check (owed >= 0),
+          primary key (statement_id, charge_id),
+          foreign key (statement_id, farm_id) references statement (id, farm_id),
+          foreign key (farm_id, charge_id) references charge (farm_id, id));
+        create index deduction_by_charge on deduction (charge_id, statement_id)
+        """,
+    ),
+    db.step(
+      "add_statement_charges",
+      """
+        alter table statement
+          add column charges numeric(18, 2) not null default 0,
+          drop constraint payment_adds_up,
+          add constraint payment_adds_up check (
+            payment
+              = greatest(brought_forward + collections + corrections + vat - levies - charges, 0)
+            and carried_forward
+              = least(brought_forward + collections + corrections + vat - levies - charges, 0))
+        """,
+    ).block_rollback(),
   ]
 }

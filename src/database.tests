@@ -430,8 +430,9 @@ test "a statement from before levies and VAT keeps its figures until its month i
     inserts: [rows_from_the_fourth_release],
     () => {
       january = scene.statement_of(1, "2026-01")
-      expect scene.fields_at(january, "totals", "collections vat levies payment")
-        == "383.33 0.00 0.00 383.33"
+      expect scene.fields_at(january, "totals", "collections vat levies charges payment")
+        == "383.33 0.00 0.00 0.00 383.33"
+      expect january.json_at("charges") == "[]"
       expect scene.rows_at(january, "lines", "amount vat levy valuation.vat valuation.levy")
         == ["383.33 0.00 0.00 0.00 0.00"]
       scene.close_at_full_price("2026-02")

@@ -6,10 +6,11 @@ import time { YearMonth }
 import server/db { Tx }
 import server/row
 import ./access { Books }
+import ./deductions { Charge, Deduction }
 import ./history { History }
 import ./milk { Collection }
 import ./pricing { Euros, Price }
-import ./settlement { Ledger, Line }
+import ./settlement { Ledger, Line, Statement }
 import ./valuation { Valuation }
 
 pub fn run() { access.due_times().when_due(issue) }
@@ -22,7 +23,16 @@ fn issue(_: Text, edit tx: Tx, due_id: Str) {
   )
   books = access.books_of(due.farm_id)
   lines = read_ledger(edit tx, books, due.farm_id).lines_through(due.month.last_day())
-  if not lines.is_empty() { save(edit tx, books, due, lines) }
+  charges = tx.all<Charge>("select * from {books.charges} order by from_month, id")
+
+  // A farm's first statement has nothing to bring forward.
+  brought_forward = tx.one<Euros>(
+    "select carried_forward from {books.statements} order by month desc limit 1"
+  ) else 0
+  if settlement.settle(lines, brought_forward, charges, due.month) is some(statement) {
+    save(edit tx, books, due, statement)
+  }
+
   tx.must_change("delete from {books.due} where id = {due_id}::int8")
 }
 
@@ -48,22 +58,22 @@ fn read_ledger(edit tx: Tx, books: Books, farm_id: Int) -> Ledger {
 }
 
 data SavedLine is Row { statement_id: Int, farm_id: Int, line: Line }
+data SavedDeduction is Row { statement_id: Int, farm_id: Int, deduction: Deduction }
 
-fn save(edit tx: Tx, books: Books, due: Due, lines: [Line]) {
-  // A farm's first statement has nothing to bring forward.
-  brought_forward = tx.one<Euros>(
-    "select carried_forward from {books.statements} order by month desc limit 1"
-  ) else 0
-  totals = settlement.totals(lines, brought_forward)
+fn save(edit tx: Tx, books: Books, due: Due, statement: Statement) {
+  (farm_id, totals) = (due.farm_id, statement.totals)
   statement_id = row.required(tx.execute_one<Int>("""
     insert into {books.statements}
-      (farm_id, month, brought_forward, collections, corrections, vat, levies, payment,
+      (farm_id, month, brought_forward, collections, corrections, vat, levies, charges, payment,
         carried_forward)
-    values ({due.farm_id}, {due.month}, {totals.brought_forward}, {totals.collections},
-      {totals.corrections}, {totals.vat}, {totals.levies}, {totals.payment},
+    values ({farm_id}, {due.month}, {totals.brought_forward}, {totals.collections},
+      {totals.corrections}, {totals.vat}, {totals.levies}, {totals.charges}, {totals.payment},
       {totals.carried_forward})
     returning id
     """))
-  saved = lines.map(line => SavedLine { statement_id, farm_id: due.farm_id, line })
-  _ = tx.insert_all(books.lines, saved)
+  lines = statement.lines.map(line => SavedLine { statement_id, farm_id, line })
+  _ = tx.insert_all(books.lines, lines)
+  deductions =
+    statement.deductions.map(deduction => SavedDeduction { statement_id, farm_id, deduction })
+  _ = tx.insert_all(books.deductions, deductions)
 }

@@ -7,6 +7,7 @@
 import json { Json }
 import sql { Row }
 import time { Date, YearMonth }
+import ./deductions { Charge, Deduction, deduct }
 import ./estimates
 import ./history { History }
 import ./milk { Collection, has_distinct_ids }
@@ -260,6 +261,21 @@ pub proof fn a_close_leaves_no_stale_estimate(ledger: Ledger, last_day: Date, du
   }
 }
 
+pub data Statement { lines: List<Line>, deductions: List<Deduction>, totals: Totals }
+
+// Returns none if the farm gets no statement for the month.
+pub fn settle(
+  take lines: List<Line>,
+  brought_forward: Euros,
+  charges: [Charge],
+  month: YearMonth,
+) -> Statement? {
+  uncharged = totals(lines, [], brought_forward)
+  deductions = deduct(charges, month, uncharged.payment + uncharged.carried_forward)
+  if lines.is_empty() and not deductions.any(each => each.taken < 0) { return none }
+  Statement { totals: totals(lines, deductions, brought_forward), lines, deductions }
+}
+
 // If corrections take back more than a month earns, nothing is paid, and the rest is carried to the
 // next statement. So `brought_forward` and `carried_forward` are never above zero.
 pub data Totals {
@@ -268,6 +284,8 @@ pub data Totals {
   corrections: Euros,
   vat: Euros,
   levies: Euros,
+  // What's taken for charges, less refunds.
+  charges: Euros,
   payment: Euros,
   carried_forward: Euros,
 }
@@ -275,14 +293,18 @@ pub data Totals {
 pub Totals is Json
 pub Totals is Row
 
-pub fn totals(lines: [Line], brought_forward: Euros) -> Totals {
+fn totals(lines: [Line], deductions: [Deduction], brought_forward: Euros) -> Totals {
   claim result.brought_forward == brought_forward
   claim result.collections
     == lines.filter(line => line.kind == :collection).sum(line => line.amount)
   claim result.corrections
     == lines.filter(line => line.kind == :correction).sum(line => line.amount)
   claim result.payment + result.carried_forward
-    == brought_forward + lines.sum(line => line.amount) + result.vat - result.levies
+    == brought_forward
+      + lines.sum(line => line.amount)
+      + result.vat
+      - result.levies
+      - result.charges
 
   // A farmer is never billed, and nothing that they're owed is held over.
   claim result.payment >= 0 and result.carried_forward <= 0
@@ -291,13 +313,15 @@ pub fn totals(lines: [Line], brought_forward: Euros) -> Totals {
   all_lines = lines.sum(line => line.amount)
   corrections = lines.filter(line => line.kind == :correction).sum(line => line.amount)
   (vat, levies) = (lines.sum(line => line.vat), lines.sum(line => line.levy))
-  balance = brought_forward + all_lines + vat - levies
+  charges = deductions.sum(each => each.taken)
+  balance = brought_forward + all_lines + vat - levies - charges
   Totals {
     brought_forward,
     collections: all_lines - corrections,
     corrections,
     vat,
     levies,
+    charges,
     payment: max(balance, 0),
     carried_forward: min(balance, 0),
   }

@@ -94,12 +94,13 @@ test "an overpayment is carried forward until it's been earned" {
   var ledger = ledger_of([collected(1, march.first_day(), 4), collected(2, april.first_day(), 0.5)])
   _ = ledger.issue(march)
   ledger.put(collected(1, march.first_day(), 1))
-  expect totals(ledger.lines_through(april.last_day()), -6) == Totals {
+  expect totals(ledger.lines_through(april.last_day()), [], -6) == Totals {
     brought_forward: -6,
     collections: 103,
     corrections: -309,
     vat: 0,
     levies: 0,
+    charges: 0,
     payment: 0,
     carried_forward: -212,
   }

@@ -8,6 +8,7 @@ import server/db { Page, Tx }
 import server/http
 import server/verbs { Verbs }
 import ./access { User }
+import ./pricing { Euros }
 import ./paging { Paging }
 import ./settlement { Line, Totals }
 
@@ -39,7 +40,7 @@ fn list_statements(user: User, edit tx: Tx, filter: Filter, paging: Paging) -> P
   page
 }
 
-data Statement is Json { summary: Flat<Summary>, lines: List<Line> }
+data Statement is Json { summary: Flat<Summary>, lines: List<Line>, charges: List<Charged> }
 
 fn show_statement(user: User, edit tx: Tx, id: Int) -> Statement {
   claim if succeeds { access.may_see(user, result.summary.value.farm_id) }
@@ -49,11 +50,18 @@ fn show_statement(user: User, edit tx: Tx, id: Int) -> Statement {
     }
   }
 
+  claim if succeeds {
+    any charges_on(asker, _, _) returned checked {
+      asker == user and result.charges == checked.map(each => each.charged)
+    }
+  }
+
   summary = error.found(tx.find<Summary>(access.visible_statements(user), id))
   access.confirm_visible(user, summary.farm_id)
   Statement {
     summary: Flat(summary),
     lines: lines_on(user, edit tx, id).map(each => copy each.line),
+    charges: charges_on(user, edit tx, id).map(each => copy each.charged),
   }
 }
 
@@ -70,4 +78,31 @@ fn lines_on(user: User, edit tx: Tx, statement_id: Int) -> List<FarmLine> {
     """)
   for shown in lines { access.confirm_visible(user, shown.farm_id) }
   lines
+}
+
+data Charged is Json, Row {
+  charge_id: Int,
+  reference: Text,
+  description: Text,
+  taken: Euros,
+  owed: Euros,
+}
+
+data FarmCharged is Row { farm_id: Int, charged: Charged }
+
+// Refunds come first, by id, and then what was taken, in the order that it was.
+fn charges_on(user: User, edit tx: Tx, statement_id: Int) -> List<FarmCharged> {
+  claim if succeeds {
+    every shown in result { access.may_see(user, shown.farm_id) }
+  }
+
+  charges = tx.all<FarmCharged>("""
+    select deduction.*, charge.reference, charge.description
+    from {access.visible_deductions(user)}
+    join {access.visible_charges(user)} charge on charge.id = deduction.charge_id
+    where deduction.statement_id = {statement_id}
+    order by case when deduction.taken > 0 then charge.from_month end nulls first, charge.id
+    """)
+  for shown in charges { access.confirm_visible(user, shown.farm_id) }
+  charges
 }

@@ -62,7 +62,7 @@ test "what's taken back from a farm with no milk comes off its next payment" {
     for month in ["2026-12", "2027-01", "2027-02"] { close_month(month) }
     expect statement_of(1, "2026-12").json_at("totals.payment") == "0.00"
     expect statement_of(1, "2027-02").json_at("totals") == """
-      \{"brought_forward":-103.00,"collections":412.00,"corrections":0.00,"vat":0.00,"levies":0.00,"payment":309.00,"carried_forward":0.00}
+      \{"brought_forward":-103.00,"collections":412.00,"corrections":0.00,"vat":0.00,"levies":0.00,"charges":0.00,"payment":309.00,"carried_forward":0.00}
       """
   })
 }
