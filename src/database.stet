@@ -515,5 +515,62 @@ pub Migrations is db.Schema {
               = least(brought_forward + collections + corrections + vat - levies - charges, 0))
         """,
     ).block_rollback(),
+    // A statement shows its charges' references and descriptions, so those can't change either.
+    db_rules.on_update(
+      "charge_is_only_canceled",
+      "charge",
+      """
+        new.id = old.id and new.farm_id = old.farm_id and new.reference = old.reference
+        and new.description = old.description and new.amount = old.amount
+        and new.from_month = old.from_month and new.per_month is not distinct from old.per_month
+        and (new.is_canceled or not old.is_canceled)
+        """,
+    ),
+    db_rules.on_delete("charge_is_kept", "charge", "false"),
+    db_rules.on_update("deduction_never_changes", "deduction", "false"),
+    db_rules.on_delete("deduction_is_kept", "deduction", "false"),
+    db_rules.on_insert(
+      "deduction_comes_with_its_statement",
+      "deduction",
+      "(select issued_at from statement where id = new.statement_id) = now()",
+    ),
+    // `owed` can't be negative, so no more than the amount is taken. A refund leaves nothing taken,
+    // and can't be of €0, so there's never a second.
+    db_rules.on_insert(
+      "deduction_fits_its_charge",
+      "deduction",
+      """
+        (select case when charge.is_canceled then sum(deduction.taken) = 0 and new.owed = 0
+            else new.owed = charge.amount - sum(deduction.taken)
+              and new.taken between 0 and coalesce(charge.per_month, charge.amount)
+              and charge.from_month <= (select month from statement where id = new.statement_id)
+          end
+        from charge join deduction on deduction.charge_id = charge.id
+        where charge.id = new.charge_id and deduction.statement_id <= new.statement_id
+        group by charge.id)
+        """,
+    ),
+    db_rules.on_insert(
+      "charges_add_up",
+      "statement",
+      "new.charges = (select coalesce(sum(taken), 0) from deduction where statement_id = new.id)",
+    ),
+    db_rules.on_insert(
+      "charges_cause_no_debt",
+      "statement",
+      """
+        new.carried_forward = 0
+        or not exists (select 1 from deduction where statement_id = new.id and taken > 0)
+        """,
+    ),
+    db_rules.on_delete(
+      "canceled_charge_is_refunded",
+      "due_statement",
+      """
+        not exists (
+          select 1 from charge where charge.farm_id = old.farm_id and charge.is_canceled
+            and (select sum(taken) from deduction where charge_id = charge.id) <> 0)
+        """,
+    ),
   ]
 }

@@ -5,7 +5,10 @@ import server/scenarios
 import server/test_db
 import ./main
 import ./pricing { Percent, Price }
-import ./scene { close_month, new_load, reject, send_result, set_fat_price, with_cooperative }
+import ./scene {
+  close_month, collect_standard, new_load, post_charge, reject, send_result, set_fat_price,
+  with_cooperative,
+}
 
 with scenarios, Keys, KeyChecks = scene.fake_keys()
 
@@ -324,6 +327,105 @@ test "the database refuses a statement that's early or out of order" {
     expect outcome_of_bringing(0, "2027-01", id: 4).contains("statements_come_in_order")
     expect outcome_of_bringing(0, "2027-02").contains("statement_is_for_a_closed_month")
     expect outcome_of_bringing(0, "2027-01") == "saved"
+  })
+}
+
+// January has taken €60 for charge 1, which is €100 at €60 a month, and all €30 of charge 2.
+// Charge 3 is €100 at €5 a month from February, and 4 begins in March. Those are farm 1's, and 5 is
+// farm 2's.
+fn with_charges_due(scene: fn()) {
+  with_cooperative(() => {
+    collect_standard("2027-01-10")
+    _ = post_charge("A", 100, per_month: 60)
+    _ = post_charge("B", 30)
+    _ = post_charge("C", 100, "2027-02", per_month: 5)
+    _ = post_charge("D", 100, "2027-03")
+    _ = post_charge("E", 100, farm_id: 2)
+    close_month("2027-01")
+    set_fat_price("2027-02")
+    expect outcome_of([close_february, list_every_farm]) == "saved"
+    scene()
+  })
+}
+
+// Farm 1's statement for February, which has a correction of `earned`, and one charge.
+data Charging { charge_id: Int, taken: Int, owed: Int, earned: Int = 50, total: Int? = none }
+
+fn Charging.outcome(self) -> Text {
+  total = @total else @taken
+  outcome_of([
+    """
+      insert into statement values (9, 1, '2027-02', now(), 0, 0, {@earned},
+        {max(@earned - total, 0)}, {min(@earned - total, 0)}, 0, 0, {total})
+      """,
+    """
+      insert into statement_line values (9, 1, 1, 'correction', '2027-01-10', {@earned}, 1000,
+        'tested', 4, 3.3, array[]::bigint[], 0, 10, 0, {412 + @earned})
+      """,
+    "insert into deduction values (9, {@charge_id}, 1, {@taken}, {@owed})",
+  ])
+}
+
+test "the database refuses to take more than a charge allows, or than a statement would pay" {
+  with_charges_due(() => {
+    for (charge_id, taken, owed) in [
+      (1, 41, 0),
+      (1, 30, 0),
+      (1, -60, 100),
+      (3, 6, 94),
+      (4, 5, 95),
+    ] {
+      expect Charging { charge_id, taken, owed }.outcome().contains("deduction_fits_its_charge")
+    }
+
+    right = Charging { charge_id: 1, taken: 40, owed: 0 }
+    expect Charging { ..right, taken: 41, owed: -1 }.outcome().contains("deduction_owed_check")
+    expect Charging { ..right, taken: 0, owed: 40 }.outcome().contains("deduction_taken_check")
+    expect Charging { ..right, charge_id: 5, owed: 60 }.outcome().contains("charge_id_fkey")
+    expect Charging { ..right, earned: 39 }.outcome().contains("charges_cause_no_debt")
+    expect Charging { ..right, total: 41 }.outcome().contains("charges_add_up")
+    expect right.outcome() == "saved"
+  })
+}
+
+test "the database refuses to finish a farm's month without a whole refund for a canceled charge" {
+  with_charges_due(() => {
+    expect scene.admin().delete("/charges/1").status() == 204
+    finish: Sql = "delete from due_statement where farm_id = 1"
+    expect outcome_of([finish]).contains("canceled_charge_is_refunded")
+    for (taken, owed) in [(40, 0), (-59, 0), (-120, 0), (-60, 100)] {
+      expect Charging { charge_id: 1, taken, owed }.outcome().contains("deduction_fits_its_charge")
+    }
+
+    expect Charging { charge_id: 1, taken: -60, owed: 0 }.outcome() == "saved"
+    expect outcome_of([finish]) == "saved"
+  })
+}
+
+test "the database refuses to change a charge, or what a statement took for it" {
+  with_charges_due(() => {
+    expect scene.admin().delete("/charges/4").status() == 204
+    changes: List<Sql> = [
+      "id = 9",
+      "farm_id = 2",
+      "reference = 'X'",
+      "description = 'X'",
+      "amount = 1",
+      "from_month = '2027-01'",
+      "per_month = 1",
+      "is_canceled = false",
+    ]
+    for change in changes {
+      expect outcome_of(["update charge set {change} where id = 4"])
+        .contains("charge_is_only_canceled")
+    }
+
+    expect outcome_of(["delete from charge where id = 4"]).contains("charge_is_kept")
+    expect outcome_of(["update deduction set owed = 1"]).contains("deduction_never_changes")
+    expect outcome_of(["delete from deduction"]).contains("deduction_is_kept")
+    expect post_charge("F", 10).int_at("id") == 6
+    expect outcome_of(["insert into deduction values (1, 6, 1, 10, 0)"])
+      .contains("deduction_comes_with_its_statement")
   })
 }
 
