@@ -39,6 +39,7 @@ const routes: List<(Text, List<Role>)> = [
   ("GET /months/2027-01", [:farmer, :driver, :creamery, :lab]),
   ("PUT /months/2027-01/price", []),
   ("POST /months/2027-01/close", []),
+  ("GET /months/2027-01/payments", []),
   ("POST /farms/1/charges", []),
   ("GET /charges", [:farmer]),
   ("GET /charges/99", [:farmer]),
@@ -112,6 +113,7 @@ fn set_up_farm(name: Str) -> Customer {
       "/farms/:id/vat",
       "/farms/:id/charges",
       "DELETE /charges/:id",
+      "/months/:month/payments",
     ],
   }
 }
@@ -119,7 +121,12 @@ fn set_up_farm(name: Str) -> Customer {
 // This finds each route by itself, including any that's added later.
 test "each route keeps farms apart" {
   set_time_limit(10m)
-  access_test.run(with_server, set_up_farm, [:shared("/months/*")])
+  access_test.run(with_server, set_up_farm, [
+    :shared("/months"),
+    :shared("/months/:month"),
+    :shared("/months/:month/price"),
+    :shared("/months/:month/close"),
+  ])
 }
 
 const prying_reads: List<Text> = [

@@ -21,6 +21,7 @@ import ./loads
 import ./matching
 import ./meters
 import ./months
+import ./payments
 import ./statements
 import ./tankers
 
@@ -35,6 +36,7 @@ fn add_routes(edit router: http.Router<access.Bearer>) {
   months.add_routes(edit router)
   charges.add_routes(edit router)
   statements.add_routes(edit router)
+  payments.add_routes(edit router)
   meters.add_routes(edit router)
   router.background(issuing.run)
   router.health("/healthz", () => true)

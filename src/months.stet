@@ -125,3 +125,11 @@ pub fn check_can_be_priced(edit tx: Tx, day: time.Date) {
     )
   }
 }
+
+pub fn check_is_issued(edit tx: Tx, month: YearMonth) {
+  is_issued =
+    tx.find<Month>(months(), month) is some(found) and found.is_closed and found.farms_waiting == 0
+  if not is_issued {
+    fail error.conflict("That month's statements haven't all been issued.", code: "not_issued")
+  }
+}
