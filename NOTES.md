@@ -37,7 +37,7 @@
 - Charges whose `from_month` is the statement's month or earlier go in order of `from_month`, then id. Each takes the least of what it still owes, its `per_month` and what's left. Missed installments aren't caught up.
 - What isn't taken stays owed on the charge, and isn't in `carried_forward`. What was taken stays taken, even if the milk is later corrected.
 - A canceled charge owes nothing, and the farm's next statement refunds all that was taken for it. Until then it still shows that as `taken`. A refund goes toward a debt and other charges before it's paid.
-- A charge that's made or canceled during a close counts for that month only if the farm's turn hasn't begun.
+- A charge that's made or canceled during a close may be too late for that month's statement. It then counts from the next.
 - A charge can't be changed or brought back, and its reference can never be used again, by any farm. Its `from_month` may be any month, even one that's closed or has no price.
 - The bank's list for a month has its payments above €0. It gets 409 `not_issued` until the month is closed and no farm is waiting, even if the month has no price.
 - A test is recent for a collection if it's from the 30 days that end on the collection's day. A new estimate is the plain mean of the farm's recent tests, or else of its tests from the nearest day, before or after, however far off. A sample that failed isn't used.

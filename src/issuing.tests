@@ -16,6 +16,7 @@ test "whatever fails while a month is closed, each farm gets one statement" {
   with_cooperative(() => {
     _ = new_load("2027-01-10", [(1, "S1"), (2, "S2")])
     for sample in ["S1", "S2"] { send_result(sample, 4) }
+    _ = scene.post_charge("A", 300, per_month: 100)
     set_fat_price("2027-01")
     simulate(() => {
       _ = close_january()
@@ -27,6 +28,8 @@ test "whatever fails while a month is closed, each farm gets one statement" {
     expect close_january().status() == if was_closed { 409 } else { 202 }
     await_statements("2027-01")
     expect admin().get("/statements").int_at("items.size") == 2
+    expect admin().get("/charges/1").json_at("taken") == "100.00"
+    expect admin().get("/months/2027-01/payments").json_at("total") == "724.00"
     for farm in 1..=2 {
       expect lines_of(farm, "2027-01") == ["collection {farm} tested 412.00"]
     }

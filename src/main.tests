@@ -5,6 +5,7 @@ import json
 import keys { KeyChecks }
 import time { Date, YearMonth }
 import server/scenarios { Reply, TestClient, kill, start }
+import ./pricing { Euros }
 import ./scene {
   accept, admin, await_statements, new_user, post_collection, post_load, reject, with_cooperative,
 }
@@ -23,12 +24,15 @@ type Hundredths = Int where 1 <= it <= 2000
 type Cents = Int where 0 <= it <= 10_000
 type Millicents = Int where 0 <= it <= 100_000
 type VatHundredths = Int where 0 <= it <= 3000
+type BillCents = Int where 1 <= it <= 100_000_000
+type FirstMonth = Int where -1 <= it <= 4
 type Two = Decimal(2)
 type Five = Decimal(5)
 
 data Tested { fat: Hundredths, protein: Hundredths }
 data Prices { protein: Cents, fat: Cents, charge: Cents, levy: Millicents, vat: VatHundredths }
 data Stop { farm: Farm, liters: Liters, tested: Tested? }
+data Bill { farm: Farm, cents: BillCents, from_month: FirstMonth, per_month: BillCents? }
 
 type Event =
   | load(Day, Stop, Stop)
@@ -41,9 +45,11 @@ type Event =
   | cancel(Which)
   | reprice(Which, Prices)
   | register(Farm, Day?)
+  | charge(Bill)
+  | cancel_charge(Which)
   | crash
 
-type Events = List<Event> where it.size <= 8
+type Events = List<Event> where it.size <= 11
 
 // What a line tells a farmer of one collection. `averaged` is in the order of ids.
 data Told {
@@ -71,10 +77,13 @@ data Milk {
   told: Told? = none,
 }
 
+data Charge { id: Int, bill: Bill, owed: Int, taken: Int = 0, is_canceled: Bool = false }
+
 data Model {
   milk: List<Milk> = [],
   prices: List<Prices>,
   debts: List<Int> = [0, 0, 0],
+  charges: List<Charge> = [],
   registered_from: List<Day?> = [none, none, none],
 }
 
@@ -181,6 +190,22 @@ fn Model.apply(edit self, event: Event) {
       date: Text = if day is some(first) { json.quote("{date_of(first)}") } else { "null" }
       expect admin().put("/farms/{farm}/vat", `{"registered_from":` + date + `}`).status() == 200
     }
+    :charge(bill) => {
+      reply = scene.post_charge(
+        "C{@charges.size}",
+        Euros.units(bill.cents),
+        "{month_name(bill.from_month)}",
+        bill.per_month.map(cents => Euros.units(cents)),
+        bill.farm,
+      )
+      @charges.push(Charge { id: reply.int_at("id"), bill, owed: bill.cents })
+    }
+    :cancel_charge(which) => if not @charges.is_empty() {
+      edit charge = @charges[which % @charges.size]
+      expect admin().delete("/charges/{charge.id}").status() == 204
+      charge.is_canceled = true
+      charge.owed = 0
+    }
     :crash => {
       kill()
       start([])
@@ -235,8 +260,13 @@ fn Milk.apply(edit self, event: Event) {
       @liters = 0
       @tested = none
     }
-    :load(_, _, _) | :reprice(_, _) | :register(_, _) | :crash | :intake(_, _) =>
-      panic("that isn't about one collection")
+    :load(_, _, _)
+      | :reprice(_, _)
+      | :register(_, _)
+      | :charge(_)
+      | :cancel_charge(_)
+      | :crash
+      | :intake(_, _) => panic("that isn't about one collection")
   }
 }
 
@@ -245,11 +275,14 @@ fn Milk.apply(edit self, event: Event) {
 data Said {
   new: List<(Int, [Int; 3], Told)> = [],
   corrections: List<(Int, [Int; 3], Told)> = [],
+  // Each is a charge's id, what's taken for it and what it then owes.
+  charges: List<(Int, Int, Int)> = [],
   totals: List<Int> = [],
 }
 
 const total_names: List<Text> = [
-  "brought_forward", "collections", "corrections", "vat", "levies", "payment", "carried_forward",
+  "brought_forward", "collections", "corrections", "vat", "levies", "charges", "payment",
+  "carried_forward",
 ]
 
 // Returns none if the farm gets no statement.
@@ -271,12 +304,31 @@ fn Model.close(edit self, farm: Int, month: Int) -> Said? {
     @milk[at].told = now
   }
 
+  for edit charge in @charges {
+    if charge.bill.farm != farm or not charge.is_canceled or charge.taken == 0 { continue }
+    said.charges.push((charge.id, -charge.taken, 0))
+    charge.taken = 0
+  }
+
   if said == Said {} { return none }
   (earned, corrected) = (said.new.sum(it => it.1[0]), said.corrections.sum(it => it.1[0]))
   lines = said.new + said.corrections
   (levies, vat) = (lines.sum(it => it.1[1]), lines.sum(it => it.1[2]))
-  owed = earned + corrected + vat - levies - @debts[farm]
-  said.totals = [-@debts[farm], earned, corrected, vat, levies, max(owed, 0), min(owed, 0)]
+  var owed = earned + corrected + vat - levies - @debts[farm] - said.charges.sum(it => it.1)
+  for from_month in -1..=month {
+    for edit charge in @charges {
+      if charge.bill.farm != farm or charge.bill.from_month != from_month { continue }
+      if owed <= 0 or charge.owed == 0 { continue }
+      taken = min(min(charge.owed, owed), charge.bill.per_month else owed)
+      charge.taken += taken
+      charge.owed -= taken
+      owed -= taken
+      said.charges.push((charge.id, taken, charge.owed))
+    }
+  }
+
+  charged = said.charges.sum(it => it.1)
+  said.totals = [-@debts[farm], earned, corrected, vat, levies, charged, max(owed, 0), min(owed, 0)]
   @debts[farm] = max(-owed, 0)
   said
 }
@@ -305,6 +357,17 @@ fn told_at(statement: Reply, path: Str) -> Told {
   told
 }
 
+fn charges_at(reply: Reply, path: Str, id_field: Str) -> List<(Int, Int, Int)> {
+  List.filled_by(
+    reply.int_at("{path}.size"),
+    at => (
+      reply.int_at("{path}.{at}.{id_field}"),
+      hundredths_at(reply, "{path}.{at}.taken"),
+      hundredths_at(reply, "{path}.{at}.owed"),
+    ),
+  )
+}
+
 fn said_to(farmer: TestClient, month: Int) -> Said? {
   listed = farmer.get("/statements?month={month_name(month)}")
   if listed.int_at("items.size") == 0 { return none }
@@ -324,12 +387,13 @@ fn said_to(farmer: TestClient, month: Int) -> Said? {
     }
   }
 
+  said.charges = charges_at(statement, "charges", "charge_id")
   said.new.sort_by(it => it.0)
   said.corrections.sort_by(it => it.0)
   said
 }
 
-fn compare_with_model(loads: [(Day, Stop, Stop)], months: [Events]) {
+fn compare_with_model(loads: [(Day, Stop, Stop)], months: [Events], bills: [Bill] = []) {
   with_cooperative(() => {
     farmers = [new_user("aoife", :farmer, 1), new_user("brid", :farmer, 2)]
     var model = Model {
@@ -344,12 +408,15 @@ fn compare_with_model(loads: [(Day, Stop, Stop)], months: [Events]) {
 
     for month, price in model.prices { send_price(month, price) }
     for (day, first, second) in loads { model.apply(:load(day / 2, first, second)) }
+    for bill in bills { model.apply(:charge(bill)) }
     for month, events in months {
       for event in events { model.apply(event) }
       expect admin().post("/months/{month_name(month)}/close", "").status() == 202
       await_statements("{month_name(month)}")
       for farm in 1..=2 {
         expect said_to(farmers[farm - 1], month) == model.close(farm, month)
+        expect charges_at(farmers[farm - 1].get("/charges"), "items", "id")
+          == model.charges.filter(it => it.bill.farm == farm).map(it => (it.id, it.taken, it.owed))
       }
     }
   })
@@ -358,9 +425,10 @@ fn compare_with_model(loads: [(Day, Stop, Stop)], months: [Events]) {
 test "every statement agrees with a plain model" (
   loads: [(Day, Stop, Stop); 3],
   months: [Events; 4],
+  bills: [Bill; 3],
 ) {
   set_time_limit(10m)
-  compare_with_model(loads, months)
+  compare_with_model(loads, months, bills)
 }
 
 // A generated history seldom comes back to one estimate month after month.
@@ -407,4 +475,14 @@ test "a docket over a farm's daily limit is on no statement, however late it com
   stop = Stop { farm: 1, liters: 1, tested: none }
   late: Event = :load(0, stop, stop)
   compare_with_model([(0, stop, stop); 3], [[], [late], [late, late], []])
+}
+
+test "a refund that's less than a debt, or more, pays that before another charge" {
+  stop = Stop { farm: 1, liters: 1000, tested: Tested { fat: 400, protein: 330 } }
+  bill = Bill { farm: 1, cents: each(10_000, 60_000), from_month: 0, per_month: none }
+  compare_with_model(
+    [(0, stop, stop)],
+    [[], [:cancel(0)], [:cancel_charge(0)], [:register(1, 0), :cancel_charge(1)]],
+    [bill, Bill { ..bill, cents: 100_000 }],
+  )
 }

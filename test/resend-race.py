@@ -3,12 +3,9 @@
 driver's request partway, at each of several tables that it reads, and the manager's runs meanwhile.
 The docket must never come back."""
 import concurrent.futures
-import contextlib
 import itertools
-import os
-import subprocess
 
-from server import call, psql, running, wait_until
+from server import call, locked, psql, running, wait_until
 
 # If two requests share an index page, Postgres runs one of them again, which would hide the race.
 # So the farm has a long history, whose barcodes come between the resent ones and the mended ones.
@@ -17,19 +14,6 @@ insert into load (tanker_id, driver_id, day) select 1, 1, '2025-01-01'::date - n
 insert into collection (load_id, farm_id, liters, sample) select id, 1, 1000, 'M' || id from load where driver_id = 1;
 analyze
 """
-
-
-@contextlib.contextmanager
-def locked(table):
-    """Yields a function that says whether a request is waiting for the table."""
-    command = ["psql", os.environ["DATABASE_URL"], "-qAt"]
-    with subprocess.Popen(command, stdin=subprocess.PIPE, stdout=subprocess.PIPE, text=True) as session:
-        def is_true(statements):
-            print(statements, file=session.stdin, flush=True)
-            return session.stdout.readline() == "t\n"
-
-        assert is_true(f"begin; lock table {table}; select true;")
-        yield lambda: is_true(f"select count(*) > 0 from pg_locks where relation = '{table}'::regclass and not granted;")
 
 
 def send(load, sample, expect):

@@ -51,3 +51,16 @@ def running(port=PORT):
 
 def await_statements(month, seconds):
     wait_until(lambda: call("GET", f"/months/{month}")["farms_waiting"] == 0, seconds)
+
+
+@contextlib.contextmanager
+def locked(table, mode="access exclusive"):
+    """Yields a function that says whether a request is waiting for the table."""
+    command = ["psql", os.environ["DATABASE_URL"], "-qAt"]
+    with subprocess.Popen(command, stdin=subprocess.PIPE, stdout=subprocess.PIPE, text=True) as session:
+        def is_true(statements):
+            print(statements, file=session.stdin, flush=True)
+            return session.stdout.readline() == "t\n"
+
+        assert is_true(f"begin; lock table {table} in {mode} mode; select true;")
+        yield lambda: is_true(f"select count(*) > 0 from pg_locks where relation = '{table}'::regclass and not granted;")
