@@ -1,6 +1,7 @@
 #!/usr/bin/env python3
 """The busiest farm has ten collections a day for 15 years, and one sample in seven is tested. Its
-statements have to be issued, since no farm gets the next month's until they are."""
+statements have to be issued, since no farm gets the next month's until they are. That's so even
+when VAT corrects every line, or one statement takes or refunds a charge for each of those days."""
 from server import await_statements, call, psql, running
 
 DAYS, PER_DAY = 15 * 365, 10
@@ -8,7 +9,7 @@ DAYS, PER_DAY = 15 * 365, 10
 # At this price, each point of fat in 1,000 liters is worth 103 euros.
 MONTHS = """
 insert into month select to_char(day, 'YYYY-MM'), 0, 10, 0
-  from generate_series('2010-01-01'::date, '2025-12-01', '1 month') day;
+  from generate_series('2010-01-01'::date, '2026-02-01', '1 month') day;
 update month set is_closed = true where id < '2025-11'
 """
 
@@ -20,6 +21,12 @@ insert into load (tanker_id, driver_id, day)
 insert into collection (load_id, farm_id, liters, sample)
   select id, 1, 1000, id || '-' || stop from load, generate_series(1, {PER_DAY}) stop order by id, stop;
 insert into lab_result (sample, fat, protein) select sample, 4, 3.5 from collection where id % 7 = 0;
+analyze
+"""
+
+CHARGES = f"""
+insert into charge (farm_id, reference, description, amount, from_month)
+  select 1, n, 'Feed', 100, '2026-01' from generate_series(1, {DAYS}) n;
 analyze
 """
 
@@ -36,3 +43,12 @@ with running():
     assert payment_for("2025-11") == f"{DAYS * PER_DAY * 412}.00"
     call("POST", "/results", {"sample": "1-1", "fat": 5, "protein": 3.5})
     assert payment_for("2025-12") == "103.00"
+
+    # Each collection of 412 euros gains 20.60 of VAT, less a levy of 3.60.
+    psql("update month set levy_per_liter = 0.0036, vat_percent = 5")
+    psql(CHARGES)
+    assert payment_for("2026-01") == f"{DAYS * (PER_DAY * 17 - 100) + 5}.15"
+    psql("update charge set is_canceled = true")
+    assert payment_for("2026-02") == f"{DAYS * 100}.00"
+    [paid] = call("GET", "/months/2026-02/payments")["items"]
+    assert len(call("GET", f"/statements/{paid['statement_id']}")["charges"]) == DAYS
