@@ -455,14 +455,22 @@ pub Migrations is db.Schema {
             and month.charge_per_liter = new.charge_per_liter
             and month.levy_per_liter = new.levy_per_liter
             and month.vat_percent = new.vat_percent)
-        and new.levy = least(round(new.liters * new.levy_per_liter, 2), new.value)
-        and new.vat = case
-          when new.day >= (select registered_from from farm where id = new.farm_id) then 0
-          else round(new.value * new.vat_percent / 100, 2) end
         """,
     ),
     db_rules.drop("milk_has_its_own_months_price"),
-    // Once is enough, since a statement's lines all come with it and never change.
+    // These two run once for each statement, since its lines all come with it and never change.
+    db_rules.on_insert(
+      "levy_and_vat_follow_the_rates",
+      "statement",
+      """
+        not exists (
+          select 1 from statement_line where statement_id = new.id and (
+            levy <> least(round(liters * levy_per_liter, 2), value)
+            or vat <> case
+              when day >= (select registered_from from farm where id = new.farm_id) then 0
+              else round(value * vat_percent / 100, 2) end))
+        """,
+    ),
     db_rules.on_insert(
       "levies_and_vat_add_up",
       "statement",

@@ -132,13 +132,13 @@ test "the database refuses a levy or VAT that's wrong, or doesn't add up" {
     for forged in [
       Forged { ..right, price: Price { ..price, levy_per_liter: 0 }, levy: Figure {}, payment: 98 },
       Forged { ..right, price: Price { ..price, vat_percent: 0 }, vat: Figure {}, payment: 85 },
-      Forged { ..right, levy: throughout(4), payment: 94 },
-      Forged { ..right, vat: Figure {}, payment: 85 },
     ] {
       expect forged.outcome().contains("milk_has_its_own_months_rates")
     }
 
     for (forged, rule) in [
+      (Forged { ..right, levy: throughout(4), payment: 94 }, "levy_and_vat_follow_the_rates"),
+      (Forged { ..right, vat: Figure {}, payment: 85 }, "levy_and_vat_follow_the_rates"),
       (Forged { ..right, levy: Figure { whole: 3 }, payment: 98 }, "line_adds_each_difference"),
       (Forged { ..right, vat: Figure { whole: 10 }, payment: 85 }, "line_adds_each_difference"),
       (Forged { ..right, levy: Figure { whole: 3, added: 3 }, payment: 98 }, "levies_and_vat"),
@@ -149,7 +149,7 @@ test "the database refuses a levy or VAT that's wrong, or doesn't add up" {
     }
 
     expect outcome_of(["update farm set registered_from = '2027-01-10'"]) == "saved"
-    expect right.outcome().contains("milk_has_its_own_months_rates")
+    expect right.outcome().contains("levy_and_vat_follow_the_rates")
     expect outcome_of(["update farm set registered_from = '2027-01-11' where id = 1"]) == "saved"
     expect right.outcome() == "saved"
   })
