@@ -79,11 +79,20 @@ pub proof fn richer_milk_is_never_worth_less(
   claim worth(liters, thinner, price) <= worth(liters, richer, price)
 }
 
-// A levy and VAT are each rounded once, with half a cent going up.
 pub fn levy_on(liters: Liters, value: Euros, price: Price) -> Euros {
+  // It's the nearest cent, with a half going up, unless that's more than the milk's value.
+  spec error = result.units * 1000 - liters * price.levy_per_liter.units
+  claim -500 < error <= 500 or (result == value and error <= -500)
+  claim result <= value
+
   min(Euros.units((liters * price.levy_per_liter.units + 500) / 1000), value)
 }
 
 pub fn vat_on(value: Euros, price: Price) -> Euros {
+  require value >= 0
+
+  // It's the nearest cent, with a half going up.
+  claim -5000 < result.units * 10_000 - value.units * price.vat_percent.units <= 5000
+
   Euros.units((value.units * price.vat_percent.units + 5000) / 10_000)
 }

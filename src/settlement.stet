@@ -56,6 +56,15 @@ pub fn Ledger.lines_through(self, last_day: Date) -> List<Line> {
   }
 
   claim every line in result {
+    if @stated.get(line.collection_id) is some(earlier) {
+      earlier.levy + line.levy == line.valuation.levy
+        and earlier.vat + line.vat == line.valuation.vat
+    } else {
+      line.levy == line.valuation.levy and line.vat == line.valuation.vat
+    }
+  }
+
+  claim every line in result {
     any each in @history.collections {
       each.id == line.collection_id and line.day == each.day and line.valuation == @value_now(each)
     }
@@ -270,10 +279,32 @@ pub fn settle(
   charges: [Charge],
   month: YearMonth,
 ) -> Statement? {
-  uncharged = totals(lines, [], brought_forward)
-  deductions = deduct(charges, month, uncharged.payment + uncharged.carried_forward)
-  if lines.is_empty() and not deductions.any(each => each.taken < 0) { return none }
-  Statement { totals: totals(lines, deductions, brought_forward), lines, deductions }
+  spec balance = before_charges(old lines, brought_forward)
+
+  // A line or a refund causes a statement, and a charge that's owed doesn't.
+  claim (result is not none)
+    == ((old lines).size > 0 or charges.any(each => each.is_canceled and each.taken > 0))
+  claim if result is some(made) {
+    made.lines == old lines
+      and made.deductions == deduct(charges, month, balance)
+      and made.totals == totals(old lines, made.deductions, brought_forward)
+  }
+
+  // Charges get only what would otherwise be paid. They never cause a debt, or add to one.
+  claim if result is some(made) {
+    made.totals.carried_forward == min(balance + deductions.refunds_due(charges), 0)
+  }
+
+  deducted = deduct(charges, month, before_charges(lines, brought_forward))
+  if lines.is_empty() and not deducted.any(each => each.taken < 0) { return none }
+  Statement { totals: totals(lines, deducted, brought_forward), lines, deductions: deducted }
+}
+
+fn before_charges(lines: [Line], brought_forward: Euros) -> Euros {
+  brought_forward
+    + lines.sum(line => line.amount)
+    + lines.sum(line => line.vat)
+    - lines.sum(line => line.levy)
 }
 
 // If corrections take back more than a month earns, nothing is paid, and the rest is carried to the
@@ -299,6 +330,8 @@ fn totals(lines: [Line], deductions: [Deduction], brought_forward: Euros) -> Tot
     == lines.filter(line => line.kind == :collection).sum(line => line.amount)
   claim result.corrections
     == lines.filter(line => line.kind == :correction).sum(line => line.amount)
+  claim result.vat == lines.sum(line => line.vat) and result.levies == lines.sum(line => line.levy)
+  claim result.charges == deductions.sum(each => each.taken)
   claim result.payment + result.carried_forward
     == brought_forward
       + lines.sum(line => line.amount)
@@ -314,7 +347,7 @@ fn totals(lines: [Line], deductions: [Deduction], brought_forward: Euros) -> Tot
   corrections = lines.filter(line => line.kind == :correction).sum(line => line.amount)
   (vat, levies) = (lines.sum(line => line.vat), lines.sum(line => line.levy))
   charges = deductions.sum(each => each.taken)
-  balance = brought_forward + all_lines + vat - levies - charges
+  balance = before_charges(lines, brought_forward) - charges
   Totals {
     brought_forward,
     collections: all_lines - corrections,

@@ -43,6 +43,16 @@ pub fn value_of(
 ) -> Valuation {
   claim result.liters == collection.liters and result.price == price and result.value >= 0
 
+  claim result.levy == pricing.levy_on(collection.liters, result.value, price)
+  claim if collection.registered_from is some(first_day) and first_day <= collection.day {
+    result.vat == 0
+  } else {
+    result.vat == pricing.vat_on(result.value, price)
+  }
+
+  // Supplying milk never costs a farmer money, and milk that isn't paid for brings no VAT.
+  claim 0 <= result.levy <= result.value and 0 <= result.vat <= result.value
+
   // Milk that's due payment is paid in full, on its own test if it has one.
   claim if is_due_payment(collection)
       and collection.fat is some(fat)
