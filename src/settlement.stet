@@ -266,7 +266,7 @@ pub proof fn a_close_leaves_no_stale_estimate(ledger: Ledger, last_day: Date, du
 
   if not lines.any(line => line.collection_id == due.id) {
     prove not lines.map(line => line.collection_id).has(due.id)
-    prove not ledger.has_news(due)
+    prove not ledger.has_news(due)  // So its last line names the tests that it would have now.
   }
 }
 
