@@ -18,10 +18,12 @@ FARMS = int(os.environ.get("FARMS", 2000))
 MONTHS = """
 insert into month select to_char(day, 'YYYY-MM'), 7, 4.5, 0.04
   from generate_series('2023-01-01'::date, '2025-12-01', '1 month') day;
+update month set levy_per_liter = 0.0035, vat_percent = 4.5;
 update month set is_closed = true where id < '2025-11'
 """
 
-# Each farm is visited every second day, ten to a load, and one sample in 29 is never tested.
+# Each farm is visited every second day, ten to a load, and one sample in 29 is never tested. It
+# has a charge for every month.
 HISTORY = f"""
 insert into farm (supplier_number, name) select n, 'Farm' from generate_series(1, {FARMS}) n;
 insert into tanker (registration) select n from generate_series(1, {FARMS} / 10) n;
@@ -34,6 +36,8 @@ insert into collection (load_id, farm_id, liters, sample)
   order by id;
 insert into lab_result (sample, passed, fat, protein)
   select sample, true, 4 + id % 97 / 100.0, 3.5 from collection where id % 29 <> 0;
+insert into charge (farm_id, reference, description, amount, from_month)
+  select farm.id, farm.id || '-' || month.id, 'Feed', 500, month.id from month, farm order by month.id, farm.id;
 analyze
 """
 
@@ -72,5 +76,6 @@ with running():
         "/statements", "/statements/1", "/collections", "/collections?farm_id=7", "/loads",
         "/loads?status=awaiting_intake", "/reports/untested", "/reports/untested?from=2025-12-01",
         "/reports/unmatched-results", "/reports/meters", "/reports/meters?last=1000",
+        "/charges", "/charges?farm_id=7", "/charges/1", "/months/2025-12/payments",
     ]:
         timed(path, lambda: call("GET", path))
