@@ -1,6 +1,6 @@
 # Milk Collection Statements
 
-A dairy cooperative's HTTP service, on Postgres. Drivers record each farm's liters and a sample's barcode, the creamery measures each load, and the lab reports days later or never. The service matches the three, prices the milk by its fat and protein, and gives each farm a monthly statement. A missing test is paid on the farm's recent average, and corrected on the next statement. [NOTES.md](NOTES.md) has the rules.
+A dairy cooperative's HTTP service, on Postgres. Drivers record each farm's liters and a sample's barcode, the creamery measures each load, and the lab reports days later or never. The service matches the three, prices the milk by its fat and protein, and gives each farm a monthly statement. A missing test is paid on the farm's recent average, and corrected on the next statement. A statement adds flat-rate VAT, and takes off levies and the farm's charges, so its payment is what goes to the bank. [NOTES.md](NOTES.md) has the rules.
 
 ## Running it
 It needs Postgres 14 or later.
@@ -33,6 +33,14 @@ The late result adds only the difference:
     api POST /months/2026-11/close
     sleep 2; api GET /statements/2    # a correction of €9.27
 
+Giving October a levy and VAT corrects both collections, and a bill comes out of that:
+
+    api PUT /months/2026-10/price '{"protein_per_kg": 7, "fat_per_kg": 4.5, "charge_per_liter": 0.04, "levy_per_liter": 0.0035, "vat_percent": 4.5}'
+    api POST /farms/1/charges '{"reference": "INV-1", "description": "Feed", "amount": 100, "from_month": "2026-12", "per_month": 20}'
+    api PUT /months/2026-12/price '{"protein_per_kg": 7.2, "fat_per_kg": 4.6, "charge_per_liter": 0.04}'
+    api POST /months/2026-12/close
+    sleep 2; api GET /months/2026-12/payments    # €10.05: €37.05 of VAT, less €7 of levies and €20
+
 ## Routes
 Every route but `/healthz` takes a bearer token. `ADMIN_TOKEN` is the first manager's, and a manager may use every route.
 
@@ -42,6 +50,7 @@ Every route but `/healthz` takes a bearer token. `ADMIN_TOKEN` is the first mana
 | `POST`, `DELETE /accounts/:id/token` | | Replaces or revokes the account's token. For account 1, change `ADMIN_TOKEN` and restart instead |
 | `POST /farms` | | `supplier_number`, `name` |
 | `GET /farms` | driver, creamery, farmer (own) | |
+| `PUT /farms/:id/vat` | | `registered_from`, a day or null. Milk from that day on gets no VAT |
 | `POST /tankers` | | `registration` |
 | `GET /tankers` | driver, creamery | |
 | `POST /loads` | driver | `tanker_id`, `day` |
@@ -53,9 +62,13 @@ Every route but `/healthz` takes a bearer token. `ADMIN_TOKEN` is the first mana
 | `GET /collections`, `/collections/:id` | farmer (own) | The list takes `?farm_id`, `from`, `to` |
 | `PATCH`, `DELETE /collections/:id` | | Mends its `liters` or `sample`, or cancels it |
 | `POST /collections/:id/release` | | Pays for milk on a rejected load whose sample has no verdict |
-| `PUT /months/:month/price` | | `protein_per_kg`, `fat_per_kg`, `charge_per_liter`, in euros |
+| `PUT /months/:month/price` | | `protein_per_kg`, `fat_per_kg`, `charge_per_liter`, in euros. `levy_per_liter` and `vat_percent` keep the month's figures if they're left out, at first 0 |
 | `POST /months/:month/close` | | Issues the statements. They're done when the month's `farms_waiting` is 0 |
 | `GET /months`, `/months/:month` | everyone | |
+| `GET /months/:month/payments` | | The bank's list, with the month's `total` on every page |
+| `POST /farms/:id/charges` | | `reference`, `description`, `amount`, `from_month`, and optionally `per_month` |
+| `GET /charges`, `/charges/:id` | farmer (own) | The list is by id, and takes `?farm_id` |
+| `DELETE /charges/:id` | | Cancels it. The next statement refunds what was taken |
 | `GET /statements`, `/statements/:id` | farmer (own) | The list takes `?farm_id`, `month` |
 | `GET /reports/untested` | | `?farm_id`, `from`, `to` |
 | `GET /reports/unmatched-results` | lab | Results whose barcode no collection has |
@@ -65,35 +78,47 @@ A list has up to 200 `items`. Pass its `next` as `?after` for more. A write that
 
 A docket that a driver sends again gets 409, with `sample_taken` while a collection holds its barcode, and `docket_withdrawn` once a manager has canceled it or changed its barcode. Barcodes that were given up before the migration `create_withdrawn_docket` can't be known, so such a docket is still taken as new milk. Stop any older copy of the server when you upgrade: it doesn't refuse these dockets, and the database no longer lets it cancel a collection or change a barcode.
 
-A statement's line is a `collection` or a `correction`. Its `amount` is what it adds, and its `valuation` shows how the collection's whole `value` was reached. The `basis` there is `tested` or `estimated` for milk that's paid, and otherwise `awaiting_test`, `awaiting_verdict`, `rejected` or `canceled`.
+A statement's line is a `collection` or a `correction`. Its `amount`, `levy` and `vat` are what it adds to each, and its `valuation` shows how the collection's whole `value`, `levy` and `vat` were reached. The `basis` there is `tested` or `estimated` for milk that's paid, and otherwise `awaiting_test`, `awaiting_verdict`, `rejected` or `canceled`.
+
+A statement's `charges` has its refunds, whose `taken` is negative, and then what it took. In its `totals`, `payment` + `carried_forward` = `brought_forward` + `collections` + `corrections` + `vat` − `levies` − `charges`.
+
+Statements from before levies, VAT and charges show those as 0 or empty, and upgrading causes no correction. Stop any older copy of the server first, since it would issue statements without taking charges. It won't start again on the upgraded database.
 
 ## What's proved, and what isn't
 **Proved,** of the calculation from a farm's rows to its statement:
 - A statement introduces exactly those collections that are due and on no earlier one.
-- It has one correction for each stated collection whose value, liters, basis, contents or averaged tests have changed, even if only by a new price for its month, and no others. Once its lines are saved, there are no more until a fact changes or more milk is due.
-- Each line adds only the difference between its collection's value now and what it was last given, at the price of the month that the milk was collected in.
+- It has one correction for each stated collection whose value, levy, VAT, liters, basis, contents or averaged tests have changed, even if only by a new price for its month, and no others. Once its lines are saved, there are no more until a fact changes or more milk is due.
+- Each line adds only the difference between its collection's value, levy and VAT now and what it was last given, at the rates of the month that the milk was collected in.
 - An estimate is the average, to the nearest hundredth, of just the tests that its `estimated_from` names. Those are the same farm's real tests, and none of them failed. Untested milk that's due payment has an estimate whenever the farm has such a test.
 - An estimate keeps those of its last line's tests that still stand and are recent, which means from the 30 days that end on the collection's day. While it has one, and those stay as they were, no other collection's result changes it. With none, it's chosen as a new one is: from the farm's recent tests, or else the nearest day's.
 - After a close, no estimate rests on a test that isn't recent if the farm has a recent one that didn't fail. That includes an estimate on an earlier statement that gets no new line.
-- A collection whose own sample passed has the same value whether or not its load is rejected, and is paid on its own test if it has one.
+- A collection whose own sample passed has the same value, levy and VAT whether or not its load is rejected, and is paid on its own test if it has one.
 - Milk is shown as `rejected` only if its load was rejected and its own sample failed.
 - A paid value is the price formula's, to the nearest cent. It's never negative, and richer milk is never worth less.
-- A statement's `collections` and `corrections` are the sums of those lines. Its payment is never negative, and with what's carried forward, it equals the lines plus what was brought forward.
+- A levy and VAT are their rates', to the nearest cent, but a levy is never more than the value. Milk from the day of its farm's registration on has no VAT.
+- A statement's totals are the sums of its lines and its charges. Its payment is never negative, and with what's carried forward, it equals what was brought forward, plus the lines and VAT, less levies and charges.
+- Each charge whose month has come takes, in its turn, the least of what it owes, its installment and what's left. That never brings what's been taken for it above its amount.
+- A statement refunds all that's still taken for each canceled charge, and takes nothing for one. If nothing is still taken, it has no refund.
+- Charges get only what the statement would otherwise pay. They never cause a debt or add to one.
+- A farm gets a statement if it has a line or a refund, and not otherwise.
 
-Those proofs stop at the SQL. They take the farm's rows and the amount brought forward as given, with no two collections sharing an id, and don't cover saving the statement. That those collections are all one farm's, and in the order of their days, is checked on every call. They're about runs that return: the calculation panics if a due collection's month has no price, and that the order of closing prevents that is only tested.
+Those proofs stop at the SQL. They take the farm's rows, its registration, the amount brought forward and what's been taken for each charge as given, with no two collections or charges sharing an id, and don't cover saving the statement. That those collections are all one farm's, and in the order of their days, is checked on every call, as is that its charges are in the order of their turns. They're about runs that return: the calculation panics if a due collection's month has no price, and that the order of closing prevents that is only tested.
 
 **Checked by the database at each commit,** whichever route, job or program writes (src/database.stet):
 - No collection is introduced twice, or missed by a statement. Closing a month lists every farm as due, a farm with milk to state stays listed until it has its statement, and a month is never reopened.
-- A line has its docket's day and liters, its own month's price, and the basis that its load and its own sample call for. If it's tested, it has the lab's figures. A collection's lines sum to its value.
+- A line has its docket's day and liters, its own month's price and rates, and the basis that its load and its own sample call for. If it's tested, it has the lab's figures. Its levy and VAT follow those rates and the farm's registration. A collection's lines sum to its value, its levy and its VAT.
 - An estimate is the average of the tests that it names, which are the same farm's and didn't fail.
 - A statement adds up, is for a closed month, comes after the farm's last one, and brings forward what that carried forward.
+- No more is taken for a charge than its amount or its installment, nothing before its month or once it's canceled, and nothing by a statement that carries a debt forward.
+- A refund is all that was taken for a canceled charge, and a farm stays listed as due until it has its refunds.
+- A charge is never changed or deleted, and is only canceled for good.
 - An issued statement is never changed, deleted or added to.
 - A collection can't give up a barcode unless its load, its farm and that barcode are recorded as withdrawn.
 
-The database doesn't check the price formula or which tests an estimate chose, and wouldn't notice a correction or an estimate that's left out. Those rest on the proofs and tests.
+The database doesn't check the price formula or which tests an estimate chose, and wouldn't notice a correction or an estimate that's left out, or a charge that takes too little or out of turn. Those rest on the proofs and tests.
 
-**Privacy is checked on every call, and tested.** The four routes that show a farmer collections or statements check the farm of each, and of each of a statement's lines, before they reply. It's proved that they don't skip that check, and that drivers, the creamery and the lab are refused those routes' rows. That doesn't cover signing in, a route that's added later, or a leak through a refusal or a page's `next`. Tests cover those: they call every route as another farmer, and require the same replies, byte for byte, whether or not a neighbor has milk and whatever its results are. Gaps in ids do show how many rows others have (NOTES.md).
+**Privacy is checked on every call, and tested.** The six routes that show a farmer collections, charges or statements check the farm of each, and of each of a statement's lines and charges, before they reply. It's proved that they don't skip that check, and that drivers, the creamery and the lab are refused those routes' rows. That doesn't cover signing in, a route that's added later, or a leak through a refusal or a page's `next`. Tests cover those: they call every route as another farmer, and require the same replies, byte for byte, whether or not a neighbor has milk or a charge, and whatever its results are. Gaps in ids do show how many rows others have (NOTES.md).
 
-**Only tested:** when a month may close, that the job goes on to issue every listed farm, the reports, the daily limit on a farm's collections, that a resent docket is refused, that a token stops working when it's revoked, and which roles may use the other routes. The tests compare each statement's lines and totals with a plain model over generated histories, crash the server while it issues statements, race dockets, results and cancellations with a close, race a resent docket with a mend or a cancellation, and race two real copies of the server. Each of the database's rules above is tried with a write that breaks it.
+**Only tested:** when a month may close, that the job goes on to issue every listed farm, the reports, the bank's list, the order that a statement shows its charges in, the daily limit on a farm's collections, that a resent docket is refused, that a token stops working when it's revoked, and which roles may use the other routes. The tests compare each statement's lines, charges and totals with a plain model over generated histories, crash the server while it issues statements, race dockets, results and canceled collections and charges with a close, race a resent docket with a mend or a cancellation, and race two real copies of the server. Each of the database's rules above is tried with a write that breaks it.
 
-A close revalues each farm's whole history. With 2,000 farms and three years of milk, which is 1.1 million collections, it took about 3 to 8 minutes on four cores, while the lab's requests took at most 0.2 s (slow/large-cooperative.py). test/long-history.py issues the statements of a farm that has had ten collections a day for 15 years.
+A close revalues each farm's whole history. With 2,000 farms and three years of milk, which is 1.1 million collections and 72,000 charges, it took 7 to 8 minutes on four cores, while the lab's requests took at most 0.2 s (slow/large-cooperative.py). test/long-history.py issues the statements of a farm that has had ten collections a day for 15 years, and has 5,475 charges.
