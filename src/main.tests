@@ -1,6 +1,5 @@
 // Runs generated histories on both the server and a plain model, and compares every statement. The
 // model is written from SPEC.md and NOTES.md, and calls none of the server's code.
-import arrays
 import json
 import keys { KeyChecks }
 import time { Date, YearMonth }
@@ -273,8 +272,8 @@ fn Milk.apply(edit self, event: Event) {
 // What a farm's statement says. A line has its collection's id, and the cents that it adds in
 // value, levy and VAT. The totals are in the order of `total_names`.
 data Said {
-  new: List<(Int, [Int; 3], Told)> = [],
-  corrections: List<(Int, [Int; 3], Told)> = [],
+  new: List<(Int, List<Int>, Told)> = [],
+  corrections: List<(Int, List<Int>, Told)> = [],
   // Each is a charge's id, what's taken for it and what it then owes.
   charges: List<(Int, Int, Int)> = [],
   totals: List<Int> = [],
@@ -296,7 +295,7 @@ fn Model.close(edit self, farm: Int, month: Int) -> Said? {
     match milk.told {
       none => said.new.push((milk.id, [now.cents, now.levy, now.vat], now))
       some(before) => if now != before {
-        added = [now.cents - before.cents, now.levy - before.levy, now.vat - before.vat]
+        added: List<Int> = [now.cents - before.cents, now.levy - before.levy, now.vat - before.vat]
         said.corrections.push((milk.id, added, now))
       }
     }
@@ -377,7 +376,7 @@ fn said_to(farmer: TestClient, month: Int) -> Said? {
   for at in 0..statement.int_at("lines.size") {
     line = (
       statement.int_at("lines.{at}.collection_id"),
-      arrays.map(["amount", "levy", "vat"], name => hundredths_at(statement, "lines.{at}.{name}")),
+      ["amount", "levy", "vat"].map(name => hundredths_at(statement, "lines.{at}.{name}")),
       told_at(statement, "lines.{at}.valuation"),
     )
     if statement.text_at("lines.{at}.kind") == "collection" {
