@@ -1,8 +1,7 @@
 # Notes
 
 ## Open questions
-- What should happen when a farm gives up its VAT registration? It has only a first day. Setting that to null, or to a later day, pays flat-rate VAT on the milk from while it was registered too. So for now that's only for mending a mistake.
-- May drivers and the creamery see a farm's `registered_from`? They do, since they see the farm.
+- What should a mend do if its `amount` is less than what's already been taken, as after a large credit note? The ticket doesn't say, and allowing it would break rule 10. So it gets 409 `below_taken`. The office can stop the charge by mending `amount` to its `taken`, but only canceling it gives money back. Should the next statement refund the excess instead?
 
 ## Rules that must always hold
 1. Each of my collections is on exactly one statement. None is missed, and none is paid twice.
@@ -14,8 +13,10 @@
 7. Once a manager is told that a token is revoked or replaced, no new work is done for it.
 8. A docket that a driver sends again is never paid twice, and never undoes a manager's mend or cancellation, even if the two come at the same moment.
 9. After a close, no estimate rests on a test that isn't recent if the farm had a recent one that it could use.
-10. No more is ever taken for a charge than its amount. All that was taken for a canceled one comes back exactly once, even if it's canceled during a close.
+10. No more is ever taken for a charge than its amount, even if that's mended during a close. All that was taken for a canceled one comes back exactly once, even if it's canceled during a close.
 11. A statement takes for charges only money that it would otherwise pay me.
+12. Only a manager can mend a charge.
+13. A mend changes only the fields that it sends, on that one charge, and one that's refused changes nothing.
 
 ## Other rules
 - Days and months go by Irish time. A collection's day is its load's, which can't be in the future.
@@ -37,8 +38,11 @@
 - Charges whose `from_month` is the statement's month or earlier go in order of `from_month`, then id. Each takes the least of what it still owes, its `per_month` and what's left. Missed installments aren't caught up.
 - What isn't taken stays owed on the charge, and isn't in `carried_forward`. What was taken stays taken, even if the milk is later corrected.
 - A canceled charge owes nothing, and the farm's next statement refunds all that was taken for it. Until then it still shows that as `taken`. A refund goes toward a debt and other charges before it's paid.
-- A charge that's made or canceled during a close may be too late for that month's statement. It then counts from the next.
-- A charge can't be changed or brought back, and its reference can never be used again, by any farm. Its `from_month` may be any month, even one that's closed or has no price.
+- A charge that's made, mended or canceled during a close may be too late for that month's statement. It then counts from the next.
+- A mend may change a charge's `amount`, `per_month` and `description`, but not its id, its reference or its turn. `amount` is the whole bill, so `owed` follows at once, and a charge that was paid off can owe again. A mend alone causes no statement.
+- A statement shows each charge's description as it was when that statement was issued, even on a refund.
+- A canceled charge can't be mended or brought back. Any well-formed mend of one gets 409 `canceled`, even an empty one.
+- A charge's reference can never be used again, by any farm. Its `from_month` may be any month, even one that's closed or has no price.
 - The bank's list for a month has its payments above €0. It gets 409 `not_issued` until the month is closed and no farm is waiting, even if the month has no price.
 - A test is recent for a collection if it's from the 30 days that end on the collection's day. A new estimate is the plain mean of the farm's recent tests, or else of its tests from the nearest day, before or after, however far off. A sample that failed isn't used.
 - If a farm has no real test at all, an untested collection is on its statement at €0, and is paid as a correction once the farm has any test. That's so even if its sample passed on a rejected load.
