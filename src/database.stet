@@ -580,5 +580,18 @@ pub Migrations is db.Schema {
             and (select sum(taken) from deduction where charge_id = charge.id) <> 0)
         """,
     ),
+    // A statement keeps its own copy of each description. No charge has been mended before this
+    // step, so the copies are what was issued. An older build would show the charge's instead.
+    db_rules.drop("deduction_never_changes"),
+    db.step(
+      "add_deduction_description",
+      """
+        alter table deduction add column description text;
+        update deduction set description = charge.description
+          from charge where charge.id = deduction.charge_id;
+        alter table deduction alter column description set not null
+        """,
+    ).block_rollback(),
+    db_rules.on_update("deduction_is_final", "deduction", "false"),
   ]
 }

@@ -362,7 +362,7 @@ fn Charging.outcome(self) -> Text {
       insert into statement_line values (9, 1, 1, 'correction', '2027-01-10', {@earned}, 1000,
         'tested', 4, 3.3, array[]::bigint[], 0, 10, 0, {412 + @earned})
       """,
-    "insert into deduction values (9, {@charge_id}, 1, {@taken}, {@owed})",
+    "insert into deduction values (9, {@charge_id}, 1, {@taken}, {@owed}, 'Feed')",
   ])
 }
 
@@ -421,10 +421,11 @@ test "the database refuses to change a charge, or what a statement took for it" 
     }
 
     expect outcome_of(["delete from charge where id = 4"]).contains("charge_is_kept")
-    expect outcome_of(["update deduction set owed = 1"]).contains("deduction_never_changes")
+    expect outcome_of(["update deduction set owed = 1"]).contains("deduction_is_final")
+    expect outcome_of(["update deduction set description = 'X'"]).contains("deduction_is_final")
     expect outcome_of(["delete from deduction"]).contains("deduction_is_kept")
     expect post_charge("F", 10).int_at("id") == 6
-    expect outcome_of(["insert into deduction values (1, 6, 1, 10, 0)"])
+    expect outcome_of(["insert into deduction values (1, 6, 1, 10, 0, 'Feed F')"])
       .contains("deduction_comes_with_its_statement")
   })
 }
@@ -546,6 +547,41 @@ test "a statement from before levies and VAT keeps its figures until its month i
       expect scene.rows_at(march, "lines", "kind amount vat levy") == ["correction 0.00 17.25 3.50"]
       expect march.json_at("totals.payment") == "13.75"
       expect scene.statement_of(1, "2026-01").body == january.body
+    },
+  )
+}
+
+// January took €60 for the meal and €30 for the lime.
+const rows_from_the_fifth_release: Sql = """
+  insert into month values ('2026-01', 7, 4.5, 0.04);
+  update month set is_closed = true;
+  insert into farm values (1, '101', 'Farm');
+  insert into tanker values (1, 'T1');
+  insert into load values (default, 1, 1, '2026-01-10');
+  insert into collection values (default, 1, 1, 1000, 'S1');
+  insert into lab_result values (default, 'S1', true, 4, 3.3);
+  insert into charge values
+    (1, 1, 'A', 'Meal', 100, '2026-01', 60), (2, 1, 'B', 'Lime', 30, '2026-01', null);
+  with issued as (insert into statement values
+    (default, 1, '2026-01', now(), 0, 383.33, 0, 293.33, 0, 0, 0, 90)),
+  deducted as (insert into deduction values (1, 1, 1, 60, 40), (1, 2, 1, 30, 0))
+  insert into statement_line values
+    (1, 1, 1, 'collection', '2026-01-10', 383.33, 1000, 'tested', 4, 3.3, array[]::bigint[],
+      7, 4.5, 0.04, 383.33)
+  """
+
+const steps_in_the_fifth_release = 62
+
+test "a statement from before charges could be mended keeps their descriptions" {
+  test_db.run(
+    main.main,
+    Migrations.steps[..steps_in_the_fifth_release],
+    inserts: [rows_from_the_fifth_release],
+    () => {
+      january = scene.statement_of(1, "2026-01")
+      expect scene.rows_at(january, "charges", "reference description taken owed")
+        == ["A Meal 60.00 40.00", "B Lime 30.00 0.00"]
+      expect outcome_of(["update deduction set description = 'X'"]).contains("deduction_is_final")
     },
   )
 }

@@ -7,6 +7,7 @@ import ./pricing { Billed, Euros }
 // `taken` is what earlier statements took for it, less what they refunded.
 pub data Charge {
   id: Int,
+  description: Text,
   amount: Billed,
   from_month: YearMonth,
   per_month: Billed? = none,
@@ -16,8 +17,9 @@ pub data Charge {
 
 pub Charge is Row
 
-// `taken` is negative for a refund, and `owed` is what the charge owes afterward.
-pub data Deduction { charge_id: Int, taken: Euros, owed: Euros }
+// `taken` is negative for a refund, and `owed` is what the charge owes afterward. It has its own
+// `description`, so that mending the charge doesn't change a statement that's been issued.
+pub data Deduction { charge_id: Int, description: Text, taken: Euros, owed: Euros }
 pub Deduction is Row
 
 // `balance` is what the statement comes to without them. `charges` have to be in the order of their
@@ -35,6 +37,7 @@ pub fn deduct(charges: [Charge], month: YearMonth, balance: Euros) -> List<Deduc
   claim every made in result {
     any charge in charges {
       charge.id == made.charge_id
+        and charge.description == made.description
         and if charge.is_canceled {
           made.taken < 0 and charge.taken + made.taken == 0 and made.owed == 0
         } else {
@@ -67,13 +70,24 @@ pub fn deduct(charges: [Charge], month: YearMonth, balance: Euros) -> List<Deduc
 
     if charge.is_canceled {
       if charge.taken > 0 {
-        deductions.push(Deduction { charge_id: charge.id, taken: -charge.taken, owed: 0 })
+        deductions.push(Deduction {
+          charge_id: charge.id,
+          description: charge.description,
+          taken: -charge.taken,
+          owed: 0,
+        })
       }
     } else if charge.from_month <= month {
       owed = charge.amount - charge.taken
       taken = min(min(owed, charge.per_month else owed), left)
       if taken > 0 {
-        deductions.push(Deduction { charge_id: charge.id, taken, owed: owed - taken })
+        deductions.push(Deduction {
+          charge_id: charge.id,
+          description: charge.description,
+          taken,
+          owed: owed - taken,
+        })
+
         left -= taken
       }
     }

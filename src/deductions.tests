@@ -1,5 +1,5 @@
 const march = YearMonth { year: 2027, month: 3 }
-const feed = Charge { id: 1, amount: 500, from_month: march }
+const feed = Charge { id: 1, description: "Feed", amount: 500, from_month: march }
 const canceled = Charge { ..feed, id: 2, is_canceled: true, taken: 100 }
 
 fn outcome(charges: [Charge], balance: Euros) -> List<(Int, Euros, Euros)> {

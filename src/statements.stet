@@ -97,7 +97,7 @@ fn charges_on(user: User, edit tx: Tx, statement_id: Int) -> List<FarmCharged> {
   }
 
   charges = tx.all<FarmCharged>("""
-    select deduction.*, charge.reference, charge.description
+    select deduction.*, charge.reference
     from {access.visible_deductions(user)}
     join {access.visible_charges(user)} charge on charge.id = deduction.charge_id
     where deduction.statement_id = {statement_id}
