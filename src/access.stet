@@ -362,7 +362,7 @@ pub type Charges {}
 
 Charges is tables.Shared {
   name = "charge"
-  fixed = ["farm_id", "reference", "description", "amount", "from_month", "per_month"]
+  fixed = ["farm_id", "reference", "from_month"]
 }
 
 pub Charges is row_ids.Table {

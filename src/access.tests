@@ -43,6 +43,7 @@ const routes: List<(Text, List<Role>)> = [
   ("POST /farms/1/charges", []),
   ("GET /charges", [:farmer]),
   ("GET /charges/99", [:farmer]),
+  ("PATCH /charges/99", []),
   ("DELETE /charges/99", []),
   ("GET /statements", [:farmer]),
   ("GET /statements/99", [:farmer]),
@@ -95,8 +96,10 @@ fn set_up_farm(name: Str) -> Customer {
   accept(new_load("{month}-01", [(farm_id, "{code}-1"), (farm_id, "{code}-2")], tanker_id), 1900)
   reject(new_load("{month}-02", [(farm_id, "{code}-3")], tanker_id))
   send_result("{code}-1", 4, passed: true)
-  expect scene.post_charge(code, 500, month, 200, farm_id).status() == 201
+  charge = scene.post_charge(code, 500, month, 200, farm_id)
+  expect charge.status() == 201
   close_month(month)
+  expect admin().patch("/charges/{charge.int_at("id")}", `{"amount":600}`).status() == 200
   _ = farmer.get("/collections?after={farmer.get("/collections?limit=1").text_at("next")}")
   Customer {
     people: [farmer],
@@ -112,7 +115,7 @@ fn set_up_farm(name: Str) -> Customer {
       "POST /farms",
       "/farms/:id/vat",
       "/farms/:id/charges",
-      "DELETE /charges/:id",
+      "PATCH DELETE /charges/:id",
       "/months/:month/payments",
     ],
   }

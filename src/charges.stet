@@ -1,5 +1,5 @@
-// A charge is a farm's bill, as for feed. Managers make and cancel them, and statements take them
-// from the farm's pay (deductions.stet).
+// A charge is a farm's bill, as for feed. Managers make, mend and cancel them, and statements take
+// them from the farm's pay (deductions.stet).
 
 import error
 import json { Json }
@@ -10,12 +10,13 @@ import server/verbs { Verbs }
 import ./access { ChargeBalance, Manager, User }
 import ./labels { Code, Name }
 import ./paging { Paging }
-import ./pricing { Billed }
+import ./pricing { Billed, Euros }
 
 pub fn add_routes(edit router: http.Router<access.Bearer>) {
   router.query("GET /charges", list_charges)
   router.query("GET /charges/:id", find)
   router.change("POST /farms/:id/charges", add_charge)
+  router.change("PATCH /charges/:id", mend_charge)
   router.change("DELETE /charges/:id", cancel)
 }
 
@@ -61,6 +62,53 @@ fn add_charge(manager: Manager, edit tx: Tx, id: Int, new: NewCharge) -> Created
     """)
     else fail error.conflict("Another charge has had that reference.", code: "reference_taken")
   Created(find(manager.user, edit tx, charge_id))
+}
+
+// A field that's left out keeps its value. Only `per_month` may be null, which ends installments.
+data Mend { description: Name? = none, amount: Billed? = none, per_month: Billed?? = none }
+Mend is Json { null_is_none = false }
+
+// A statement that's being issued can't take more than a new amount. It reads the charge, and this
+// reads what's been taken, so if they overlap, the database has one of them run again.
+fn mend_charge(manager: Manager, edit tx: Tx, id: Int, mend: Mend) -> ChargeBalance {
+  terms = mend.applied_to(find(manager.user, edit tx, id))
+  tx.must_change("""
+    update {access.editable_charges(manager)}
+    set description = {terms.description}, amount = {terms.amount}, per_month = {terms.per_month}
+    where id = {id}
+    """)
+  find(manager.user, edit tx, id)
+}
+
+data Terms { description: Text, amount: Euros, per_month: Euros? }
+
+fn Mend.applied_to(self, charge: ChargeBalance) -> Terms {
+  claim succeeds == (not charge.is_canceled and (@amount else charge.amount) >= charge.taken)
+
+  // It changes the fields that were sent, and no others.
+  claim if succeeds {
+    result.description == (if @description is some(sent) { sent } else { charge.description })
+      and result.amount == (if @amount is some(sent) { sent } else { charge.amount })
+      and result.per_month == (if @per_month is some(sent) { sent } else { charge.per_month })
+  }
+
+  // No farmer is left having paid more than their bill.
+  claim if succeeds { charge.taken <= result.amount }
+
+  if charge.is_canceled {
+    fail error.conflict("That charge is canceled.", code: "canceled")
+  }
+
+  amount: Euros = @amount else charge.amount
+  if amount < charge.taken {
+    fail error.conflict("More than that has already been taken for it.", code: "below_taken")
+  }
+
+  Terms {
+    description: @description else charge.description,
+    amount,
+    per_month: @per_month else charge.per_month,
+  }
 }
 
 // It records no refund, since a statement that's being issued may still take more. Each statement

@@ -159,3 +159,157 @@ test "a statement has its refunds by id and then what it took, for its own farm 
     expect admin().get("/statements?farm_id=2").int_at("items.size") == 0
   })
 }
+
+fn send_mend(body: Str) -> scenarios.Reply { admin().patch("/charges/1", body) }
+
+// Mends charge 1, and returns the named fields of the reply.
+fn mended(body: Str, fields: Str = "amount per_month taken owed") -> Text {
+  reply = send_mend(body)
+  expect reply.status() == 200 and reply.body == admin().get("/charges/1").body
+  fields.words().map(field => reply.json_at(field)).join(" ")
+}
+
+// Closes a month in which farm 1's milk brings €397.08, and returns its charges and its payment.
+fn milk_month(month: Str) -> (List<Text>, Text) {
+  collect_standard("{month}-10")
+  close_at_full_price(month)
+  (charged_in(month), totals_of(1, month, "payment"))
+}
+
+test "a charge that's mended before a close is taken as mended" {
+  with_cooperative(() => {
+    meal = `{"reference":"A","description":"Meal, 2 tons","amount":300,"from_month":"2026-01"}`
+    expect admin().post("/farms/1/charges", meal).int_at("id") == 1
+    expect mended(`{"amount":250,"description":"Meal, 1.5 tons"}`, "id reference taken owed")
+      == `1 "A" 0.00 250.00`
+    expect milk_month("2026-01") == (["A 250.00 0.00"], "147.08")
+    expect statement_of(1, "2026-01").text_at("charges.0.description") == "Meal, 1.5 tons"
+  })
+}
+
+test "a mend's amount is the whole bill, however often it's sent" {
+  with_cooperative(() => {
+    _ = post_charge("A", 500, per_month: 200)
+    expect milk_month("2026-01") == (["A 200.00 300.00"], "197.08")
+    for _ in 0..2 {
+      expect mended(`{"amount":350}`) == "350.00 200.00 200.00 150.00"
+    }
+
+    expect milk_month("2026-02") == (["A 150.00 0.00"], "247.08")
+    expect milk_month("2026-03") == ([], "397.08")
+  })
+}
+
+test "installments can be lowered, and ended" {
+  with_cooperative(() => {
+    _ = post_charge("A", 1000, per_month: 300)
+    expect milk_month("2026-01") == (["A 300.00 700.00"], "97.08")
+    expect mended(`{"per_month":100}`) == "1000.00 100.00 300.00 700.00"
+    expect milk_month("2026-02") == (["A 100.00 600.00"], "297.08")
+    expect mended(`{"per_month":null}`) == "1000.00 null 400.00 600.00"
+    expect milk_month("2026-03") == (["A 397.08 202.92"], "0.00")
+  })
+}
+
+test "a charge that was paid off can owe again, and keeps its turn" {
+  with_cooperative(() => {
+    _ = post_charge("A", 100)
+    _ = post_charge("B", 600)
+    expect milk_month("2026-01") == (["A 100.00 0.00", "B 297.08 302.92"], "0.00")
+    other = admin().get("/charges/2")
+    expect mended(`{"amount":220}`) == "220.00 null 100.00 120.00"
+    expect admin().get("/charges/2").body == other.body
+    close_at_full_price("2026-02")
+    expect not has_statement(1, "2026-02")
+    expect milk_month("2026-03") == (["A 120.00 0.00", "B 277.08 25.84"], "0.00")
+  })
+}
+
+test "a mended charge that's canceled is refunded in full, and can't be mended again" {
+  with_cooperative(() => {
+    _ = post_charge("A", 300, per_month: 100)
+    expect milk_month("2026-01") == (["A 100.00 200.00"], "297.08")
+    expect mended(`{"amount":400,"per_month":150}`) == "400.00 150.00 100.00 300.00"
+    expect milk_month("2026-02") == (["A 150.00 150.00"], "247.08")
+
+    expect admin().delete("/charges/1").status() == 204
+    canceled = admin().get("/charges/1")
+    for body in [`{"amount":500}`, `{"amount":1}`, `{}`] {
+      expect answer_of(send_mend(body)) == "canceled"
+    }
+
+    expect admin().get("/charges/1").body == canceled.body
+    expect milk_month("2026-03") == (["A -250.00 0.00"], "647.08")
+  })
+}
+
+test "a mend that's malformed, or isn't a manager's, changes nothing" {
+  with_cooperative(() => {
+    made = post_charge("A", 300, per_month: 100)
+    for body in [
+      `{"amount":0}`,
+      `{"amount":1.005}`,
+      `{"amount":1000000.01}`,
+      `{"amount":null}`,
+      `{"per_month":0}`,
+      `{"per_month":1.005}`,
+      `{"per_month":1000000.01}`,
+      `{"description":""}`,
+      `{"description":" "}`,
+      `{"description":null}`,
+      `{"reference":"B"}`,
+      `{"reference":null}`,
+      `{"from_month":"2026-02"}`,
+      `{"farm_id":2}`,
+      `{"is_canceled":true}`,
+      `{"amount":200,"per_month":0}`,
+      `{"amount":200,"description":"a\u0000"}`,
+    ] {
+      expect (body, send_mend(body).status()) == (body, 400)
+    }
+
+    expect send_mend(json.object().put("description", "é".repeat(101)).finish()).status() == 400
+    for user in [
+      new_user("aoife", :farmer, 1),
+      new_user("dara", :driver),
+      new_user("cian", :creamery),
+      new_user("lia", :lab),
+    ] {
+      expect user.patch("/charges/1", `{"amount":200}`).status() == 403
+    }
+
+    expect admin().patch("/charges/99", `{"amount":200}`).status() == 404
+    unchanged = send_mend(`{}`)
+    expect unchanged.status() == 200 and unchanged.body == made.body
+  })
+}
+
+test "an amount can be mended down to what was taken, and no further" {
+  with_cooperative(() => {
+    _ = post_charge("A", 500, per_month: 200)
+    expect milk_month("2026-01") == (["A 200.00 300.00"], "197.08")
+    before = admin().get("/charges/1")
+    expect answer_of(send_mend(`{"amount":199.99,"per_month":5,"description":"Lime"}`))
+      == "below_taken"
+    expect admin().get("/charges/1").body == before.body
+    expect mended(`{"amount":200}`) == "200.00 200.00 200.00 0.00"
+    expect milk_month("2026-02") == ([], "397.08")
+  })
+}
+
+test "a mend changes no statement that's been issued" {
+  with_cooperative(() => {
+    _ = post_charge("A", 500, per_month: 200)
+    _ = milk_month("2026-01")
+    january = statement_of(1, "2026-01")
+    _ = mended(`{"amount":900,"per_month":50,"description":"Lime"}`)
+    _ = milk_month("2026-02")
+    _ = mended(`{"description":"Seed"}`)
+    expect admin().delete("/charges/1").status() == 204
+    close_at_full_price("2026-03")
+
+    expect statement_of(1, "2026-01").body == january.body
+    expect statement_of(1, "2026-02").text_at("charges.0.description") == "Lime"
+    expect statement_of(1, "2026-03").text_at("charges.0.description") == "Seed"
+  })
+}

@@ -523,7 +523,6 @@ pub Migrations is db.Schema {
               = least(brought_forward + collections + corrections + vat - levies - charges, 0))
         """,
     ).block_rollback(),
-    // A statement shows its charges' references and descriptions, so those can't change either.
     db_rules.on_update(
       "charge_is_only_canceled",
       "charge",
@@ -593,5 +592,33 @@ pub Migrations is db.Schema {
         """,
     ).block_rollback(),
     db_rules.on_update("deduction_is_final", "deduction", "false"),
+    // These three take the place of `charge_is_only_canceled`, now that a charge can be mended.
+    db_rules.on_update(
+      "charge_keeps_its_place",
+      "charge",
+      """
+        new.id = old.id and new.farm_id = old.farm_id and new.reference = old.reference
+        and new.from_month = old.from_month
+        """,
+    ),
+    db_rules.on_update(
+      "canceled_charge_is_final",
+      "charge",
+      """
+        not old.is_canceled or (
+          new.is_canceled and new.description = old.description and new.amount = old.amount
+          and new.per_month is not distinct from old.per_month)
+        """,
+    ),
+    // Only a lower amount reads the deductions, so a cancellation doesn't conflict with a close.
+    db_rules.on_update(
+      "amount_covers_what_was_taken",
+      "charge",
+      """
+        new.amount >= old.amount
+        or new.amount >= (select coalesce(sum(taken), 0) from deduction where charge_id = new.id)
+        """,
+    ),
+    db_rules.drop("charge_is_only_canceled"),
   ]
 }

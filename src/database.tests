@@ -402,24 +402,33 @@ test "the database refuses to finish a farm's month without a whole refund for a
   })
 }
 
-test "the database refuses to change a charge, or what a statement took for it" {
+test "the database allows a charge only a mend, and none once it's canceled" {
   with_charges_due(() => {
     expect scene.admin().delete("/charges/4").status() == 204
-    changes: List<Sql> = [
-      "id = 9",
-      "farm_id = 2",
-      "reference = 'X'",
-      "description = 'X'",
-      "amount = 1",
-      "from_month = '2027-01'",
-      "per_month = 1",
-      "is_canceled = false",
-    ]
-    for change in changes {
-      expect outcome_of(["update charge set {change} where id = 4"])
-        .contains("charge_is_only_canceled")
+    moves: List<Sql> = ["id = 9", "farm_id = 2", "reference = 'X'", "from_month = '2027-01'"]
+    for move in moves {
+      expect outcome_of(["update charge set {move} where id = 3"])
+        .contains("charge_keeps_its_place")
+      expect outcome_of(["update charge set {move} where id = 4"])
+        .contains("charge_keeps_its_place")
     }
 
+    mends: List<Sql> = ["description = 'X'", "amount = 1", "per_month = 1", "is_canceled = false"]
+    for mend in mends {
+      expect outcome_of(["update charge set {mend} where id = 3"]) == "saved"
+      expect outcome_of(["update charge set {mend} where id = 4"])
+        .contains("canceled_charge_is_final")
+    }
+
+    expect outcome_of(["update charge set amount = 59.99 where id = 1"])
+      .contains("amount_covers_what_was_taken")
+    expect outcome_of(["update charge set amount = 60 where id = 1"]) == "saved"
+  })
+}
+
+test "the database refuses to delete a charge, or change what a statement took for it" {
+  with_charges_due(() => {
+    expect scene.admin().delete("/charges/4").status() == 204
     expect outcome_of(["delete from charge where id = 4"]).contains("charge_is_kept")
     expect outcome_of(["update deduction set owed = 1"]).contains("deduction_is_final")
     expect outcome_of(["update deduction set description = 'X'"]).contains("deduction_is_final")
@@ -581,6 +590,12 @@ test "a statement from before charges could be mended keeps their descriptions" 
       january = scene.statement_of(1, "2026-01")
       expect scene.rows_at(january, "charges", "reference description taken owed")
         == ["A Meal 60.00 40.00", "B Lime 30.00 0.00"]
+      expect scene.admin().patch("/charges/1", `{"amount":70,"description":"Nuts"}`).status() == 200
+      collect_standard("2026-02-10")
+      scene.close_at_full_price("2026-02")
+      expect scene.rows_at(scene.statement_of(1, "2026-02"), "charges", "description taken owed")
+        == ["Nuts 10.00 0.00"]
+      expect scene.statement_of(1, "2026-01").body == january.body
       expect outcome_of(["update deduction set description = 'X'"]).contains("deduction_is_final")
     },
   )
