@@ -33,6 +33,11 @@ data Prices { protein: Cents, fat: Cents, charge: Cents, levy: Millicents, vat: 
 data Stop { farm: Farm, liters: Liters, tested: Tested? }
 data Bill { farm: Farm, cents: BillCents, from_month: FirstMonth, per_month: BillCents? }
 
+// A new amount is often within a cent of what's been taken, since a lower one is refused.
+type Nudge = Int where -1 <= it <= 1
+type NewAmount = exactly(BillCents) | taken_plus(Nudge)
+data Mend { amount: NewAmount? = none, per_month: BillCents?? = none, wording: Which? = none }
+
 type Event =
   | load(Day, Stop, Stop)
   | test(Which, Tested)
@@ -45,6 +50,7 @@ type Event =
   | reprice(Which, Prices)
   | register(Farm, Day?)
   | charge(Bill)
+  | mend_charge(Which, Mend)
   | cancel_charge(Which)
   | crash
 
@@ -76,7 +82,14 @@ data Milk {
   told: Told? = none,
 }
 
-data Charge { id: Int, bill: Bill, owed: Int, taken: Int = 0, is_canceled: Bool = false }
+data Charge {
+  id: Int,
+  bill: Bill,
+  description: Text,
+  owed: Int,
+  taken: Int = 0,
+  is_canceled: Bool = false,
+}
 
 data Model {
   milk: List<Milk> = [],
@@ -197,7 +210,12 @@ fn Model.apply(edit self, event: Event) {
         bill.per_month.map(cents => Euros.units(cents)),
         bill.farm,
       )
-      @charges.push(Charge { id: reply.int_at("id"), bill, owed: bill.cents })
+      description = "Feed C{@charges.size}"
+      @charges.push(Charge { id: reply.int_at("id"), bill, description, owed: bill.cents })
+    }
+    :mend_charge(which, mend) => if not @charges.is_empty() {
+      edit charge = @charges[which % @charges.size]
+      charge.apply(mend)
     }
     :cancel_charge(which) => if not @charges.is_empty() {
       edit charge = @charges[which % @charges.size]
@@ -224,6 +242,42 @@ fn Model.apply(edit self, event: Event) {
         | :cancel(which) => {
       if not live.is_empty() { @milk[live[which % live.size]].apply(event) }
     }
+  }
+}
+
+data MendBody is json.Json { amount: Two?, per_month: Two??, description: Text? }
+
+fn Charge.apply(edit self, mend: Mend) {
+  cents: BillCents? = match mend.amount {
+    none => none
+    some(:exactly(sum)) => some(sum)
+    some(:taken_plus(nudge)) => BillCents.of(@taken + nudge)
+  }
+
+  body = MendBody {
+    amount: cents.map(it => Two.units(it)),
+    per_month: if mend.per_month is some(sent) {
+      some(sent.map(it => Two.units(it)))
+    } else {
+      none
+    },
+    description: mend.wording.map(it => "Wording {it}"),
+  }
+
+  answer = scene.answer_of(admin().patch("/charges/{@id}", json.encode(body)))
+  if @is_canceled {
+    expect answer == "canceled"
+  } else if cents is some(whole) and whole < @taken {
+    expect answer == "below_taken"
+  } else {
+    expect answer == "200"
+    if cents is some(whole) {
+      @owed += whole - @bill.cents
+      @bill.cents = whole
+    }
+
+    if mend.per_month is some(installment) { @bill.per_month = installment }
+    if body.description is some(text) { @description = text }
   }
 }
 
@@ -263,6 +317,7 @@ fn Milk.apply(edit self, event: Event) {
       | :reprice(_, _)
       | :register(_, _)
       | :charge(_)
+      | :mend_charge(_, _)
       | :cancel_charge(_)
       | :crash
       | :intake(_, _) => panic("that isn't about one collection")
@@ -274,8 +329,8 @@ fn Milk.apply(edit self, event: Event) {
 data Said {
   new: List<(Int, List<Int>, Told)> = [],
   corrections: List<(Int, List<Int>, Told)> = [],
-  // Each is a charge's id, what's taken for it and what it then owes.
-  charges: List<(Int, Int, Int)> = [],
+  // Each is a charge's id, what's taken for it, what it then owes and its description.
+  charges: List<(Int, Int, Int, Text)> = [],
   totals: List<Int> = [],
 }
 
@@ -305,7 +360,7 @@ fn Model.close(edit self, farm: Int, month: Int) -> Said? {
 
   for edit charge in @charges {
     if charge.bill.farm != farm or not charge.is_canceled or charge.taken == 0 { continue }
-    said.charges.push((charge.id, -charge.taken, 0))
+    said.charges.push((charge.id, -charge.taken, 0, charge.description))
     charge.taken = 0
   }
 
@@ -322,7 +377,7 @@ fn Model.close(edit self, farm: Int, month: Int) -> Said? {
       charge.taken += taken
       charge.owed -= taken
       owed -= taken
-      said.charges.push((charge.id, taken, charge.owed))
+      said.charges.push((charge.id, taken, charge.owed, charge.description))
     }
   }
 
@@ -356,13 +411,14 @@ fn told_at(statement: Reply, path: Str) -> Told {
   told
 }
 
-fn charges_at(reply: Reply, path: Str, id_field: Str) -> List<(Int, Int, Int)> {
+fn charges_at(reply: Reply, path: Str, id_field: Str) -> List<(Int, Int, Int, Text)> {
   List.filled_by(
     reply.int_at("{path}.size"),
     at => (
       reply.int_at("{path}.{at}.{id_field}"),
       hundredths_at(reply, "{path}.{at}.taken"),
       hundredths_at(reply, "{path}.{at}.owed"),
+      reply.text_at("{path}.{at}.description"),
     ),
   )
 }
@@ -408,16 +464,24 @@ fn compare_with_model(loads: [(Day, Stop, Stop)], months: [Events], bills: [Bill
     for month, price in model.prices { send_price(month, price) }
     for (day, first, second) in loads { model.apply(:load(day / 2, first, second)) }
     for bill in bills { model.apply(:charge(bill)) }
+    var issued = List<(Int, Int, Said?)>()
     for month, events in months {
       for event in events { model.apply(event) }
       expect admin().post("/months/{month_name(month)}/close", "").status() == 202
       await_statements("{month_name(month)}")
       for farm in 1..=2 {
-        expect said_to(farmers[farm - 1], month) == model.close(farm, month)
+        said = model.close(farm, month)
+        expect said_to(farmers[farm - 1], month) == said
+        issued.push((farm, month, said))
         expect charges_at(farmers[farm - 1].get("/charges"), "items", "id")
-          == model.charges.filter(it => it.bill.farm == farm).map(it => (it.id, it.taken, it.owed))
+          == model.charges
+            .filter(it => it.bill.farm == farm)
+            .map(it => (it.id, it.taken, it.owed, copy it.description))
       }
     }
+
+    // Nothing that came later has changed a statement.
+    for (farm, month, said) in issued { expect said_to(farmers[farm - 1], month) == said }
   })
 }
 
@@ -483,5 +547,22 @@ test "a refund that's less than a debt, or more, pays that before another charge
     [(0, stop, stop)],
     [[], [:cancel(0)], [:cancel_charge(0)], [:register(1, 0), :cancel_charge(1)]],
     [bill, Bill { ..bill, cents: 100_000 }],
+  )
+}
+
+test "a charge is mended to about what it has taken, raised again, and then canceled" {
+  stop = Stop { farm: 1, liters: 1000, tested: Tested { fat: 400, protein: 330 } }
+  bill = Bill { farm: 1, cents: 200_000, from_month: 0, per_month: 30_000 }
+  lowered = Mend { amount: :taken_plus(each(-1, 0, 1)), wording: 1 }
+  raised = Mend { amount: :exactly(100_000), per_month: some(none), wording: 2 }
+  compare_with_model(
+    [(0, stop, stop)],
+    [
+      [],
+      [:load(35, stop, stop), :mend_charge(0, lowered)],
+      [:load(65, stop, stop), :mend_charge(0, raised)],
+      [:cancel_charge(0), :mend_charge(0, lowered)],
+    ],
+    [bill, bill],
   )
 }
