@@ -313,3 +313,17 @@ test "a mend changes no statement that's been issued" {
     expect statement_of(1, "2026-03").text_at("charges.0.description") == "Seed"
   })
 }
+
+test "managers who mend different fields at once don't undo each other" {
+  set_time_limit(10m)
+  bodies = [`{"amount":400}`, `{"per_month":null}`, `{"description":"Lime"}`]
+  with_cooperative(() => {
+    _ = post_charge("A", 500, per_month: 200)
+    simulate(only: [], () => {
+      expect tasks.map_index(bodies.size, task => send_mend(bodies[task]).status())
+        == [200, 200, 200]
+    })
+
+    expect mended(`{}`, "amount per_month description") == `400.00 null "Lime"`
+  })
+}
