@@ -79,3 +79,4 @@ with running():
         "/charges", "/charges?farm_id=7", "/charges/1", "/months/2025-12/payments",
     ]:
         timed(path, lambda: call("GET", path))
+    timed("a mend", lambda: call("PATCH", "/charges/1", {"amount": 600, "description": "Meal"}))

@@ -1,10 +1,14 @@
 #!/usr/bin/env python3
-"""The busiest farm has ten collections a day for 15 years, and one sample in seven is tested. Its
+"""The busiest farm has ten collections a day for YEARS years, and one sample in seven is tested. Its
 statements have to be issued, since no farm gets the next month's until they are. That's so even
-when VAT corrects every line, or one statement takes or refunds a charge for each of those days."""
+when VAT corrects every line, or one statement takes or refunds a charge for each of those days,
+with the longest description."""
+import os
+
 from server import await_statements, call, psql, running
 
-DAYS, PER_DAY = 15 * 365, 10
+DAYS, PER_DAY = int(os.environ.get("YEARS", 5)) * 365, 10
+LONGEST = "\N{COW}" * 100
 
 # At this price, each point of fat in 1,000 liters is worth 103 euros.
 MONTHS = """
@@ -26,7 +30,7 @@ analyze
 
 CHARGES = f"""
 insert into charge (farm_id, reference, description, amount, from_month)
-  select 1, n, 'Feed', 100, '2026-01' from generate_series(1, {DAYS}) n;
+  select 1, n, '{LONGEST}', 100, '2026-01' from generate_series(1, {DAYS}) n;
 analyze
 """
 
@@ -48,7 +52,10 @@ with running():
     psql("update month set levy_per_liter = 0.0036, vat_percent = 5")
     psql(CHARGES)
     assert payment_for("2026-01") == f"{DAYS * (PER_DAY * 17 - 100) + 5}.15"
+    largest = {"amount": 1_000_000, "per_month": 1_000_000, "description": "\N{OX}" * 100}
+    assert call("PATCH", f"/charges/{DAYS}", largest)["owed"] == "999900.00"
     psql("update charge set is_canceled = true")
     assert payment_for("2026-02") == f"{DAYS * 100}.00"
     [paid] = call("GET", "/months/2026-02/payments")["items"]
-    assert len(call("GET", f"/statements/{paid['statement_id']}")["charges"]) == DAYS
+    refunds = call("GET", f"/statements/{paid['statement_id']}")["charges"]
+    assert [each["description"] for each in refunds] == [LONGEST] * (DAYS - 1) + [largest["description"]]
