@@ -50,7 +50,7 @@ Every route but `/healthz` takes a bearer token. `ADMIN_TOKEN` is the first mana
 | `POST`, `DELETE /accounts/:id/token` | | Replaces or revokes the account's token. For account 1, change `ADMIN_TOKEN` and restart instead |
 | `POST /farms` | | `supplier_number`, `name` |
 | `GET /farms` | driver, creamery, farmer (own) | |
-| `PUT /farms/:id/vat` | | `registered_from`, a day or null. Milk from that day on gets no VAT |
+| `PUT /farms/:id/vat` | | `registered_from`, a day or null. Milk from that day on gets no VAT. See the limit below |
 | `POST /tankers` | | `registration` |
 | `GET /tankers` | driver, creamery | |
 | `POST /loads` | driver | `tanker_id`, `day` |
@@ -68,6 +68,7 @@ Every route but `/healthz` takes a bearer token. `ADMIN_TOKEN` is the first mana
 | `GET /months/:month/payments` | | The bank's list, with the month's `total` on every page |
 | `POST /farms/:id/charges` | | `reference`, `description`, `amount`, `from_month`, and optionally `per_month` |
 | `GET /charges`, `/charges/:id` | farmer (own) | The list is by id, and takes `?farm_id` |
+| `PATCH /charges/:id` | | Mends any of `amount` (the whole bill), `per_month` (null ends the installments) and `description` |
 | `DELETE /charges/:id` | | Cancels it. The next statement refunds what was taken |
 | `GET /statements`, `/statements/:id` | farmer (own) | The list takes `?farm_id`, `month` |
 | `GET /reports/untested` | | `?farm_id`, `from`, `to` |
@@ -82,7 +83,11 @@ A statement's line is a `collection` or a `correction`. Its `amount`, `levy` and
 
 A statement's `charges` has its refunds, whose `taken` is negative, and then what it took. In its `totals`, `payment` + `carried_forward` = `brought_forward` + `collections` + `corrections` + `vat` − `levies` − `charges`.
 
-Statements from before levies, VAT and charges show those as 0 or empty, and upgrading causes no correction. Stop any older copy of the server first, since it would issue statements without taking charges. It won't start again on the upgraded database.
+A mend counts from the next statement, or perhaps the one after if it comes during a close. Statements that were already issued keep the description that they had. A mend gets 409 `canceled` for a canceled charge, and 409 `below_taken` if its `amount` is less than the charge's `taken`. To stop a charge without a refund, mend its `amount` to its `taken`. To give some back, cancel it and enter the right bill under a new reference.
+
+**A farm's giving up its VAT registration can't be recorded.** Clearing `registered_from` would pay flat-rate VAT on all the milk from while the farm was registered, at each month's own rate, as corrections on its next statement. Moving it later does the same for the days between. So use those only to mend a mistake.
+
+Statements from before levies, VAT and charges show those as 0 or empty, and upgrading causes no correction. Stop any older copy of the server first, since one from before charges would issue statements without taking them, and one from before mends can't issue a statement that has a charge, and would show mended descriptions on old ones. It won't start again on the upgraded database.
 
 ## What's proved, and what isn't
 **Proved,** of the calculation from a farm's rows to its statement:
@@ -99,10 +104,13 @@ Statements from before levies, VAT and charges show those as 0 or empty, and upg
 - A statement's totals are the sums of its lines and its charges. Its payment is never negative, and with what's carried forward, it equals what was brought forward, plus the lines and VAT, less levies and charges.
 - Each charge whose month has come takes, in its turn, the least of what it owes, its installment and what's left. That never brings what's been taken for it above its amount.
 - A statement refunds all that's still taken for each canceled charge, and takes nothing for one. If nothing is still taken, it has no refund.
+- A statement has each charge's description as it is at the time.
 - Charges get only what the statement would otherwise pay. They never cause a debt or add to one.
 - A farm gets a statement if it has a line or a refund, and not otherwise.
 
 Those proofs stop at the SQL. They take the farm's rows, its registration, the amount brought forward and what's been taken for each charge as given, with no two collections or charges sharing an id, and don't cover saving the statement. That those collections are all one farm's, and in the order of their days, is checked on every call, as is that its charges are in the order of their turns. They're about runs that return: the calculation panics if a due collection's month has no price, and that the order of closing prevents that is only tested.
+
+**Proved,** of working out a mend from a charge and a well-formed body: it's refused just when the charge is canceled or its amount would be less than what's been taken. Otherwise each field that was sent has its new value, and each other keeps its own. Reading the body and the charge, and saving the result to that charge alone, are only tested.
 
 **Checked by the database at each commit,** whichever route, job or program writes (src/database.stet):
 - No collection is introduced twice, or missed by a statement. Closing a month lists every farm as due, a farm with milk to state stays listed until it has its statement, and a month is never reopened.
@@ -111,7 +119,7 @@ Those proofs stop at the SQL. They take the farm's rows, its registration, the a
 - A statement adds up, is for a closed month, comes after the farm's last one, and brings forward what that carried forward.
 - No more is taken for a charge than its amount or its installment, nothing before its month or once it's canceled, and nothing by a statement that carries a debt forward.
 - A refund is all that was taken for a canceled charge, and a farm stays listed as due until it has its refunds.
-- A charge is never changed or deleted, and is only canceled for good.
+- A charge is never deleted, and keeps its id, farm, reference and first month. Its amount is never lowered below what's been taken, and once it's canceled it never changes.
 - An issued statement is never changed, deleted or added to.
 - A collection can't give up a barcode unless its load, its farm and that barcode are recorded as withdrawn.
 
@@ -119,6 +127,6 @@ The database doesn't check the price formula or which tests an estimate chose, a
 
 **Privacy is checked on every call, and tested.** The six routes that show a farmer collections, charges or statements check the farm of each, and of each of a statement's lines and charges, before they reply. It's proved that they don't skip that check, and that drivers, the creamery and the lab are refused those routes' rows. That doesn't cover signing in, a route that's added later, or a leak through a refusal or a page's `next`. Tests cover those: they call every route as another farmer, and require the same replies, byte for byte, whether or not a neighbor has milk or a charge, and whatever its results are. Gaps in ids do show how many rows others have (NOTES.md).
 
-**Only tested:** when a month may close, that the job goes on to issue every listed farm, the reports, the bank's list, the order that a statement shows its charges in, the daily limit on a farm's collections, that a resent docket is refused, that a token stops working when it's revoked, and which roles may use the other routes. The tests compare each statement's lines, charges and totals with a plain model over generated histories, crash the server while it issues statements, race dockets, results and canceled collections and charges with a close, race a resent docket with a mend or a cancellation, and race two real copies of the server. Each of the database's rules above is tried with a write that breaks it.
+**Only tested:** when a month may close, that the job goes on to issue every listed farm, the reports, the bank's list, the order that a statement shows its charges in, that it shows the descriptions that it was issued with, that only a manager can mend a charge, the daily limit on a farm's collections, that a resent docket is refused, that a token stops working when it's revoked, and which roles may use the other routes. The tests compare each statement's lines, charges and totals with a plain model over generated histories, crash the server while it issues statements, race dockets, results, canceled collections and mended or canceled charges with a close, race mends of one charge with each other, race a resent docket with a mend or a cancellation, and race two real copies of the server. Each of the database's rules above is tried with a write that breaks it.
 
-A close revalues each farm's whole history. With 2,000 farms and three years of milk, which is 1.1 million collections and 72,000 charges, it took 7 to 8 minutes on four cores, while the lab's requests took at most 0.2 s (slow/large-cooperative.py). test/long-history.py issues the statements of a farm that has had ten collections a day for 15 years, and has 5,475 charges.
+A close revalues each farm's whole history. With 2,000 farms and three years of milk, which is 1.1 million collections and 72,000 charges, it took 7 to 8 minutes on four cores, while the lab's requests took at most 0.2 s (slow/large-cooperative.py). slow/longest-history.sh issues the statements of a farm that has had ten collections a day for 15 years, and has 5,475 charges. test/long-history.py does that for 5 years.
