@@ -90,27 +90,43 @@ A mend counts from the next statement, or perhaps the one after if it comes duri
 Statements from before levies, VAT and charges show those as 0 or empty, and upgrading causes no correction. Stop any older copy of the server first, since one from before charges would issue statements without taking them, and one from before mends can't issue a statement that has a charge, and would show mended descriptions on old ones. It won't start again on the upgraded database.
 
 ## What's proved, and what isn't
-**Proved,** of the calculation from a farm's rows to its statement:
-- A statement introduces exactly those collections that are due and on no earlier one.
-- It has one correction for each stated collection whose value, levy, VAT, liters, basis, contents or averaged tests have changed, even if only by a new price for its month, and no others. Once its lines are saved, there are no more until a fact changes or more milk is due.
-- Each line adds only the difference between its collection's value, levy and VAT now and what it was last given, at the rates of the month that the milk was collected in.
-- An estimate is the average, to the nearest hundredth, of just the tests that its `estimated_from` names. Those are the same farm's real tests, and none of them failed. Untested milk that's due payment has an estimate whenever the farm has such a test.
-- An estimate keeps those of its last line's tests that still stand and are recent, which means from the 30 days that end on the collection's day. While it has one, and those stay as they were, no other collection's result changes it. With none, it's chosen as a new one is: from the farm's recent tests, or else the nearest day's.
-- After a close, no estimate rests on a test that isn't recent if the farm has a recent one that didn't fail. That includes an estimate on an earlier statement that gets no new line.
-- A collection whose own sample passed has the same value, levy and VAT whether or not its load is rejected, and is paid on its own test if it has one.
+**Proved,** of the calculation that makes a farm's statement from its records.
+
+Lines:
+- A statement's new collections are exactly those from its month or before that are on no earlier statement.
+- A collection that's on an earlier one gets one correction if its value, levy, VAT, liters, basis, contents or averaged tests have changed, and otherwise none. After that it gets no more until something else changes.
+- A line adds only the difference between its collection's value, levy and VAT now and those on its last line. It uses the rates of the month that the milk was collected in.
+
+Estimates, where a test is recent if it's from the 30 days that end on the collection's day:
+- Untested milk gets an estimate if the farm has any real test that didn't fail, unless that milk is canceled, rejected or waiting for a verdict.
+- An estimate is the average, to the nearest hundredth, of just the tests that its `estimated_from` names. Those are the same farm's real tests, and none of them failed.
+- An estimate keeps the tests that its collection's last line named, if they're recent and still stand. While it has one of those, only a change to them changes its fat and protein. Otherwise it's made afresh, from the farm's recent tests, or else the nearest day's.
+- After a close, no estimate rests on a test that isn't recent if the farm has a recent one that didn't fail. That includes the estimates on earlier statements.
+
+Rejected loads:
+- Once a collection's own sample has passed, its load's rejection makes no difference to how it's valued, and it's paid on its own test if it has one. If it has none, the wait for that verdict can still change its pay, up or down. A line that's `awaiting_verdict` names no tests, so the estimate after it is made afresh.
 - Milk is shown as `rejected` only if its load was rejected and its own sample failed.
-- A paid value is the price formula's, to the nearest cent. It's never negative, and richer milk is never worth less.
-- A levy and VAT are their rates', to the nearest cent, but a levy is never more than the value. Milk from the day of its farm's registration on has no VAT.
-- A statement's totals are the sums of its lines and its charges. Its payment is never negative, and with what's carried forward, it equals what was brought forward, plus the lines and VAT, less levies and charges.
-- Each charge whose month has come takes, in its turn, the least of what it owes, its installment and what's left. That never brings what's been taken for it above its amount.
-- A statement refunds all that's still taken for each canceled charge, and takes nothing for one. If nothing is still taken, it has no refund.
-- A statement has each charge's description as it is at the time.
-- Charges get only what the statement would otherwise pay. They never cause a debt or add to one.
+
+Money:
+- Milk that's paid has the price formula's value, to the nearest cent. That's never negative, and richer milk is never worth less.
+- The levy and VAT follow their rates, to the nearest cent, but a levy is never more than the value. Milk has no VAT from the day that its farm is registered.
+- A statement's totals are the sums of its lines and its charges. `payment` + `carried_forward` is what was brought forward, plus the lines and VAT, less levies and charges. The payment is never negative.
 - A farm gets a statement if it has a line or a refund, and not otherwise.
 
-Those proofs stop at the SQL. They take the farm's rows, its registration, the amount brought forward and what's been taken for each charge as given, with no two collections or charges sharing an id, and don't cover saving the statement. That those collections are all one farm's, and in the order of their days, is checked on every call, as is that its charges are in the order of their turns. They're about runs that return: the calculation panics if a due collection's month has no price, and that the order of closing prevents that is only tested.
+Charges:
+- From its first month, each charge takes the least of what it owes, its installment and what the charges before it have left. So no more is ever taken than its amount.
+- A canceled charge takes nothing. A statement refunds all that was taken for it and hasn't yet come back.
+- Charges get only what the statement would otherwise pay. They never cause a debt or add to one.
+- A charge that's taken or refunded is given the description that it has when the statement is made.
 
-**Proved,** of working out a mend from a charge and a well-formed body: it's refused just when the charge is canceled or its amount would be less than what's been taken. Otherwise each field that was sent has its new value, and each other keeps its own. Reading the body and the charge, and saving the result to that charge alone, are only tested.
+**Proved,** of working out a mend: a well-formed one is refused just when the charge is canceled, or its amount would be less than what's been taken. Otherwise each field that was sent has its new value, and the others keep theirs.
+
+**Those proofs don't cover reading or saving.** They take the records as given, with no two collections or charges sharing an id. So these rest on the tests, and in part on the database's checks below:
+- Matching each collection to its load's intake and its lab result.
+- Reading the prices, the farm's VAT registration, each collection's last line, the debt brought forward and what's been taken for each charge.
+- Reading a mend's body, and saving a statement, or a mend to its own charge alone.
+
+Every call of the calculation checks that its collections are one farm's and in order of day, and that its charges are in order of first month and then id. It panics if they aren't, or if milk on the statement has no price for its month. That closing months in order always gives it a price is only tested.
 
 **Checked by the database at each commit,** whichever route, job or program writes (src/database.stet):
 - No collection is introduced twice, or missed by a statement. Closing a month lists every farm as due, a farm with milk to state stays listed until it has its statement, and a month is never reopened.
