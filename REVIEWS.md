@@ -1,5 +1,34 @@
 # Reviews
 
+## 2027-01-08, at 73bb44d: two bugs, both with very large statements
+
+### Bugs
+**1. A large statement isn't issued while the lab or the drivers are working, and then nobody can be paid.**
+- **Input:** Farm 1 has four collections a day from 2016 to 2025, which is 14,612. They were all entered through the API, and each month was closed in its turn. A manager sends `PUT /farms/1/vat` with a `registered_from` of 2016-01-01, so each collection needs a correction, and closes the next month. Meanwhile the lab sends about one result a second, for barcodes that no collection has.
+- **Right answer:** The month is issued in seconds. With no other requests it takes 6 s, and those results have nothing to do with this farm. README.md says that a larger farm's statements are issued, and NOTES.md that no request is known to keep one from it.
+- **What it did:** The statement still wasn't issued after two minutes, when I stopped the lab, and it came 11 s later. A driver who recorded a load and a docket a second for another farm had the same effect. With the registration cleared again, and only one result every two seconds, it was stuck for all of a five-minute run. The log kept saying "due_statement.due_at is stuck at a row". While it's stuck, the whole cooperative's bank list gets 409 `not_issued`, and the next close gets 409 `still_issuing`. Nothing was lost or paid twice.
+- **How large:** At one result a second, a statement of 7,300 corrections got through in 8 s, and one of 10,950 (twice a day for 15 years) was stuck. So was one of 18,250, the farm of test/long-history.py with more of its samples tested. A slower machine may stick sooner. An ordinary month for farm 1 took 1 s.
+
+**2. Reading the very largest statement sometimes gets 500.** This one is minor.
+- **Input:** A farm has ten collections a day for 15 years, loaded by SQL, and every second one is untested. One statement has all 54,750. Ask for it with `GET /statements/1`.
+- **Right answer:** 200, with the statement, as most tries got.
+- **What it did:** 3 of 84 tries got 500, "this needs more CPU time than a request's limit of 250 ms: ask for less at a time". Two of them were the only request at the time, and there's no way to ask for less. Farm 1's statement of 14,612 lines was read 40 times out of 40.
+
+### What else was tried
+This looked where the review below didn't, on the built server and a real Postgres. None of it found a bug.
+- **Upgrades:** one database of 40 farms went from the build before levies to the one before mends, and then to this one, with the server killed during a close each time. No issued statement changed, a driver's token and `Idempotency-Key` still worked, and the build before mends then refused to start.
+- **The database:** a dump and restore during a close, 30 connections cut during another, and a role with Irish time and day-first dates. Each collection was stated once, and the money added up to the cent.
+- **Lists:** every list but the meter and unmatched-results reports gave the same rows in pages of 1, 7 and 200.
+- **Many drivers:** 10, 50 and 200 at once on a new database, with their results and intakes. None of about 12,000 requests was refused, and the slowest took 8 s.
+- **New rates for every past month,** with 20 farms and ten years of daily milk. That closed in 30 s, or 88 s while the lab sent a result a second.
+- **Odd input:** years 0, 1 and 10000, numbers as text or with exponents, repeated and misspelled fields, NUL and half a surrogate pair, and one `Idempotency-Key` on different paths and after a refusal.
+
+### For the owner to decide
+These are in addition to the eight below, and use the same figures.
+
+1. **A canceled collection's result goes to whoever next uses its barcode.** Farm 1's sample failed at 2.00% fat and protein, and its collection was canceled. A driver used that barcode for farm 2, 15 days later. Farm 2's collection was shown as failed, was valued as tested at €196.90, and wasn't on the untested report. That's right for a docket that had the wrong farm, but not for a label that's used again.
+2. **Milk that's held on a rejected load still counts toward estimates.** A farm's only test, of 2.00% fat and protein, was from a rejected load and had no verdict. That collection was held at €0, but its test valued the farm's next one at €196.90. A sample is left out only once it has failed.
+
 ## 2027-01-08, at 180ac4f: no bug found
 
 ### What was tried
