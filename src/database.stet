@@ -620,5 +620,117 @@ pub Migrations is db.Schema {
         """,
     ),
     db_rules.drop("charge_is_only_canceled"),
+    // These two triggers ask all that the five rules after them did. Those read loads or results,
+    // which have no farm, so db_rules made every write of milk take turns with every statement.
+    // A trigger takes no lock, and what changes after its check goes on the next statement.
+    //
+    // Triggers fire in order of name, so this one follows db_rules' own, and has their locks.
+    db.step(
+      "check_statements_by_trigger",
+      """
+        create function statement_fits_its_milk() returns trigger language plpgsql
+          set search_path from current set enable_seqscan = off set jit = off
+          set plan_cache_mode = force_generic_plan
+        as $$
+        declare broken text := case
+          when exists (
+            select 1 from collection join load on load.id = collection.load_id
+            where collection.farm_id = new.farm_id
+              and to_char(load.day, 'YYYY-MM') <= new.month
+              and not exists (
+                select 1 from statement_line line
+                where line.collection_id = collection.id and line.kind = 'collection'))
+          then 'no_collection_is_missed'
+
+          when exists (
+            select 1 from statement_line line where line.statement_id = new.id and (
+              case when line.basis <> 'estimated' then cardinality(line.estimated_from) = 0 else (
+                select count(*) = cardinality(line.estimated_from)
+                  and round(avg(lab_result.fat), 2) = line.fat
+                  and round(avg(lab_result.protein), 2) = line.protein
+                from collection join lab_result on lab_result.sample = collection.sample
+                where collection.id = any(line.estimated_from)
+                  and collection.farm_id = line.farm_id
+                  and lab_result.fat is not null
+                  and lab_result.passed is not false) end) is not true)
+          then 'estimate_averages_own_tests'
+
+          when exists (
+            select 1 from statement_line line where line.statement_id = new.id and (
+              select case
+                  when collection.liters = 0 then line.basis = 'canceled'
+                  when intake.outcome = 'rejected' and not lab_result.passed
+                    then line.basis = 'rejected'
+                  when intake.outcome = 'rejected' and lab_result.passed is null
+                    and not collection.is_released then line.basis = 'awaiting_verdict'
+                  when lab_result.fat is null then line.basis in ('estimated', 'awaiting_test')
+                  else line.basis = 'tested' and line.fat = lab_result.fat
+                    and line.protein = lab_result.protein
+                end
+              from collection
+              left join intake on intake.load_id = collection.load_id
+              left join lab_result on lab_result.sample = collection.sample
+              where collection.id = line.collection_id) is not true)
+          then 'line_follows_its_own_sample'
+
+          when exists (
+            select 1 from statement_line line where line.statement_id = new.id and (
+              select collection.liters = line.liters
+                and load.day = line.day
+                and month.is_closed
+                and month.protein_per_kg = line.protein_per_kg
+                and month.fat_per_kg = line.fat_per_kg
+                and month.charge_per_liter = line.charge_per_liter
+                and month.levy_per_liter = line.levy_per_liter
+                and month.vat_percent = line.vat_percent
+              from collection
+              join load on load.id = collection.load_id
+              join month on month.id = to_char(line.day, 'YYYY-MM')
+              where collection.id = line.collection_id) is not true)
+          then 'milk_has_its_own_months_rates'
+        end;
+        begin
+          if broken is not null then
+            raise check_violation using constraint = broken,
+              message = 'the transaction would break the rule ' || broken;
+          end if;
+          return null;
+        end $$;
+        create constraint trigger statement_fits_its_milk after insert on statement
+          deferrable initially deferred for each row execute function statement_fits_its_milk()
+        """,
+    ),
+    db.step(
+      "check_due_farms_by_trigger",
+      """
+        create function farm_with_milk_gets_a_statement() returns trigger language plpgsql
+          set search_path from current set enable_seqscan = off set jit = off
+          set plan_cache_mode = force_generic_plan
+        as $$
+        begin
+          if not exists (select 1 from statement where farm_id = old.farm_id and month = old.month)
+            and exists (
+              select 1 from collection join load on load.id = collection.load_id
+              where collection.farm_id = old.farm_id
+                and to_char(load.day, 'YYYY-MM') <= old.month
+                and not exists (
+                  select 1 from statement_line line
+                  where line.collection_id = collection.id and line.kind = 'collection'))
+          then
+            raise check_violation using constraint = tg_name,
+              message = 'the transaction would break the rule ' || tg_name;
+          end if;
+          return null;
+        end $$;
+        create constraint trigger farm_with_milk_gets_a_statement after delete on due_statement
+          deferrable initially deferred
+          for each row execute function farm_with_milk_gets_a_statement()
+        """,
+    ),
+    db_rules.drop("no_collection_is_missed"),
+    db_rules.drop("estimate_averages_own_tests"),
+    db_rules.drop("line_follows_its_own_sample"),
+    db_rules.drop("milk_has_its_own_months_rates"),
+    db_rules.drop("farm_with_milk_gets_a_statement"),
   ]
 }

@@ -464,8 +464,13 @@ test "the later rules can be added to a database that's partway through a close"
   test_db.run(
     main.main,
     Migrations.steps[..steps_in_the_first_release],
+    autostart: false,
+    settings: ["PORT=8090"],
     inserts: [rows_from_the_first_release],
     () => {
+      // On the simulated network, this many migrations take longer than a scene waits for a start.
+      _server = scenarios.start_command("")
+      scenarios.wait(30s)
       scene.await_statements("2027-01")
       expect scene.lines_of(1, "2027-01") == ["collection 2 estimated 309.00"]
       expect scene.statement_of(1, "2027-01").json_at("totals.payment") == "206.00"
