@@ -17,6 +17,7 @@
 11. A statement takes for charges only money that it would otherwise pay me.
 12. Only a manager can mend a charge.
 13. A mend changes only the fields that it sends, on that one charge, and one that's refused changes nothing.
+14. Work on other farms' milk never keeps my statement from being issued.
 
 ## Other rules
 - Days and months go by Irish time. A collection's day is its load's, which can't be in the future.
@@ -29,7 +30,9 @@
 - Milk has the price, the levy and the VAT rate of the month that it was collected in. A collection's value, levy and VAT are each rounded once, with half a cent going up. A change in any of the three, whatever its cause, gives a correction on the next statement. A new rate that changes none of them doesn't.
 - A price that's sent without its levy or its VAT rate keeps that month's figure. That's 0 at first, whatever the month before had. A null for either is refused.
 - A month closes once it has a price and has ended. Months close in order, from the first that has milk, and not while the last one's statements are being issued.
-- So one farm whose statement can't be issued holds up the next month for all. No request is known to cause that. An import by SQL can, with milk from before the first closed month, or with thousands of dockets in a day.
+- So one farm whose statement can't be issued holds up the next month for all. An import by SQL can cause that, with milk from before the first closed month, or with thousands of dockets in a day.
+- Results, loads, dockets and intakes that don't concern a farm are accepted while its statement is being issued, and neither waits for the other.
+- If a farm's own milk, results, charges or rates change so that the statement being made no longer fits them, it's made again. So it waits for as long as such changes come faster than it can be made.
 - A farm has at most ten collections in a day, and an eleventh is refused.
 - A collection that's recorded after its month's statement goes on the next. One from before the first closed month is refused.
 - A farm with no new lines and no refund gets no statement that month, even if it owes a charge.

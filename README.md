@@ -9,7 +9,7 @@ It needs Postgres 14 or later.
     export ADMIN_TOKEN=$(openssl rand -hex 16)
     kit/bin/with-database tmp/main &
 
-That serves http://127.0.0.1:8080 on a development database. In production, build with `stet release`, and set `DATABASE_URL`, `ADMIN_TOKEN`, and if needed `HOST`, `PORT` and `HOSTS` (the names that it answers to). Several copies can share a database.
+That serves http://127.0.0.1:8080 on a development database. In production, build with `stet release`, and set `DATABASE_URL`, `ADMIN_TOKEN`, and if needed `HOST`, `PORT` and `HOSTS` (the names that it answers to). Several copies can share a database. Each uses up to 16 connections for requests, or `SQL_POOL`, and four more to issue statements.
 
 Once it prints `ready`, this pays a farm for two collections, of which one has no result yet:
 
@@ -139,10 +139,12 @@ Every call of the calculation checks that its collections are one farm's and in 
 - An issued statement is never changed, deleted or added to.
 - A collection can't give up a barcode unless its load, its farm and that barcode are recorded as withdrawn.
 
+A statement is refused in the same way if its farm's own records change while it's being made. The log then names a rule or a link, and says that the job is stuck at a row, but the statement is made again. Only one that keeps failing is a fault.
+
 The database doesn't check the price formula or which tests an estimate chose, and wouldn't notice a correction or an estimate that's left out, or a charge that takes too little or out of turn. Those rest on the proofs and tests.
 
 **Privacy is checked on every call, and tested.** The six routes that show a farmer collections, charges or statements check the farm of each, and of each of a statement's lines and charges, before they reply. It's proved that they don't skip that check, and that drivers, the creamery and the lab are refused those routes' rows. That doesn't cover signing in, a route that's added later, or a leak through a refusal or a page's `next`. Tests cover those: they call every route as another farmer, and require the same replies, byte for byte, whether or not a neighbor has milk or a charge, and whatever its results are. Gaps in ids do show how many rows others have (NOTES.md).
 
-**Only tested:** when a month may close, that the job goes on to issue every listed farm, the reports, the bank's list, the order that a statement shows its charges in, that it shows the descriptions that it was issued with, that only a manager can mend a charge, the daily limit on a farm's collections, that a resent docket is refused, that a token stops working when it's revoked, and which roles may use the other routes. The tests compare each statement's lines, charges and totals with a plain model over generated histories, crash the server while it issues statements, race dockets, results, canceled collections and mended or canceled charges with a close, race mends of one charge with each other, race a resent docket with a mend or a cancellation, and race two real copies of the server. Each of the database's rules above is tried with a write that breaks it.
+**Only tested:** when a month may close, that the job goes on to issue every listed farm, that work on other farms' milk neither holds up a statement nor waits for it, the reports, the bank's list, the order that a statement shows its charges in, that it shows the descriptions that it was issued with, that only a manager can mend a charge, the daily limit on a farm's collections, that a resent docket is refused, that a token stops working when it's revoked, and which roles may use the other routes. The tests compare each statement's lines, charges and totals with a plain model over generated histories, crash the server while it issues statements, race dockets, results, canceled collections and mended or canceled charges with a close, race mends of one charge with each other, stop a statement partway while every route writes a neighbor's milk, race a resent docket with a mend or a cancellation, and race two real copies of the server. Each of the database's rules above is tried with a write that breaks it.
 
 A close revalues each farm's whole history. With 2,000 farms and three years of milk, which is 1.1 million collections and 72,000 charges, it has taken from 7 to 18 minutes on four cores, while the lab's requests took at most 0.4 s (slow/large-cooperative.py). slow/longest-history.sh issues the statements of a farm that has had ten collections a day for 15 years, and has 5,475 charges. test/long-history.py does that for 5 years.

@@ -9,4 +9,5 @@ limits src/main.stet
   only src/access may use server/tables
   only src/access may use http.SignedIn.admit, http.Anyone.admit
   only src/issuing may use src/access.books_of, src/access.due_times
+  only src/main may use db.all_read_committed
   nobody may use db.unchecked

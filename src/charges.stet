@@ -68,8 +68,8 @@ fn add_charge(manager: Manager, edit tx: Tx, id: Int, new: NewCharge) -> Created
 data Mend { description: Name? = none, amount: Billed? = none, per_month: Billed?? = none }
 Mend is Json { null_is_none = false }
 
-// A statement that's being issued can't take more than a new amount. It reads the charge, and this
-// reads what's been taken, so if they overlap, the database has one of them run again.
+// A statement that's being issued can't take more than a new amount. The database's rules about
+// charges have the two commit in turn, and whichever is second is run again.
 fn mend_charge(manager: Manager, edit tx: Tx, id: Int, mend: Mend) -> ChargeBalance {
   terms = mend.applied_to(find(manager.user, edit tx, id))
   tx.must_change("""

@@ -95,6 +95,7 @@ fn amend(manager: Manager, edit tx: Tx, id: Int, amendment: Amendment) -> Docket
 fn cancel(manager: Manager, edit tx: Tx, id: Int) {
   withdraw(manager, edit tx, id)
   dockets = access.amendable_collections(manager)
+  access.hold_off_statements(manager, edit tx, error.found(tx.find<Docket>(dockets, id)).farm_id)
   lines = access.visible_lines(manager.user)
   if tx.one<Int>("select statement_id from {lines} where collection_id = {id} limit 1") is none {
     tx.must_change("delete from {dockets} where id = {id}")

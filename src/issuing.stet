@@ -1,9 +1,18 @@
 // Issues a closed month's statements in the background. Each farm's is one transaction, which also
 // takes the farm off the list, so a crash or a second server can't skip or repeat it.
+//
+// It runs at read committed. A large statement takes many seconds, and a serializable transaction
+// would keep losing to writes that merely share a table or an index page with it. If the farm's own
+// records change so that the statement no longer fits them, the database refuses it
+// (database.stet), and it's made again.
+//
+// So a request isn't run again just because it read statements while one was being saved. If it
+// relies on what they don't have, it needs `access.hold_off_statements`, or a rule in db_rules.
 
+import settings
 import sql { Row }
 import time { YearMonth }
-import server/db { Tx }
+import server/db { Db, Tx }
 import server/row
 import ./access { Books }
 import ./deductions { Charge, Deduction }
@@ -13,7 +22,10 @@ import ./pricing { Euros, Price }
 import ./settlement { Ledger, Line, Statement }
 import ./valuation { Valuation }
 
-pub fn run() { access.due_times().when_due(issue) }
+pub fn run() {
+  read_committed = settings.Given<db.Database>.get()
+  with db.Pool = db.new_pool(), Db = read_committed { access.due_times().when_due(issue) }
+}
 
 data Due is Row { farm_id: Int, month: YearMonth }
 
@@ -71,6 +83,7 @@ fn save(edit tx: Tx, books: Books, due: Due, statement: Statement) {
       {totals.carried_forward})
     returning id
     """))
+  books.lock_for_statement(edit tx)
   lines = statement.lines.map(line => SavedLine { statement_id, farm_id, line })
   _ = tx.insert_all(books.lines, lines)
   deductions =

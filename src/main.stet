@@ -57,16 +57,21 @@ pub fn main() {
   // Check the settings first, since a migration can't be undone.
   http_config.validate(host)
 
-  // Transactions behave as if they ran one at a time, across all copies of the server. So what a
-  // handler has checked is still true when it commits.
+  // Requests behave as if they ran one at a time, across all copies of the server. So what a
+  // handler has checked is still true when it commits, unless it's about statements (issuing.stet).
   var opened = db.open_from_settings(db.all_serializable())
   opened.migrate<database.Migrations>()
+
+  // The job that issues statements has a few connections of its own, at another level.
+  var read_committed = db.open_from_settings(db.all_read_committed())
+  read_committed.set_max_connections(4)
+  for_issuing = settings.give(read_committed)
 
   // Up to four cores serve requests. They share what's created above, and the database's
   // connections. Each has its own copy of anything that's created inside this call
   // (`stet doc SERVICE.cores`).
   cores.each(config.core_count(port), _ => {
-    with Db = opened {
+    with Db = opened, settings.Given = for_issuing {
       http.serve(
         host,
         port,

@@ -1,10 +1,11 @@
 #!/usr/bin/env python3
 """A manager cancels dockets just as their statements are being issued. Each cancellation has to
-succeed, and each farm has to end up paid for only the milk that's left."""
+succeed, and each farm has to end up paid for only the milk that's left. Last, locks stop a statement
+while its docket is canceled, and a cancellation while its statement is issued."""
 import concurrent.futures
 import decimal
 
-from server import await_statements, call, running, wait_until
+from server import await_statements, call, locked, running, wait_until
 
 FARMS, DOCKETS, CANCELERS = 30, 9, 4
 
@@ -46,3 +47,21 @@ with running():
         totals = [each["totals"] for each in call("GET", f"/statements?farm_id={farm}")["items"]]
         paid = sum(decimal.Decimal(each["payment"]) for each in totals)
         assert paid + decimal.Decimal(totals[0]["carried_forward"]) == 412, totals
+
+    early = record(farms[0], "EARLY")
+    with locked("statement", "share") as is_waited_for:
+        close("2025-03")
+        wait_until(is_waited_for, 30, pause=0.01)
+        call("DELETE", f"/collections/{early}", expect=[204])
+    await_statements("2025-03", 120)
+    call("GET", f"/collections/{early}", expect=[404])
+    assert call("GET", "/statements?month=2025-03")["items"] == []
+
+    late = record(farms[0], "LATE")
+    with concurrent.futures.ThreadPoolExecutor() as pool, locked("withdrawn_docket") as is_waited_for:
+        canceling = pool.submit(call, "DELETE", f"/collections/{late}", expect=[204])
+        wait_until(is_waited_for, 30, pause=0.01)
+        close("2025-04")
+        await_statements("2025-04", 120)
+    canceling.result()
+    assert call("GET", f"/collections/{late}")["liters"] == 0
