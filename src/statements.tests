@@ -259,3 +259,68 @@ test "a VAT registration and a new levy each correct milk that's already on a st
     expect totals_of(1, "2026-05", "payment carried_forward") == "0.00 -2.00"
   })
 }
+
+// Farms 1 and 2 each have three collections in January, and 1's are numbered 1 to 3. Each farm's
+// third was estimated from its first. Then both second samples came back thin, and farm 1's third
+// load was rejected.
+fn with_estimate_rejected(scene: fn()) {
+  with_cooperative(() => {
+    for farm_id in 1..=2 {
+      collect_standard("2026-01-10", farm_id)
+      _ = new_load("2026-01-12", [(farm_id, "SECOND-{farm_id}")])
+      _ = new_load("2026-01-14", [(farm_id, "THIRD-{farm_id}")])
+    }
+
+    close_at_full_price("2026-01")
+    expect [1, 2].map(farm_id => totals_of(farm_id, "2026-01", "payment")) == ["1191.24", "1191.24"]
+    reject(3)
+    for farm_id in 1..=2 { send_result("SECOND-{farm_id}", 3, protein: 3) }
+    scene()
+  })
+}
+
+// Returns farm 1's lines, with the collections that each is estimated from.
+fn sourced_lines(month: Str) -> List<Text> {
+  fields = "kind collection_id valuation.basis amount valuation.estimated_from"
+  rows_at(statement_of(1, month), "lines", fields)
+}
+
+type Clearing = passes | is_released | fails_and_then_passes | load_is_accepted
+
+test "milk that was held or rejected is paid again on the estimate that it had" {
+  clearing = each(Clearing.all)
+  with_estimate_rejected(() => {
+    has_failed = clearing == :fails_and_then_passes
+    if has_failed { send_result("THIRD-1", passed: false) }
+    close_at_full_price("2026-02")
+    withheld = if has_failed { "rejected" } else { "awaiting_verdict" }
+    expect sourced_lines("2026-02")
+      == ["correction 2 tested -67.98 []", "correction 3 {withheld} -383.33 []"]
+    expect lines_of(2, "2026-02") == ["correction 5 tested -67.98"]
+    expect [1, 2].map(farm_id => totals_of(farm_id, "2026-02", "carried_forward"))
+      == ["-468.12", "-71.04"]
+
+    match clearing {
+      :passes | :fails_and_then_passes => send_result("THIRD-1", passed: true)
+      :is_released => expect admin().post("/collections/3/release", "").status() == 200
+      :load_is_accepted => scene.accept(3, 1000)
+    }
+
+    send_result("THIRD-2", passed: true)
+    close_at_full_price("2026-03")
+    expect sourced_lines("2026-03") == ["correction 3 estimated 383.33 [1]"]
+    expect totals_of(1, "2026-03", "carried_forward") == "-71.04"
+    expect not has_statement(2, "2026-03")
+  })
+}
+
+test "held milk is estimated afresh if the test that it was paid on is withdrawn" {
+  with_estimate_rejected(() => {
+    close_at_full_price("2026-02")
+    expect admin().delete("/results/1-2026-01-10").status() == 204
+    send_result("THIRD-1", passed: true)
+    close_at_full_price("2026-03")
+    expect sourced_lines("2026-03")
+      == ["correction 1 estimated -67.98 [2]", "correction 3 estimated 315.35 [2]"]
+  })
+}
