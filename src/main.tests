@@ -80,6 +80,9 @@ data Milk {
   is_released: Bool = false,
   // It's none before its first statement.
   told: Told? = none,
+  // The tests that the last line which paid it named, and whether a later one held or rejected it.
+  paid_on: List<Int> = [],
+  was_withheld: Bool = false,
 }
 
 data Charge {
@@ -104,7 +107,10 @@ fn Model.tests_for(self, milk: Milk) -> List<Milk> {
     it => it.farm == milk.farm and it.tested is not none and it.passed != some(false)
   )
   recent = own.filter(it => milk.day - 29 <= it.day <= milk.day)
-  kept = recent.filter(it => milk.told is some(told) and told.averaged.has(it.id))
+  kept = recent.filter(
+    it => (milk.told is some(told) and told.averaged.has(it.id))
+      or (milk.was_withheld and milk.paid_on.has(it.id))
+  )
   if not kept.is_empty() { return kept }
   if not recent.is_empty() { return recent }
   own.filter(it => own.all(other => (it.day - milk.day).abs() <= (other.day - milk.day).abs()))
@@ -355,6 +361,12 @@ fn Model.close(edit self, farm: Int, month: Int) -> Said? {
       }
     }
 
+    if now.contents is not none {
+      @milk[at].paid_on = now.averaged
+      @milk[at].was_withheld = false
+    }
+
+    if now.basis is "awaiting_verdict" | "rejected" { @milk[at].was_withheld = true }
     @milk[at].told = now
   }
 
@@ -532,6 +544,76 @@ test "a stand-in follows the nearest test, and a recent one, as each comes and g
       [recent_is_lost],
     ],
   )
+}
+
+// The last collection is paid on the first's test, which goes, and comes back with another.
+test "an estimate that lost all of its tests gets them back only if its milk was withheld" {
+  untested = Stop { farm: 1, liters: 1000, tested: none }
+  (thin, rich) = (Tested { fat: 401, protein: 330 }, Tested { fat: 450, protein: 361 })
+  (goes, held, cleared) = (Event.withdraw(0), Event.intake(3, true), Event.verdict(3, true))
+  between: List<Events> = each(
+    [[goes], []],
+    [[goes], [held]],
+    [[held], [goes, cleared]],
+    [[held], [:verdict(3, false)]],
+    [[held], [:test(3, rich), cleared]],
+  )
+  compare_with_model(
+    [],
+    [
+      [:load(5, Stop { ..untested, tested: thin }, untested), :load(7, untested, untested)],
+      between[0],
+      between[1],
+      [:test(0, thin), :test(1, rich), :withdraw(3), cleared],
+    ],
+  )
+}
+
+type Later = Int where 1 <= it <= 3
+
+// An untested collection. Its load may be rejected in one month, and its result come in another.
+data Twinned { day: Which, rejected_in: Later?, tested_in: Later?, tested: Tested }
+
+fn earnings(farm: Int) -> Int {
+  listed = admin().get("/statements?farm_id={farm}")
+  List
+    .filled_by(listed.int_at("items.size"), at => at)
+    .sum(
+      at => hundredths_at(listed, "items.{at}.totals.collections")
+        + hundredths_at(listed, "items.{at}.totals.corrections")
+    )
+}
+
+// This doesn't use the model. Both farms have the same milk and results, and a recent test that
+// stands throughout, but only farm 1 has loads rejected.
+test "once its samples pass, a farm has earned what its twin has" (
+  first: Tested,
+  drawn: [Twinned; 6],
+) {
+  set_time_limit(10m)
+  with_cooperative(() => {
+    _ = scene.new_load("{first_day}", [(1, "FIRST-1"), (2, "FIRST-2")])
+    for farm in 1..=2 { send_test("FIRST-{farm}", first) }
+    var load_ids = List<Int>()
+    for at, milk in drawn {
+      load_ids.push(scene.new_load("{date_of(milk.day)}", [(1, "S{at}-1")]))
+      _ = scene.new_load("{date_of(milk.day)}", [(2, "S{at}-2")])
+    }
+
+    for month in 0..4 {
+      for at, milk in drawn {
+        if milk.rejected_in == some(month) { reject(load_ids[at]) }
+        for farm in 1..=2 {
+          if milk.tested_in == some(month) { send_test("S{at}-{farm}", milk.tested) }
+          if month == 3 { scene.send_result("S{at}-{farm}", passed: true) }
+        }
+      }
+
+      scene.close_at_full_price("{month_name(month)}")
+    }
+
+    expect earnings(1) == earnings(2)
+  })
 }
 
 test "a docket over a farm's daily limit is on no statement, however late it comes" {
