@@ -18,6 +18,7 @@
 12. Only a manager can mend a charge.
 13. A mend changes only the fields that it sends, on that one charge, and one that's refused changes nothing.
 14. Work on other farms' milk never keeps my statement from being issued.
+15. If my own sample passes, my load's rejection never costs me the estimate that I was already paid on, while its tests are recent and still stand.
 
 ## Other rules
 - Days and months go by Irish time. A collection's day is its load's, which can't be in the future.
@@ -50,6 +51,7 @@
 - A test is recent for a collection if it's from the 30 days that end on the collection's day. A new estimate is the plain mean of the farm's recent tests, or else of its tests from the nearest day, before or after, however far off. A sample that failed isn't used.
 - If a farm has no real test at all, an untested collection is on its statement at €0, and is paid as a correction once the farm has any test. That's so even if its sample passed on a rejected load.
 - An estimate that's on a statement keeps those of its tests that are recent and still stand. While it has one, no other collection's result changes it. It follows a correction to one of them, and loses one that fails or is withdrawn, or whose collection is canceled. If that collection is given another barcode, it follows that barcode's result.
+- A line that holds or rejects milk names no tests. When that milk is next paid on an estimate, as after a pass, a release or a new intake, it keeps the tests that the last line which paid it named, if they're recent and still stand. That's so even if it was also shown as `awaiting_test` in between.
 - Any other estimate is only a stand-in, and is chosen afresh at each close, as a new one is. If that changes its tests or its value, the next statement has one correction for the difference, even of €0. Otherwise it has no line.
 - A result that confirms an estimate shows as a correction of €0.
 - A lab report replaces the verdict or the contents that it gives, and leaves the other. It may come before its collection.

@@ -100,11 +100,12 @@ Lines:
 Estimates, where a test is recent if it's from the 30 days that end on the collection's day:
 - Untested milk gets an estimate if the farm has any real test that didn't fail, unless that milk is canceled, rejected or waiting for a verdict.
 - An estimate is the average, to the nearest hundredth, of just the tests that its `estimated_from` names. Those are the same farm's real tests, and none of them failed.
-- An estimate keeps the tests that its collection's last line named, if they're recent and still stand. While it has one of those, only a change to them changes its fat and protein. Otherwise it's made afresh, from the farm's recent tests, or else the nearest day's.
+- An estimate keeps the tests that its collection's last line named, if they're recent and still stand. For milk that has been held or rejected since it was last paid, they're those of the line that paid it. While it has one of those, only a change to them changes its fat and protein. Otherwise it's made afresh, from the farm's recent tests, or else the nearest day's.
 - After a close, no estimate rests on a test that isn't recent if the farm has a recent one that didn't fail. That includes the estimates on earlier statements.
 
 Rejected loads:
-- Once a collection's own sample has passed, its load's rejection makes no difference to how it's valued, and it's paid on its own test if it has one. If it has none, the wait for that verdict can still change its pay, up or down. A line that's `awaiting_verdict` names no tests, so the estimate after it is made afresh.
+- Once a collection's own sample has passed, its load's rejection makes no difference to how it's valued, and it's paid on its own test if it has one.
+- Milk that was paid on recent tests, and then held or rejected, gets the very same valuation back once it passes or is released, if it, those tests and the prices haven't changed. No other result affects that.
 - Milk is shown as `rejected` only if its load was rejected and its own sample failed.
 
 Money:
@@ -123,7 +124,7 @@ Charges:
 
 **Those proofs don't cover reading or saving.** They take the records as given, with no two collections or charges sharing an id. So these rest on the tests, and in part on the database's checks below:
 - Matching each collection to its load's intake and its lab result.
-- Reading the prices, the farm's VAT registration, each collection's last line, the debt brought forward and what's been taken for each charge.
+- Reading the prices, the farm's VAT registration, each collection's last line, the line that last paid milk that's since been held or rejected, the debt brought forward and what's been taken for each charge.
 - Reading a mend's body, and saving a statement, or a mend to its own charge alone.
 
 Every call of the calculation checks that its collections are one farm's and in order of day, and that its charges are in order of first month and then id. It panics if they aren't, or if milk on the statement has no price for its month. That closing months in order always gives it a price is only tested.
@@ -145,6 +146,6 @@ The database doesn't check the price formula or which tests an estimate chose, a
 
 **Privacy is checked on every call, and tested.** The six routes that show a farmer collections, charges or statements check the farm of each, and of each of a statement's lines and charges, before they reply. It's proved that they don't skip that check, and that drivers, the creamery and the lab are refused those routes' rows. That doesn't cover signing in, a route that's added later, or a leak through a refusal or a page's `next`. Tests cover those: they call every route as another farmer, and require the same replies, byte for byte, whether or not a neighbor has milk or a charge, and whatever its results are. Gaps in ids do show how many rows others have (NOTES.md).
 
-**Only tested:** when a month may close, that the job goes on to issue every listed farm, that work on other farms' milk neither holds up a statement nor waits for it, the reports, the bank's list, the order that a statement shows its charges in, that it shows the descriptions that it was issued with, that only a manager can mend a charge, the daily limit on a farm's collections, that a resent docket is refused, that a token stops working when it's revoked, and which roles may use the other routes. The tests compare each statement's lines, charges and totals with a plain model over generated histories, crash the server while it issues statements, race dockets, results, canceled collections and mended or canceled charges with a close, race mends of one charge with each other, stop a statement partway while every route writes a neighbor's milk, race a resent docket with a mend or a cancellation, and race two real copies of the server. Each of the database's rules above is tried with a write that breaks it.
+**Only tested:** when a month may close, that the job goes on to issue every listed farm, that work on other farms' milk neither holds up a statement nor waits for it, the reports, the bank's list, the order that a statement shows its charges in, that it shows the descriptions that it was issued with, that only a manager can mend a charge, the daily limit on a farm's collections, that a resent docket is refused, that a token stops working when it's revoked, and which roles may use the other routes. The tests compare each statement's lines, charges and totals with a plain model over generated histories, compare a farm whose loads are rejected with a twin whose aren't, crash the server while it issues statements, race dockets, results, canceled collections and mended or canceled charges with a close, race mends of one charge with each other, stop a statement partway while every route writes a neighbor's milk, race a resent docket with a mend or a cancellation, and race two real copies of the server. Each of the database's rules above is tried with a write that breaks it.
 
 A close revalues each farm's whole history. With 2,000 farms and three years of milk, which is 1.1 million collections and 72,000 charges, it has taken from 7 to 18 minutes on four cores, while the lab's requests took at most 0.4 s (slow/large-cooperative.py). slow/longest-history.sh issues the statements of a farm that has had ten collections a day for 15 years, and has 5,475 charges. test/long-history.py does that for 5 years.

@@ -50,6 +50,7 @@ fn issue(_: Text, edit tx: Tx, due_id: Str) {
 
 data Priced is Row { id: YearMonth, price: Price }
 data Stated is Row { collection_id: Int, valuation: Valuation }
+data Withheld is Row { collection_id: Int, estimated_from: List<Int> }
 
 fn read_ledger(edit tx: Tx, books: Books, farm_id: Int) -> Ledger {
   collections = tx.all<Collection>("""
@@ -62,10 +63,20 @@ fn read_ledger(edit tx: Tx, books: Books, farm_id: Int) -> Ledger {
     select distinct on (collection_id) * from {books.lines}
     order by collection_id, statement_id desc
     """)
+  withheld = tx.all<Withheld>("""
+    select distinct hold.collection_id, paid.estimated_from
+    from (select * from {books.lines} where basis in ('awaiting_verdict', 'rejected')) hold,
+      lateral (
+        select * from {books.lines}
+        where collection_id = hold.collection_id and basis in ('tested', 'estimated')
+        order by statement_id desc limit 1) paid
+    where paid.statement_id < hold.statement_id
+    """)
   Ledger {
     history: History(farm_id, collections),
     prices: Map.of(prices, month => (month.id, month.price)),
     stated: Map.of(stated, line => (line.collection_id, copy line.valuation)),
+    withheld: Map.of(withheld, paid => (paid.collection_id, copy paid.estimated_from)),
   }
 }
 

@@ -43,6 +43,9 @@ pub data Ledger {
   prices: Map<YearMonth, Price>,
   // The valuation on each collection's latest line, by the collection's id.
   stated: Map<Int, Valuation>,
+  // For milk that a line has held or rejected since it was last paid, the tests that it was paid
+  // on.
+  withheld: Map<Int, List<Int>>,
 }
 
 // Returns the lines of the statement for the month that ends on `last_day`.
@@ -173,26 +176,64 @@ fn Ledger.value_now(self, collection: Collection) -> Valuation {
   claim @prices.get(YearMonth { year: collection.day.year, month: collection.day.month })
     == some(result.price)
 
-  // It's valued against all of the farm's collections, with the tests that its last line named.
-  claim match @stated.get(collection.id) {
-    some(earlier) => result
-      == valuation.value_of(collection, @history.collections, result.price, earlier.estimated_from)
-    none => result == valuation.value_of(collection, @history.collections, result.price, [])
-  }
+  // It's valued against all of the farm's collections, with the tests that it was estimated from.
+  claim result == valuation.value_of(
+    collection,
+    @history.collections,
+    result.price,
+    @used_before(collection.id),
+  )
 
   price =
     @prices.get(collection.day.year_month()) else panic("a month is priced before it's closed")
-  used_before = if @stated.get(collection.id) is some(earlier) {
-    copy earlier.estimated_from
-  } else {
-    []
-  }
-
+  used_before = @used_before(collection.id)
   nearby = @history.near(collection)
   proof valuation.only_the_chosen_tests_matter(
     collection, nearby, @history.collections, price, used_before,
   )
   valuation.value_of(collection, nearby, price, used_before)
+}
+
+// A line that holds or rejects milk names no tests, so those are found on the last that paid it.
+fn Ledger.used_before(self, collection_id: Int) -> List<Int> {
+  if @stated.get(collection_id) is some(earlier) and earlier.basis == :estimated {
+    return earlier.estimated_from
+  }
+
+  @withheld.get(collection_id) else []
+}
+
+// While the tests that milk was paid on are recent and stand, a hold costs it nothing. Once it's
+// due payment again, it has the very valuation that it had, whatever other results have come.
+pub proof fn a_hold_costs_no_estimate(before: Ledger, after: Ledger, paid: Collection) {
+  spec first = before.value_now(paid)
+  spec kept = before.history.collections.filter(
+    each => first.estimated_from.has(each.id) and estimates.has_recent_test(each, paid)
+  )
+
+  require has_distinct_ids(before.history.collections) and identical(after.prices, before.prices)
+  require not kept.is_empty()
+  require kept == after.history.collections.filter(
+    each => first.estimated_from.has(each.id) and estimates.has_recent_test(each, paid)
+  )
+
+  require after.stated.get(paid.id) is some(last) and last.basis is :awaiting_verdict | :rejected
+  require after.withheld.get(paid.id) == some(first.estimated_from)
+
+  claim after.value_now(Collection { ..paid, is_load_rejected: true, passed: true }) == first
+  claim if paid.passed is none {
+    after.value_now(Collection { ..paid, is_load_rejected: true, is_released: true }) == first
+  }
+
+  valuation.valuing_again_changes_nothing(
+    paid,
+    before.history.collections,
+    first.price,
+    before.used_before(paid.id),
+  )
+  valuation.other_results_leave_an_estimate_alone(
+    paid, before.history.collections, after.history.collections, first.price, first.estimated_from,
+  )
 }
 
 // Once a statement's lines have been saved, there's nothing more to say until a fact changes.
@@ -206,7 +247,8 @@ pub proof fn no_change_means_no_lines(before: Ledger, after: Ledger, last_day: D
   require every line in saved { after.stated.get(line.collection_id) == some(line.valuation) }
   require every each in before.history.collections {
     saved.any(line => line.collection_id == each.id)
-      or after.stated.get(each.id) == before.stated.get(each.id)
+      or (after.stated.get(each.id) == before.stated.get(each.id)
+        and after.withheld.get(each.id) == before.withheld.get(each.id))
   }
 
   // `lines_through` makes these calls itself, so this only leaves out a run that panics.
@@ -223,14 +265,11 @@ pub proof fn no_change_means_no_lines(before: Ledger, after: Ledger, last_day: D
   } by {
     if saved.first_where(line => line.collection_id == each.id) is some(line) {
       prove line.valuation == before.value_now(each)
-      spec used_before = if before.stated.get(each.id) is some(earlier) {
-        earlier.estimated_from
-      } else {
-        []
-      }
-
       valuation.valuing_again_changes_nothing(
-        each, before.history.collections, line.valuation.price, used_before,
+        each,
+        before.history.collections,
+        line.valuation.price,
+        before.used_before(each.id),
       )
       prove after.value_now(each) == line.valuation
     } else {

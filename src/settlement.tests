@@ -7,7 +7,12 @@ fn ledger_of(collections: [Collection]) -> Ledger {
     (march, Price { protein_per_kg: 0, fat_per_kg: 10, charge_per_liter: 0 }),
     (april, Price { protein_per_kg: 0, fat_per_kg: 20, charge_per_liter: 0 }),
   ])
-  Ledger { history: History(1, collections.sorted_by(each => each.day)), prices, stated: Map() }
+  Ledger {
+    history: History(1, collections.sorted_by(each => each.day)),
+    prices,
+    stated: Map(),
+    withheld: Map(),
+  }
 }
 
 fn collected(id: Int, day: Date, fat: pricing.Percent?) -> Collection {
