@@ -83,3 +83,32 @@ test "milk from before the first closed month is refused, since it could never b
     _ = new_load("2027-02-01", [(1, "S1")])
   })
 }
+
+fn answer_to_close(month: Str) -> Text {
+  scene.answer_of(admin().post("/months/{month}/close", ""))
+}
+
+fn closed_months() -> List<Text> {
+  scene.rows_at(admin().get("/months"), "items", "id is_closed")
+    .filter_map(row => Text(try row.strip_suffix(" true")))
+}
+
+test "the first close is of the month of the earliest collection" {
+  with_cooperative(() => {
+    for month in ["2016-10", "2026-09", "2026-10", "2026-11", "2026-12"] {
+      scene.set_price(month, scene.full_price)
+    }
+
+    expect answer_to_close("2016-10") == "out_of_order"
+    scene.collect_standard("2026-10-03")
+    for month in ["2016-10", "2026-09", "2026-11"] {
+      expect answer_to_close(month) == "out_of_order"
+    }
+
+    expect closed_months().is_empty()
+    scene.close_at_full_price("2026-10")
+    expect scene.totals_of(1, "2026-10", "payment") == "397.08"
+    scene.close_at_full_price("2026-11")
+    expect not scene.has_statement(1, "2026-11")
+  })
+}
