@@ -1,4 +1,5 @@
 import keys { KeyChecks }
+import time { YearMonth }
 import server/scenarios
 import ./scene {
   admin, close_month, column, new_load, new_user, post_collection, set_fat_price, with_cooperative,
@@ -110,5 +111,47 @@ test "the first close is of the month of the earliest collection" {
     expect scene.totals_of(1, "2026-10", "payment") == "397.08"
     scene.close_at_full_price("2026-11")
     expect not scene.has_statement(1, "2026-11")
+  })
+}
+
+// It counts from October 2026.
+type Nth = Int where 0 <= it <= 4
+data Round { month: Nth, is_on_last_day: Bool, is_canceled: Bool }
+type Rounds = List<Round> where it.size <= 3
+
+fn nth_month(nth: Nth) -> YearMonth {
+  YearMonth { year: 2026, month: 10 }.plus_months(nth) else panic("that's a month")
+}
+
+test "whatever a manager tries, the closed months run from the first that has milk" (
+  rounds: Rounds,
+  tries: [Nth; 6],
+) {
+  set_time_limit(10m)
+  with_cooperative(() => {
+    for nth in 0..=4 { set_fat_price("{nth_month(nth)}") }
+    for at, round in rounds {
+      month = nth_month(round.month)
+      day = if round.is_on_last_day { month.last_day() } else { month.first_day() }
+      _ = new_load("{day}", [(at + 1, "S{at}")])
+      if round.is_canceled {
+        expect admin().delete("/collections/{at + 1}").status() == 204
+      }
+    }
+
+    first = rounds.filter(round => not round.is_canceled).map(round => round.month).min()
+    var closed = List<Text>()
+    for nth in tries {
+      month: Text = "{nth_month(nth)}"
+      if first is some(earliest) and nth == earliest + closed.size {
+        close_month(month)
+        closed.push(month)
+      } else {
+        expect answer_to_close(month)
+          == if closed.has(month) { "already_closed" } else { "out_of_order" }
+      }
+
+      expect closed_months().reversed() == closed
+    }
   })
 }
