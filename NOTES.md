@@ -30,8 +30,9 @@
 - A collection's levy is its liters times `levy_per_liter`, but never more than its value. Its VAT is `vat_percent` percent of its value, and is paid to the farm. Milk from the farm's `registered_from` day on gets no VAT, even if it's already on a statement.
 - Milk has the price, the levy and the VAT rate of the month that it was collected in. A collection's value, levy and VAT are each rounded once, with half a cent going up. A change in any of the three, whatever its cause, gives a correction on the next statement. A new rate that changes none of them doesn't.
 - A price that's sent without its levy or its VAT rate keeps that month's figure. That's 0 at first, whatever the month before had. A null for either is refused.
-- A month closes once it has a price and has ended. Months close in order, from the first that has milk, and not while the last one's statements are being issued.
-- So one farm whose statement can't be issued holds up the next month for all. An import by SQL can cause that, with milk from before the first closed month, or with thousands of dockets in a day.
+- A month closes once it has a price and has ended. Months close in order, and not while the last one's statements are being issued.
+- The first close must be of the month of the earliest collection, so there has to be one. Any other month that's priced and has ended gets 409 `out_of_order`. Later months may have no milk, and a cooperative that has closed any month goes on from its last.
+- One farm whose statement can't be issued holds up the next month for all. An import by SQL can cause that, with milk from before the first closed month, or with thousands of dockets in a day.
 - Results, loads, dockets and intakes that don't concern a farm are accepted while its statement is being issued, and neither waits for the other.
 - If a farm's own milk, results, charges or rates change so that the statement being made no longer fits them, it's made again. So it waits for as long as such changes come faster than it can be made.
 - A farm has at most ten collections in a day, and an eleventh is refused.

@@ -63,7 +63,7 @@ Every route but `/healthz` takes a bearer token. `ADMIN_TOKEN` is the first mana
 | `PATCH`, `DELETE /collections/:id` | | Mends its `liters` or `sample`, or cancels it |
 | `POST /collections/:id/release` | | Pays for milk on a rejected load whose sample has no verdict |
 | `PUT /months/:month/price` | | `protein_per_kg`, `fat_per_kg`, `charge_per_liter`, in euros. `levy_per_liter` and `vat_percent` keep the month's figures if they're left out, at first 0 |
-| `POST /months/:month/close` | | Issues the statements. They're done when the month's `farms_waiting` is 0 |
+| `POST /months/:month/close` | | Issues the statements, beginning with the month of the earliest collection. They're done when the month's `farms_waiting` is 0 |
 | `GET /months`, `/months/:month` | everyone | |
 | `GET /months/:month/payments` | | The bank's list, with the month's `total` on every page |
 | `POST /farms/:id/charges` | | `reference`, `description`, `amount`, `from_month`, and optionally `per_month` |

@@ -225,6 +225,6 @@ test "a day in the year 0, which Postgres doesn't have, is refused" {
     }
 
     scene.set_fat_price("0000-01")
-    expect admin().post("/months/0000-01/close", "").status() == 400
+    expect scene.answer_of(admin().post("/months/0000-01/close", "")) == "out_of_order"
   })
 }

@@ -199,6 +199,7 @@ test "a resent docket is told that it's withdrawn, even if its day is full or ca
         expect post_collection(dara, 1, 1, 1000, "S{at}").status() == 201
       }
     } else {
+      _ = new_load("2026-02-01", [(2, "FEBRUARY")])
       close_month("2026-02")
     }
 
@@ -267,7 +268,10 @@ fn Office.take_step(edit self, driver: TestClient, step: Step) {
     :cancel(which) => if not @held.is_empty() {
       expect admin().delete("/collections/{@held.remove(which % @held.size).id}").status() == 204
     }
-    :close => {
+    :close => if @months_closed == 0 and @held.is_empty() {
+      scene.set_fat_price("2025-01")
+      expect answer_of(admin().post("/months/2025-01/close", "")) == "out_of_order"
+    } else {
       close_month("{2025 + @months_closed / 12}-{(@months_closed % 12 + 1).zero_pad(2)}")
       @months_closed += 1
     }

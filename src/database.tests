@@ -264,12 +264,15 @@ test "the database refuses to leave a farm's milk without a statement for a clos
 
 test "the database refuses any other way into or out of a closed month" {
   with_cooperative(() => {
-    close_month("2027-01")
+    // January has no statement, whose foreign key would refuse these first.
+    collect_standard("2026-12-10")
+    for month in ["2026-12", "2027-01"] { close_month(month) }
     expect outcome_of(["insert into month values ('2027-02', 0, 10, 0, true)"])
       .contains("month_begins_open")
     expect outcome_of(["update month set is_closed = false"]).contains("month_stays_closed")
-    expect outcome_of(["update month set id = '2027-02'"]).contains("month_stays_closed")
-    expect outcome_of(["delete from month"]).contains("closed_month_is_kept")
+    expect outcome_of(["update month set id = '2027-02' where id = '2027-01'"])
+      .contains("month_stays_closed")
+    expect outcome_of(["delete from month where id = '2027-01'"]).contains("closed_month_is_kept")
   })
 }
 
@@ -318,6 +321,7 @@ test "the database refuses a debt that's dropped, changed, made up or another fa
 
 test "the database refuses a statement that's early or out of order" {
   with_cooperative(() => {
+    collect_standard("2026-11-10", farm_id: 2)
     for month in ["2026-11", "2026-12", "2027-01"] { close_month(month) }
     set_fat_price("2027-02")
     expect outcome_of_bringing(1, "2026-12").contains("debt_is_brought_forward")

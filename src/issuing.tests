@@ -72,6 +72,7 @@ test "the first close and a docket from an earlier month never both succeed" {
   set_time_limit(10m)
   with_cooperative(() => {
     load_id = new_load("2026-12-31", [])
+    _ = new_load("2027-01-01", [(2, "S2")])
     set_fat_price("2027-01")
     simulate(only: [], () => {
       statuses = tasks.map_index(2, task => {
@@ -86,6 +87,7 @@ test "the first close and a docket from an earlier month never both succeed" {
 
 test "a month ends at midnight in Ireland" {
   with_cooperative(() => {
+    _ = new_load("2027-03-01", [(1, "S1")])
     set_fat_price("2027-03")
     move_clock((time.parse("2027-03-31T22:59:00Z") else panic("that's a time")) - Clock.now())
     expect admin().post("/months/2027-03/close", "").text_at("code") == "not_ended"

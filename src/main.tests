@@ -474,6 +474,9 @@ fn compare_with_model(loads: [(Day, Stop, Stop)], months: [Events], bills: [Bill
     }
 
     for month, price in model.prices { send_price(month, price) }
+
+    // The first close needs milk in its month, and this farm is no part of the model.
+    _ = scene.new_load("{first_day}", [(3, "FIRST")])
     for (day, first, second) in loads { model.apply(:load(day / 2, first, second)) }
     for bill in bills { model.apply(:charge(bill)) }
     var issued = List<(Int, Int, Said?)>()

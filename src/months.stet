@@ -110,8 +110,9 @@ fn check_is_next(manager: Manager, edit tx: Tx, month: YearMonth) {
   }
 
   matches = access.visible_matches(manager.user)
-  if tx.one<Int>("select id from {matches} where day < {month.first_day()} limit 1") is not none {
-    fail error.conflict("An earlier month has collections.", code: "out_of_order")
+  earliest = tx.one<time.Date>("select day from {matches} order by day limit 1")
+  if earliest.map(day => day.year_month()) != some(month) {
+    fail error.conflict("Close the month of the earliest collection first.", code: "out_of_order")
   }
 }
 

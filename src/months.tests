@@ -78,6 +78,7 @@ test "months close once each, in order, after they've been priced and have ended
 
 test "milk from before the first closed month is refused, since it could never be paid" {
   with_cooperative(() => {
+    _ = new_load("2027-02-28", [(2, "S2")])
     close_month("2027-02")
     refused = post_collection(admin(), new_load("2027-01-31", []), 1, 1000, "S1")
     expect refused.text_at("code") == "before_first_month"
