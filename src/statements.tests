@@ -324,3 +324,27 @@ test "held milk is estimated afresh if the test that it was paid on is withdrawn
       == ["correction 1 estimated -67.98 [2]", "correction 3 estimated 315.35 [2]"]
   })
 }
+
+test "a canceled collection that an estimate names is kept, and stated once" {
+  with_cooperative(() => {
+    collect_on(["2026-10-31"])
+    collect_standard("2026-11-02")
+    collect_on(["2026-11-04"])
+    close_at_full_price("2026-10")
+    expect sourced_lines("2026-10") == ["collection 1 estimated 383.33 [2]"]
+    expect totals_of(1, "2026-10", "payment") == "397.08"
+
+    for id in [2, 3] { expect admin().delete("/collections/{id}").status() == 204 }
+    aoife = new_user("aoife", :farmer, 1)
+    expect aoife.get("/collections/2").status() == 200
+    expect aoife.get("/collections/2").int_at("liters") == 0
+    expect aoife.get("/collections/3").status() == 404
+
+    close_at_full_price("2026-11")
+    expect lines_of(1, "2026-11")
+      == ["collection 2 canceled 0.00", "correction 1 awaiting_test -383.33"]
+    expect totals_of(1, "2026-11", "payment carried_forward") == "0.00 -397.08"
+    close_at_full_price("2026-12")
+    expect not has_statement(1, "2026-12")
+  })
+}
