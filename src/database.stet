@@ -732,5 +732,15 @@ pub Migrations is db.Schema {
     db_rules.drop("line_follows_its_own_sample"),
     db_rules.drop("milk_has_its_own_months_rates"),
     db_rules.drop("farm_with_milk_gets_a_statement"),
+    // A foreign key keeps a line's own collection, but can't cover an array.
+    db_rules.on_delete(
+      "named_collection_is_kept",
+      "collection",
+      """
+        not exists (
+          select 1 from statement_line line
+          where line.farm_id = old.farm_id and old.id = any(line.estimated_from))
+        """,
+    ),
   ]
 }

@@ -291,6 +291,18 @@ test "the database refuses to free a barcode unless its docket is remembered" {
   })
 }
 
+test "the database refuses to delete a collection that an estimate names" {
+  with_cooperative(() => {
+    _ = new_load("2027-01-31", [(1, "S1")])
+    for day in ["2027-02-01", "2027-02-02"] { collect_standard(day) }
+    close_month("2027-01")
+    withdraw: Sql = "insert into withdrawn_docket select load_id, farm_id, sample from collection"
+    expect outcome_of([withdraw, "delete from collection where id = 2"])
+      .contains("named_collection_is_kept")
+    expect outcome_of([withdraw, "delete from collection where id = 3"]) == "saved"
+  })
+}
+
 // A statement for farm 1 that only passes on a debt.
 fn outcome_of_bringing(debt: Int, month: Str, id: Int = 9) -> Text {
   outcome_of([

@@ -83,7 +83,11 @@ data Milk {
   // The tests that the last line which paid it named, and whether a later one held or rejected it.
   paid_on: List<Int> = [],
   was_withheld: Bool = false,
+  // A statement has had an estimate from its test.
+  is_named: Bool = false,
 }
+
+fn Milk.is_deleted(self) -> Bool { @liters == 0 and @told is none and not @is_named }
 
 data Charge {
   id: Int,
@@ -350,8 +354,7 @@ fn Model.close(edit self, farm: Int, month: Int) -> Said? {
   var said = Said {}
   for at in 0..@milk.size {
     milk = copy @milk[at]
-    is_deleted = milk.liters == 0 and milk.told is none
-    if milk.farm != farm or milk.day >= month_ends[month] or is_deleted { continue }
+    if milk.farm != farm or milk.day >= month_ends[month] or milk.is_deleted() { continue }
     now = @worth(milk)
     match milk.told {
       none => said.new.push((milk.id, [now.cents, now.levy, now.vat], now))
@@ -367,6 +370,10 @@ fn Model.close(edit self, farm: Int, month: Int) -> Said? {
     }
 
     if now.basis is "awaiting_verdict" | "rejected" { @milk[at].was_withheld = true }
+    for edit source in @milk {
+      if now.averaged.has(source.id) { source.is_named = true }
+    }
+
     @milk[at].told = now
   }
 
@@ -497,6 +504,12 @@ fn compare_with_model(loads: [(Day, Stop, Stop)], months: [Events], bills: [Bill
 
     // Nothing that came later has changed a statement.
     for (farm, month, said) in issued { expect said_to(farmers[farm - 1], month) == said }
+
+    // All that a statement has or names can still be looked up.
+    for milk in model.milk {
+      expect farmers[milk.farm - 1].get("/collections/{milk.id}").status()
+        == if milk.is_deleted() { 404 } else { 200 }
+    }
   })
 }
 
@@ -547,6 +560,19 @@ test "a stand-in follows the nearest test, and a recent one, as each comes and g
       [recent_is_lost],
     ],
   )
+}
+
+test "a collection that only an old estimate names is kept, until and after its own month" {
+  untested = Stop { farm: 1, liters: 1000, tested: none }
+  tested = Stop { ..untested, tested: Tested { fat: 401, protein: 330 } }
+  var months: List<Events> = [
+    [:load(5, untested, Stop { ..untested, farm: 2 }), :load(each(35, 95), tested, tested)],
+    [:test(0, Tested { fat: 450, protein: 361 })],
+    [],
+    [],
+  ]
+  months[each(1..4)].push(:cancel(2))
+  compare_with_model([], months)
 }
 
 // The last collection is paid on the first's test, which goes, and comes back with another.
