@@ -19,6 +19,7 @@
 13. A mend changes only the fields that it sends, on that one charge, and one that's refused changes nothing.
 14. Work on other farms' milk never keeps my statement from being issued.
 15. If my own sample passes, my load's rejection never costs me the estimate that I was already paid on, while its tests are recent and still stand.
+16. Every collection that a new statement of mine names can be looked up for good, even if it's canceled during the close.
 
 ## Other rules
 - Days and months go by Irish time. A collection's day is its load's, which can't be in the future.
@@ -56,7 +57,8 @@
 - Any other estimate is only a stand-in, and is chosen afresh at each close, as a new one is. If that changes its tests or its value, the next statement has one correction for the difference, even of €0. Otherwise it has no line.
 - A result that confirms an estimate shows as a correction of €0.
 - A lab report replaces the verdict or the contents that it gives, and leaves the other. It may come before its collection.
-- A canceled collection is deleted if it has no line on a statement, even if an estimate there names it. Otherwise it's kept with 0 liters, and its payment is taken back.
+- A canceled collection is kept with 0 liters if a statement has a line for it or names it in `estimated_from`, and is otherwise deleted. Any payment is taken back. If it has no line yet, it goes once on the statement that it would have been on, as a `collection` that's `canceled`, at €0.
+- Canceling a collection waits for its farm's statement, if that's being saved.
 - Once a manager has canceled a collection or changed its barcode, a driver's docket with that load, farm and former barcode gets 409 `docket_withdrawn`, and changes nothing. That holds whatever its liters, for every barcode that the collection has had, and for good, even if the day is full or is before the first closed month. While any collection holds the barcode, the answer is `sample_taken`.
 - A manager may still record a withdrawn docket, or give a collection its barcode. A driver may use the barcode for another farm or on another load.
 - A load's day and tanker can't be mended. A manager cancels its collections, and records them and its intake again on a new load. Milk that was on a statement then shows as taken back and as new, a release has to be given again, and an estimate that used its test loses that test, as with any cancellation.

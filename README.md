@@ -81,6 +81,8 @@ A docket that a driver sends again gets 409, with `sample_taken` while a collect
 
 A statement's line is a `collection` or a `correction`. Its `amount`, `levy` and `vat` are what it adds to each, and its `valuation` shows how the collection's whole `value`, `levy` and `vat` were reached. The `basis` there is `tested` or `estimated` for milk that's paid, and otherwise `awaiting_test`, `awaiting_verdict`, `rejected` or `canceled`.
 
+A collection that a statement has or names can always be looked up, and has 0 liters if it's been canceled. But one that an earlier release deleted stays so, even if an old `estimated_from` names it.
+
 A statement's `charges` has its refunds, whose `taken` is negative, and then what it took. In its `totals`, `payment` + `carried_forward` = `brought_forward` + `collections` + `corrections` + `vat` − `levies` − `charges`.
 
 A mend counts from the next statement, or perhaps the one after if it comes during a close. Statements that were already issued keep the description that they had. A mend gets 409 `canceled` for a canceled charge, and 409 `below_taken` if its `amount` is less than the charge's `taken`. To stop a charge without a refund, mend its `amount` to its `taken`. To give some back, cancel it and enter the right bill under a new reference.
@@ -137,7 +139,7 @@ Every call of the calculation checks that its collections are one farm's and in 
 - No more is taken for a charge than its amount or its installment, nothing before its month or once it's canceled, and nothing by a statement that carries a debt forward.
 - A refund is all that was taken for a canceled charge, and a farm stays listed as due until it has its refunds.
 - A charge is never deleted, and keeps its id, farm, reference and first month. Its amount is never lowered below what's been taken, and once it's canceled it never changes.
-- An issued statement is never changed, deleted or added to.
+- An issued statement is never changed, deleted or added to, and no collection that it has or names can be deleted.
 - A collection can't give up a barcode unless its load, its farm and that barcode are recorded as withdrawn.
 
 A statement is refused in the same way if its farm's own records change while it's being made. The log then names a rule or a link, and says that the job is stuck at a row, but the statement is made again. Only one that keeps failing is a fault.

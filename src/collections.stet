@@ -89,15 +89,20 @@ fn amend(manager: Manager, edit tx: Tx, id: Int, amendment: Amendment) -> Docket
     """))
 }
 
-// For a docket that shouldn't exist, as when it has the wrong farm or load. One that's on a
-// statement is kept, with no milk, so that the next statement takes back what was paid. Either way,
-// its barcode is free for another farm or load.
+// For a docket that shouldn't exist, as when it has the wrong farm or load. One that a
+// statement has or names is kept, with no milk, so that the farmer can look it up and the next
+// statement takes back anything that was paid. Either way, its barcode is free for another farm or
+// load.
 fn cancel(manager: Manager, edit tx: Tx, id: Int) {
   withdraw(manager, edit tx, id)
   dockets = access.amendable_collections(manager)
-  access.hold_off_statements(manager, edit tx, error.found(tx.find<Docket>(dockets, id)).farm_id)
-  lines = access.visible_lines(manager.user)
-  if tx.one<Int>("select statement_id from {lines} where collection_id = {id} limit 1") is none {
+  farm_id = error.found(tx.find<Docket>(dockets, id)).farm_id
+  access.hold_off_statements(manager, edit tx, farm_id)
+  mentions = row.required(tx.one<Int>("""
+    select count(*) from {access.visible_lines(manager.user)}
+    where farm_id = {farm_id} and (collection_id = {id} or {id} = any(estimated_from))
+    """))
+  if mentions == 0 {
     tx.must_change("delete from {dockets} where id = {id}")
   } else {
     tx.must_change("update {dockets} set liters = 0, sample = null where id = {id}")
