@@ -79,6 +79,8 @@ A list has up to 200 `items`. Pass its `next` as `?after` for more. A write that
 
 A docket that a driver sends again gets 409, with `sample_taken` while a collection holds its barcode, and `docket_withdrawn` once a manager has canceled it or changed its barcode. Barcodes that were given up before the migration `create_withdrawn_docket` can't be known, so such a docket is still taken as new milk. Stop any older copy of the server when you upgrade: it doesn't refuse these dockets, and the database no longer lets it cancel a collection or change a barcode.
 
+A statement comes whole, however long it is. One of 54,750 lines takes a second or two to read, and may delay other requests by a fraction of a second. One of twice that is tested too, but one of three times that may get 507 for its memory.
+
 A statement's line is a `collection` or a `correction`. Its `amount`, `levy` and `vat` are what it adds to each, and its `valuation` shows how the collection's whole `value`, `levy` and `vat` were reached. The `basis` there is `tested` or `estimated` for milk that's paid, and otherwise `awaiting_test`, `awaiting_verdict`, `rejected` or `canceled`.
 
 A collection that a statement has or names can always be looked up, and has 0 liters if it's been canceled. But one that an earlier release deleted stays so, even if an old `estimated_from` names it.

@@ -14,7 +14,12 @@ import ./settlement { Line, Totals }
 
 pub fn add_routes(edit router: http.Router<access.Bearer>) {
   router.query("GET /statements", list_statements)
-  router.query("GET /statements/:id", show_statement)
+
+  // A statement comes whole, and may correct every collection that its farm has ever had.
+  router.with(
+    http.Options { cpu: 10s },
+    group => group.query("GET /statements/:id", show_statement),
+  )
 }
 
 data Summary is Json, Row {

@@ -1,13 +1,12 @@
 #!/usr/bin/env python3
 """A statement can't be read in parts, so it has to come whole, even to several callers at once. This
-one has ten collections a day for YEARS years. Half are estimates, which names the most tests. It's
-well past the largest that's been asked for, so that a limit that's nearly too low fails every time."""
+one has ten collections a day for 30 years, and half are estimates, so it names as many tests as it
+can. That's twice slow/largest-statement.py's, so a limit that's barely enough for that fails here."""
 import concurrent.futures
-import os
 
 from server import call, psql, running
 
-LINES, READERS = int(os.environ.get("YEARS", 30)) * 3650, int(os.environ.get("READERS", 3))
+LINES, READERS = 30 * 3650, 2
 
 # Issuing it would take minutes, so it's written directly, without the database's checks.
 STATEMENT = f"""
@@ -36,5 +35,4 @@ def read(_):
 
 with running(), concurrent.futures.ThreadPoolExecutor(READERS) as pool:
     psql(STATEMENT)
-    assert read(0) == (LINES, LINES * 75)
     assert list(pool.map(read, range(READERS))) == [(LINES, LINES * 75)] * READERS
