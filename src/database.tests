@@ -621,3 +621,51 @@ test "a statement from before charges could be mended keeps their descriptions" 
     },
   )
 }
+
+// The first close was of December, which has no milk. January estimated collections 2 and 3 from 1,
+// and February held 3.
+const rows_from_the_sixth_release: List<Sql> = [
+  """
+    insert into month select unnest(array['2025-12', '2026-01', '2026-02']), 7, 4.5, 0.04;
+    update month set is_closed = true
+    """,
+  """
+    insert into farm values (1, '101', 'Farm');
+    insert into tanker values (1, 'T1');
+    insert into load values (1, 1, 1, '2026-01-10'), (2, 1, 1, '2026-01-14');
+    insert into collection values (1, 1, 1, 1000, 'S1'), (2, 1, 1, 1000, 'S2'), (3, 2, 1, 1000, 'S3');
+    insert into lab_result values (default, 'S1', true, 4, 3.3);
+    with issued as (insert into statement values
+      (default, 1, '2026-01', now(), 0, 1149.99, 0, 1149.99, 0))
+    insert into statement_line
+    select 1, collection.id, 1, 'collection', day, 383.33, 1000,
+      case when sample = 'S1' then 'tested' else 'estimated' end, 4, 3.3,
+      array(select 1 where sample <> 'S1'), 7, 4.5, 0.04, 383.33
+    from collection join load on load.id = load_id
+    """,
+  """
+    insert into intake values (2, 'rejected');
+    with issued as (insert into statement values
+      (default, 1, '2026-02', now(), 0, 0, -383.33, 0, -383.33))
+    insert into statement_line values
+      (2, 3, 1, 'correction', '2026-01-14', -383.33, 1000, 'awaiting_verdict', null, null,
+        array[]::bigint[], 7, 4.5, 0.04, 0)
+    """,
+]
+
+const steps_in_the_sixth_release = 69
+
+test "milk that an earlier release held is paid on the estimate that it had" {
+  test_db.run(
+    main.main,
+    Migrations.steps[..steps_in_the_sixth_release],
+    inserts: rows_from_the_sixth_release,
+    () => {
+      send_result("S2", 3, protein: 3)
+      send_result("S3", passed: true)
+      scene.close_at_full_price("2026-03")
+      expect scene.lines_of(1, "2026-03")
+        == ["correction 2 tested -67.98", "correction 3 estimated 383.33"]
+    },
+  )
+}
