@@ -43,8 +43,7 @@ pub data Ledger {
   prices: Map<YearMonth, Price>,
   // The valuation on each collection's latest line, by the collection's id.
   stated: Map<Int, Valuation>,
-  // For milk that a line has held or rejected since it was last paid, the tests that it was paid
-  // on.
+  // For milk that's been held or rejected since it was last paid, the tests that it was paid on.
   withheld: Map<Int, List<Int>>,
 }
 
@@ -176,13 +175,16 @@ fn Ledger.value_now(self, collection: Collection) -> Valuation {
   claim @prices.get(YearMonth { year: collection.day.year, month: collection.day.month })
     == some(result.price)
 
-  // It's valued against all of the farm's collections, with the tests that it was estimated from.
-  claim result == valuation.value_of(
-    collection,
-    @history.collections,
-    result.price,
-    @used_before(collection.id),
-  )
+  // It's valued against all of the farm's collections, with the tests that its last line named,
+  // or else any that it was paid on before a hold.
+  claim if @stated.get(collection.id) is some(earlier) and earlier.basis == :estimated {
+    result
+      == valuation.value_of(collection, @history.collections, result.price, earlier.estimated_from)
+  } else if @withheld.get(collection.id) is some(paid_on) {
+    result == valuation.value_of(collection, @history.collections, result.price, paid_on)
+  } else {
+    result == valuation.value_of(collection, @history.collections, result.price, [])
+  }
 
   price =
     @prices.get(collection.day.year_month()) else panic("a month is priced before it's closed")
