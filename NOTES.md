@@ -1,7 +1,7 @@
 # Notes
 
 ## Open questions
-- What should a mend do if its `amount` is less than what's already been taken, as after a large credit note? The ticket doesn't say, and allowing it would break rule 10. So it gets 409 `below_taken`. The office can stop the charge by mending `amount` to its `taken`, but only canceling it gives money back. Should the next statement refund the excess instead?
+None.
 
 ## Rules that must always hold
 1. Each of my collections is on exactly one statement. None is missed, and none is paid twice.
@@ -35,6 +35,7 @@
 - The first close must be of the month of the earliest collection, so there has to be one. Any other month that's priced and has ended gets 409 `out_of_order`. Later months may have no milk, and a cooperative that has closed any month goes on from its last.
 - One farm whose statement can't be issued holds up the next month for all. An import by SQL can cause that, with milk from before the first closed month, or with thousands of dockets in a day.
 - Results, loads, dockets and intakes that don't concern a farm are accepted while its statement is being issued, and neither waits for the other.
+- A manager's change to a charge, a price or a farm, or to that farm's collections, may wait while a statement is being saved. For the largest, that's many seconds.
 - If a farm's own milk, results, charges or rates change so that the statement being made no longer fits them, it's made again. So it waits for as long as such changes come faster than it can be made.
 - A farm has at most ten collections in a day, and an eleventh is refused.
 - A collection that's recorded after its month's statement goes on the next. One from before the first closed month is refused.
@@ -46,6 +47,7 @@
 - A canceled charge owes nothing, and the farm's next statement refunds all that was taken for it. Until then it still shows that as `taken`. A refund goes toward a debt and other charges before it's paid.
 - A charge that's made, mended or canceled during a close may be too late for that month's statement. It then counts from the next.
 - A mend may change a charge's `amount`, `per_month` and `description`, but not its id, its reference or its turn. `amount` is the whole bill, so `owed` follows at once, and a charge that was paid off can owe again. A mend alone causes no statement.
+- A mend whose `amount` is less than what's been taken gets 409 `below_taken`. Only canceling a charge gives money back.
 - A statement shows each charge's description as it was when that statement was issued, even on a refund.
 - A canceled charge can't be mended or brought back. Any well-formed mend of one gets 409 `canceled`, even an empty one.
 - A charge's reference can never be used again, by any farm. Its `from_month` may be any month, even one that's closed or has no price.
@@ -58,7 +60,6 @@
 - A result that confirms an estimate shows as a correction of €0.
 - A lab report replaces the verdict or the contents that it gives, and leaves the other. It may come before its collection.
 - A canceled collection is kept with 0 liters if a statement has a line for it or names it in `estimated_from`, and is otherwise deleted. Any payment is taken back. If it has no line yet, it goes once on the statement that it would have been on, as a `collection` that's `canceled`, at €0.
-- Canceling a collection waits for its farm's statement, if that's being saved.
 - Once a manager has canceled a collection or changed its barcode, a driver's docket with that load, farm and former barcode gets 409 `docket_withdrawn`, and changes nothing. That holds whatever its liters, for every barcode that the collection has had, and for good, even if the day is full or is before the first closed month. While any collection holds the barcode, the answer is `sample_taken`.
 - A manager may still record a withdrawn docket, or give a collection its barcode. A driver may use the barcode for another farm or on another load.
 - A load's day and tanker can't be mended. A manager cancels its collections, and records them and its intake again on a new load. Milk that was on a statement then shows as taken back and as new, a release has to be given again, and an estimate that used its test loses that test, as with any cancellation.

@@ -63,7 +63,7 @@ Every route but `/healthz` takes a bearer token. `ADMIN_TOKEN` is the first mana
 | `PATCH`, `DELETE /collections/:id` | | Mends its `liters` or `sample`, or cancels it |
 | `POST /collections/:id/release` | | Pays for milk on a rejected load whose sample has no verdict |
 | `PUT /months/:month/price` | | `protein_per_kg`, `fat_per_kg`, `charge_per_liter`, in euros. `levy_per_liter` and `vat_percent` keep the month's figures if they're left out, at first 0 |
-| `POST /months/:month/close` | | Issues the statements, beginning with the month of the earliest collection. They're done when the month's `farms_waiting` is 0 |
+| `POST /months/:month/close` | | Issues the statements. They're done when the month's `farms_waiting` is 0. The first close must be of the earliest collection's month |
 | `GET /months`, `/months/:month` | everyone | |
 | `GET /months/:month/payments` | | The bank's list, with the month's `total` on every page |
 | `POST /farms/:id/charges` | | `reference`, `description`, `amount`, `from_month`, and optionally `per_month` |
@@ -79,11 +79,15 @@ A list has up to 200 `items`. Pass its `next` as `?after` for more. A write that
 
 A docket that a driver sends again gets 409, with `sample_taken` while a collection holds its barcode, and `docket_withdrawn` once a manager has canceled it or changed its barcode. Barcodes that were given up before the migration `create_withdrawn_docket` can't be known, so such a docket is still taken as new milk. Stop any older copy of the server when you upgrade: it doesn't refuse these dockets, and the database no longer lets it cancel a collection or change a barcode.
 
-A statement comes whole, however long it is. One of 54,750 lines takes a second or two to read, and may delay other requests by a fraction of a second. One of twice that is tested too, but one of three times that may get 507 for its memory.
+**A withdrawn docket that's sent again on a new load is taken as new milk.** It's only refused on its own load, so a round that's entered twice can be paid twice.
+
+**A canceled collection's result goes to whichever collection next has its barcode,** even another farm's. That suits a docket that had the wrong farm. Before a label is used again for other milk, withdraw its result.
+
+A statement comes whole, and not in pages. One of 54,750 lines takes a second or two to read, and may delay other requests by a fraction of a second. One of twice that is tested too, but one of three times that may get 507 for its memory.
 
 A statement's line is a `collection` or a `correction`. Its `amount`, `levy` and `vat` are what it adds to each, and its `valuation` shows how the collection's whole `value`, `levy` and `vat` were reached. The `basis` there is `tested` or `estimated` for milk that's paid, and otherwise `awaiting_test`, `awaiting_verdict`, `rejected` or `canceled`.
 
-A collection that a statement has or names can always be looked up, and has 0 liters if it's been canceled. But one that an earlier release deleted stays so, even if an old `estimated_from` names it.
+A collection that a statement has or names can always be looked up, and has 0 liters if it's been canceled. But one that an earlier release deleted stays so, even if an old `estimated_from` names it. Stop any older copy of the server when you upgrade, since it can't cancel a collection that's only named, and would give held milk a new estimate.
 
 A statement's `charges` has its refunds, whose `taken` is negative, and then what it took. In its `totals`, `payment` + `carried_forward` = `brought_forward` + `collections` + `corrections` + `vat` − `levies` − `charges`.
 
@@ -109,7 +113,7 @@ Estimates, where a test is recent if it's from the 30 days that end on the colle
 
 Rejected loads:
 - Once a collection's own sample has passed, its load's rejection makes no difference to how it's valued, and it's paid on its own test if it has one.
-- Milk that was paid on recent tests, and then held or rejected, gets the very same valuation back once it passes or is released, if it, those tests and the prices haven't changed. No other result affects that.
+- Milk that was paid on recent tests, and then held or rejected, gets the very same valuation back once it passes or is released, if its liters, those tests, the rates and the farm's VAT registration haven't changed, and it still has no test of its own. No other result affects that.
 - Milk is shown as `rejected` only if its load was rejected and its own sample failed.
 
 Money:
@@ -150,6 +154,6 @@ The database doesn't check the price formula or which tests an estimate chose, a
 
 **Privacy is checked on every call, and tested.** The six routes that show a farmer collections, charges or statements check the farm of each, and of each of a statement's lines and charges, before they reply. It's proved that they don't skip that check, and that drivers, the creamery and the lab are refused those routes' rows. That doesn't cover signing in, a route that's added later, or a leak through a refusal or a page's `next`. Tests cover those: they call every route as another farmer, and require the same replies, byte for byte, whether or not a neighbor has milk or a charge, and whatever its results are. Gaps in ids do show how many rows others have (NOTES.md).
 
-**Only tested:** when a month may close, that the job goes on to issue every listed farm, that work on other farms' milk neither holds up a statement nor waits for it, the reports, the bank's list, the order that a statement shows its charges in, that it shows the descriptions that it was issued with, that only a manager can mend a charge, the daily limit on a farm's collections, that a resent docket is refused, that a token stops working when it's revoked, and which roles may use the other routes. The tests compare each statement's lines, charges and totals with a plain model over generated histories, compare a farm whose loads are rejected with a twin whose aren't, crash the server while it issues statements, race dockets, results, canceled collections and mended or canceled charges with a close, race mends of one charge with each other, stop a statement partway while every route writes a neighbor's milk, race a resent docket with a mend or a cancellation, and race two real copies of the server. Each of the database's rules above is tried with a write that breaks it.
+**Only tested:** when a month may close, that canceling keeps just the collections that a statement has or names, that the job goes on to issue every listed farm, that work on other farms' milk neither holds up a statement nor waits for it, the reports, the bank's list, the order that a statement shows its charges in, that it shows the descriptions that it was issued with, that only a manager can mend a charge, the daily limit on a farm's collections, that a resent docket is refused, that a token stops working when it's revoked, and which roles may use the other routes. The tests compare each statement's lines, charges and totals with a plain model over generated histories, compare a farm whose loads are rejected with a twin whose aren't, crash the server while it issues statements, race dockets, results, canceled collections and mended or canceled charges with a close, race mends of one charge with each other, stop a statement partway while every route writes a neighbor's milk, race a resent docket with a mend or a cancellation, and race two real copies of the server. Each of the database's rules above is tried with a write that breaks it.
 
-A close revalues each farm's whole history. With 2,000 farms and three years of milk, which is 1.1 million collections and 72,000 charges, it has taken from 7 to 18 minutes on four cores, while the lab's requests took at most 0.4 s (slow/large-cooperative.py). slow/longest-history.sh issues the statements of a farm that has had ten collections a day for 15 years, and has 5,475 charges. test/long-history.py does that for 5 years.
+A close revalues each farm's whole history. With 2,000 farms and three years of milk, which is 1.1 million collections and 72,000 charges, it has taken about four minutes on four cores to state it all, and 76 s for an ordinary month, while the lab's requests took at most 0.04 s (slow/large-cooperative.py). slow/longest-history.sh issues the statements of a farm that has had ten collections a day for 15 years, and has 5,475 charges. test/long-history.py does that for 5 years. test/busy-close.py corrects ten years of milk while the lab and a driver work, and slow/largest-statement.py reads a statement of 54,750 lines 100 times.
