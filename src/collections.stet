@@ -89,9 +89,9 @@ fn amend(manager: Manager, edit tx: Tx, id: Int, amendment: Amendment) -> Docket
     """))
 }
 
-// For a docket that shouldn't exist, as when it has the wrong farm or load. One that a statement has
-// or names is kept, with no milk, so that the farmer can look it up and the next statement takes
-// back anything that was paid. Either way, its barcode is free for another farm or load.
+// For a docket that shouldn't exist, as when it has the wrong farm or load. One that a statement
+// has or names is kept, with no milk, so that the farmer can look it up and the next statement
+// takes back anything that was paid. Either way, its barcode is free for another farm or load.
 fn cancel(manager: Manager, edit tx: Tx, id: Int) {
   withdraw(manager, edit tx, id)
   dockets = access.amendable_collections(manager)
