@@ -1,8 +1,5 @@
 # Notes
 
-## Open questions
-None.
-
 ## Rules that must always hold
 1. Each of my collections is on exactly one statement. None is missed, and none is paid twice.
 2. A late result adds only the difference. After a close, my lines for a collection come to its value, its levy and its VAT.
@@ -11,7 +8,7 @@ None.
 5. A statement that I've been given never changes, and it adds up.
 6. No other farmer can see my collections, my statements or my charges.
 7. Once a manager is told that a token is revoked or replaced, no new work is done for it.
-8. A docket that a driver sends again is never paid twice, and never undoes a manager's mend or cancellation, even if the two come at the same moment.
+8. A docket that a driver sends again on its own load is never paid twice, and never undoes a manager's mend or cancellation, even if the two come at the same moment.
 9. After a close, no estimate rests on a test that isn't recent if the farm had a recent one that it could use.
 10. No more is ever taken for a charge than its amount, even if that's mended during a close. All that was taken for a canceled one comes back exactly once, even if it's canceled during a close.
 11. A statement takes for charges only money that it would otherwise pay me.
@@ -53,6 +50,7 @@ None.
 - A charge's reference can never be used again, by any farm. Its `from_month` may be any month, even one that's closed or has no price.
 - The bank's list for a month has its payments above €0. It gets 409 `not_issued` until the month is closed and no farm is waiting, even if the month has no price.
 - A test is recent for a collection if it's from the 30 days that end on the collection's day. A new estimate is the plain mean of the farm's recent tests, or else of its tests from the nearest day, before or after, however far off. A sample that failed isn't used.
+- A test from milk that's waiting for a verdict still counts toward estimates, although that milk isn't paid.
 - If a farm has no real test at all, an untested collection is on its statement at €0, and is paid as a correction once the farm has any test. That's so even if its sample passed on a rejected load.
 - An estimate that's on a statement keeps those of its tests that are recent and still stand. While it has one, no other collection's result changes it. It follows a correction to one of them, and loses one that fails or is withdrawn, or whose collection is canceled. If that collection is given another barcode, it follows that barcode's result.
 - A line that holds or rejects milk names no tests. When that milk is next paid on an estimate, as after a pass, a release or a new intake, it keeps the tests that the last line which paid it named, if they're recent and still stand. That's so even if it was also shown as `awaiting_test` in between.
