@@ -85,6 +85,44 @@ test "a docket for the wrong farm is canceled, and recorded again for the right 
   })
 }
 
+test "an estimate follows its test's collection to another barcode" {
+  with_cooperative(() => {
+    for (day, sample) in [("2026-01-10", "A"), ("2026-01-12", "B")] {
+      _ = new_load(day, [(1, sample)])
+    }
+
+    send_result("A", 4, protein: 3.3)
+    scene.close_at_full_price("2026-01")
+    expect scene.totals_of(1, "2026-01", "payment") == "794.16"
+
+    send_result("C", 4.4, protein: 3.3)
+    expect change_barcode(1, "C").status() == 200
+    scene.close_at_full_price("2026-02")
+    expect lines_of(1, "2026-02") == ["correction 1 tested 18.54", "correction 2 estimated 18.54"]
+    expect scene.statement_of(1, "2026-02").json_at("lines.1.valuation.estimated_from") == "[1]"
+    expect scene.totals_of(1, "2026-02", "payment") == "38.74"
+    expect column(admin().get("/reports/unmatched-results"), "sample") == ["A"]
+  })
+}
+
+test "a collection is taken back once, however often it's canceled" {
+  with_cooperative(() => {
+    scene.collect_standard("2026-01-10")
+    scene.close_at_full_price("2026-01")
+    bank_list = admin().get("/months/2026-01/payments")
+    expect bank_list.json_at("total") == "397.08"
+
+    for _ in 0..2 { expect admin().delete("/collections/1").status() == 204 }
+    scene.close_at_full_price("2026-02")
+    expect lines_of(1, "2026-02") == ["correction 1 canceled -383.33"]
+
+    expect admin().delete("/collections/1").status() == 204
+    scene.close_at_full_price("2026-03")
+    expect not scene.has_statement(1, "2026-03")
+    expect admin().get("/months/2026-01/payments").body == bank_list.body
+  })
+}
+
 test "a driver can't flood a farm with dockets" {
   with_cooperative(() => {
     dara = new_user("dara", :driver)

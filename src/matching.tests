@@ -21,7 +21,9 @@ test "a farmer sees their own collections, each with its intake and its result" 
   })
 }
 
-fn untested() -> List<Text> { column(admin().get("/reports/untested"), "sample") }
+fn untested(query: Str = "") -> List<Text> {
+  column(admin().get("/reports/untested?{query}"), "sample")
+}
 
 test "a collection is untested until it has its contents" {
   with_cooperative(() => {
@@ -32,6 +34,20 @@ test "a collection is untested until it has its contents" {
     send_result("S1", 4.2)
     send_result("S3", 4.2)
     expect untested() == ["S2"]
+  })
+}
+
+test "the untested report is found by farm and by day, and comes in pages" {
+  with_cooperative(() => {
+    _ = new_load("2026-01-12", [(1, "A")])
+    _ = new_load("2026-01-10", [(2, "B")])
+    _ = new_load("2026-01-14", [(1, "C")])
+    expect untested("farm_id=1") == ["A", "C"]
+    expect untested("from=2026-01-12&to=2026-01-12") == ["A"]
+
+    first = admin().get("/reports/untested?limit=2")
+    expect column(first, "sample") == ["B", "A"]
+    expect untested("limit=2&after={first.text_at("next")}") == ["C"]
   })
 }
 

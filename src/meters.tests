@@ -51,3 +51,15 @@ test "a load that's unmeasured, has no dockets or is just at the tolerance doesn
     expect suspects("at_least=1&percent=24.99") == ["T1"]
   })
 }
+
+test "a load that has only some of its dockets disagrees until the rest come" {
+  with_cooperative(() => {
+    load_id = new_load("2026-01-10", [(1, "A")])
+    accept(load_id, 2000)
+    fields = "registration loads_compared loads_over loads_under"
+    expect scene.rows_at(admin().get("/reports/meters?at_least=1"), "items", fields) == ["T1 1 0 1"]
+
+    expect scene.post_collection(admin(), load_id, 2, 1000, "B").status() == 201
+    expect suspects("at_least=1").is_empty()
+  })
+}

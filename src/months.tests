@@ -115,6 +115,16 @@ test "the first close is of the month of the earliest collection" {
   })
 }
 
+test "a first close is refused for its price or its end before it is for its order" {
+  with_cooperative(() => {
+    scene.collect_standard("2026-01-10")
+    for month in ["2026-02", "2999-01"] { scene.set_price(month, scene.full_price) }
+    expect answer_to_close("2025-12") == "no_price"
+    expect answer_to_close("2999-01") == "not_ended"
+    expect answer_to_close("2026-02") == "out_of_order"
+  })
+}
+
 // It counts from October 2026.
 type Nth = Int where 0 <= it <= 4
 data Round { month: Nth, is_on_last_day: Bool, is_canceled: Bool }

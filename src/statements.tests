@@ -325,6 +325,44 @@ test "held milk is estimated afresh if the test that it was paid on is withdrawn
   })
 }
 
+test "a release counts again once a failed result is withdrawn" {
+  with_cooperative(() => {
+    collect_standard("2026-01-10")
+    reject(new_load("2026-01-12", [(1, "B")]))
+    expect admin().post("/collections/2/release", "").status() == 200
+    close_at_full_price("2026-01")
+    expect totals_of(1, "2026-01", "payment") == "794.16"
+
+    send_result("B", passed: false)
+    close_at_full_price("2026-02")
+    expect lines_of(1, "2026-02") == ["correction 2 rejected -383.33"]
+    expect totals_of(1, "2026-02", "carried_forward") == "-397.08"
+
+    expect admin().delete("/results/B").status() == 204
+    close_at_full_price("2026-03")
+    expect sourced_lines("2026-03") == ["correction 2 estimated 383.33 [1]"]
+    expect totals_of(1, "2026-03", "payment carried_forward") == "0.00 0.00"
+  })
+}
+
+test "the test of milk that's waiting for a verdict counts toward estimates until it fails" {
+  with_cooperative(() => {
+    reject(new_load("2026-01-10", [(1, "A")]))
+    send_result("A", 2, protein: 2)
+    collect_on(["2026-01-12"])
+    close_at_full_price("2026-01")
+    expect sourced_lines("2026-01")
+      == ["collection 1 awaiting_verdict 0.00 []", "collection 2 estimated 196.90 [1]"]
+    expect totals_of(1, "2026-01", "payment") == "202.26"
+
+    send_result("A", passed: false)
+    close_at_full_price("2026-02")
+    expect lines_of(1, "2026-02")
+      == ["correction 1 rejected 0.00", "correction 2 awaiting_test -196.90"]
+    expect totals_of(1, "2026-02", "carried_forward") == "-202.26"
+  })
+}
+
 test "a canceled collection that an estimate names is kept, and stated once" {
   with_cooperative(() => {
     collect_on(["2026-10-31"])
