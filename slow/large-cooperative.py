@@ -10,7 +10,8 @@ import sys
 import time
 
 sys.path.append(str(pathlib.Path(__file__).parent.parent / "test"))
-from server import await_statements, call, psql, running
+from cooperative import await_statements
+from server import call, psql, running
 
 FARMS = int(os.environ.get("FARMS", 2000))
 

@@ -8,7 +8,8 @@ import pathlib
 import sys
 
 sys.path.append(str(pathlib.Path(__file__).parent.parent / "test"))
-from server import await_statements, call, psql, running
+from cooperative import await_statements
+from server import call, psql, running
 
 MONTHS = """
 insert into month select to_char(day, 'YYYY-MM'), 7, 4.5, 0.04, false, 0.0035, 4.5

@@ -2,7 +2,11 @@
 """A lock stops farm 1's statement, first when it has read the farm's records, and then in its commit.
 Meanwhile every kind of work is done on another farm's milk. None of it may wait for the statement,
 or make it start again. So no amount of it can hold up a statement of any size."""
-from server import await_statements, call, locked, psql, running, wait_until
+from cooperative import (
+    await_statements, begin_close, cancel_collection, collect_tested, new_farm, new_load, new_tanker,
+    send_docket, send_result,
+)
+from server import call, locked, psql, running, wait_until
 
 # This fires after all of the service's own checks, when the commit holds every lock that it needs.
 GATE = """
@@ -12,28 +16,17 @@ create constraint trigger gate after delete on due_statement deferrable initiall
   for each row execute function pass_gate()
 """
 
-CONTENTS = {"fat": 4, "protein": 3.5}
 
-
-def new_load(day):
-    return call("POST", "/loads", {"tanker_id": tanker, "day": day})["id"]
-
-
-def record(load, farm, sample):
-    return call("POST", f"/loads/{load}/collections", {"farm_id": farm, "liters": 1000, "sample": sample})["id"]
-
-
-def work_for_the_neighbor(name, shared_load, month):
-    call("POST", "/results", {"sample": f"{name}-STRAY", **CONTENTS})
-    late = record(shared_load, neighbor, f"{name}-LATE")
-    call("POST", "/results", {"sample": f"{name}-LATE", **CONTENTS})
+def work_for_the_neighbor(tanker, neighbor, name, shared_load, month):
+    send_result(f"{name}-STRAY")
+    late = collect_tested(shared_load, neighbor, f"{name}-LATE")
     call("POST", "/results", {"sample": f"{name}-LATE", "passed": False})
     call("DELETE", f"/results/{name}-LATE", expect=[204])
     call("PATCH", f"/collections/{late}", {"liters": 900, "sample": f"{name}-MENDED"})
-    call("DELETE", f"/collections/{late}", expect=[204])
+    cancel_collection(late)
 
-    load = new_load(f"{month}-20")
-    held = record(load, neighbor, f"{name}-HELD")
+    load = new_load(tanker, f"{month}-20")
+    held = send_docket(load, neighbor, f"{name}-HELD")["id"]
     call("PUT", f"/loads/{load}/intake", {"outcome": "accepted", "liters": 1000})
     call("PUT", f"/loads/{load}/intake", {"outcome": "rejected"})
     call("POST", f"/collections/{held}/release")
@@ -45,22 +38,19 @@ def last_statement_id():
 
 with running():
     psql(GATE)
-    tanker = call("POST", "/tankers", {"registration": "T1"})["id"]
-    farm, neighbor = [call("POST", "/farms", {"supplier_number": n, "name": "Farm"})["id"] for n in "12"]
+    tanker, farm, neighbor = new_tanker(), new_farm(1), new_farm(2)
 
     for month, table, mode in [("2025-01", "statement", "share"), ("2025-02", "gate", "access exclusive")]:
-        load = new_load(f"{month}-10")
-        for sample in ["TESTED", "UNTESTED"]:
-            record(load, farm, f"{month}-{sample}")
-        call("POST", "/results", {"sample": f"{month}-TESTED", **CONTENTS})
-        call("PUT", f"/months/{month}/price", {"protein_per_kg": 0, "fat_per_kg": 10, "charge_per_liter": 0})
+        load = new_load(tanker, f"{month}-10")
+        collect_tested(load, farm, f"{month}-TESTED")
+        send_docket(load, farm, f"{month}-UNTESTED")
 
         # Each try uses up an id, even if it's rolled back.
         first_try = last_statement_id() + 1
         with locked(table, mode) as is_waited_for:
-            call("POST", f"/months/{month}/close")
+            begin_close(month)
             wait_until(is_waited_for, 30, pause=0.01)
-            work_for_the_neighbor(table.upper(), load, month)
+            work_for_the_neighbor(tanker, neighbor, table.upper(), load, month)
         await_statements(month, 60)
         [issued] = call("GET", f"/statements?farm_id={farm}&month={month}")["items"]
         assert issued["id"] == first_try, f"{month}'s statement had to start again"

@@ -5,7 +5,8 @@ when VAT corrects every line, or one statement takes or refunds a charge for eac
 with the longest description."""
 import os
 
-from server import await_statements, call, psql, running
+from cooperative import await_statements
+from server import call, psql, running
 
 DAYS, PER_DAY = int(os.environ.get("YEARS", 5)) * 365, 10
 LONGEST = "\N{COW}" * 100

@@ -1,4 +1,4 @@
-"""What the scripts share: starting the built program, and calling it."""
+"""Starts the built program, calls it, and reaches its database."""
 import contextlib
 import http.client
 import json
@@ -47,10 +47,6 @@ def running(port=PORT):
     finally:
         process.kill()
         process.wait()
-
-
-def await_statements(month, seconds):
-    wait_until(lambda: call("GET", f"/months/{month}")["farms_waiting"] == 0, seconds)
 
 
 @contextlib.contextmanager

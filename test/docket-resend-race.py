@@ -3,8 +3,10 @@
 driver's request partway, at each of several tables that it reads, and the manager's runs meanwhile.
 The docket must never come back."""
 import concurrent.futures
+import functools
 import itertools
 
+from cooperative import cancel_collection, new_farm, new_load, new_tanker, send_docket
 from server import call, locked, psql, running, wait_until
 
 # If two requests share an index page, Postgres runs one of them again, which would hide the race.
@@ -16,32 +18,27 @@ analyze
 """
 
 
-def send(load, sample, expect):
-    docket = {"farm_id": farm, "liters": 1000, "sample": sample}
-    return call("POST", f"/loads/{load}/collections", docket, expect, token=driver)
-
-
 with running(), concurrent.futures.ThreadPoolExecutor() as pool:
-    tanker = call("POST", "/tankers", {"registration": "T1"})["id"]
-    farm = call("POST", "/farms", {"supplier_number": "101", "name": "Farm"})["id"]
+    tanker, farm = new_tanker(), new_farm(101)
     account = call("POST", "/accounts", {"name": "Dara", "role": "driver"})["id"]
     driver = call("POST", f"/accounts/{account}/token")["token"]
     races = []
     for table, is_canceled in itertools.product(["intake", "month"], [True, False]):
-        load = call("POST", "/loads", {"tanker_id": tanker, "day": "2025-01-10"}, token=driver)["id"]
-        races.append((table, is_canceled, load, send(load, f"A{load}", [201])["id"]))
+        load = new_load(tanker, "2025-01-10", token=driver)
+        races.append((table, is_canceled, load, send_docket(load, farm, f"A{load}", expect=[201], token=driver)["id"]))
     psql(OTHER_MILK)
 
     for table, is_canceled, load, collection in races:
+        resend = functools.partial(send_docket, load, farm, f"A{load}", expect=[409], token=driver)
         with locked(table) as is_waited_for:
-            resending = pool.submit(send, load, f"A{load}", [409])
+            resending = pool.submit(resend)
             wait_until(lambda: resending.done() or is_waited_for(), 30, pause=0.01)
             if is_canceled:
-                call("DELETE", f"/collections/{collection}", expect=[204])
+                cancel_collection(collection)
             else:
                 call("PATCH", f"/collections/{collection}", {"sample": f"Z{load}"})
 
         assert resending.result()["code"] in ("sample_taken", "docket_withdrawn")
-        assert send(load, f"A{load}", [409])["code"] == "docket_withdrawn"
+        assert resend()["code"] == "docket_withdrawn"
         samples = [each["sample"] for each in call("GET", f"/loads/{load}/collections")["items"]]
         assert samples == ([] if is_canceled else [f"Z{load}"]), samples
