@@ -10,24 +10,15 @@ import sys
 import time
 
 sys.path.append(str(pathlib.Path(__file__).parent.parent / "test"))
-from cooperative import await_statements
+from cooperative import close, send_result
+from history import insert_farms_and_tankers, insert_months
 from server import call, psql, running
 
 FARMS = int(os.environ.get("FARMS", 2000))
 
-# The early months close before there are farms, so all of their milk counts as recorded late.
-MONTHS = """
-insert into month select to_char(day, 'YYYY-MM'), 7, 4.5, 0.04
-  from generate_series('2023-01-01'::date, '2025-12-01', '1 month') day;
-update month set levy_per_liter = 0.0035, vat_percent = 4.5;
-update month set is_closed = true where id < '2025-11'
-"""
-
 # Each farm is visited every second day, ten to a load, and one sample in 29 is never tested. It
 # has a charge for every month.
-HISTORY = f"""
-insert into farm (supplier_number, name) select n, 'Farm' from generate_series(1, {FARMS}) n;
-insert into tanker (registration) select n from generate_series(1, {FARMS} / 10) n;
+MILK_AND_CHARGES = """
 insert into load (tanker_id, driver_id, day)
   select tanker.id, 1, day from generate_series('2023-01-01'::date, '2025-12-31', '2 days') day, tanker
   order by day, tanker.id;
@@ -49,18 +40,13 @@ def timed(what, work):
     print(f"{time.monotonic() - began:8.2f} s  {what}", flush=True)
 
 
-def close(month):
-    call("POST", f"/months/{month}/close")
-    await_statements(month, 3600)
-
-
 def close_while_the_lab_reports(month):
     with concurrent.futures.ThreadPoolExecutor() as pool:
-        closing = pool.submit(close, month)
+        closing = pool.submit(close, month, price=None, seconds=3600)
         sent, slowest = 0, 0
         while not closing.done():
             sent, began = sent + 1, time.monotonic()
-            call("POST", "/results", {"sample": f"{sent}-0", "fat": 4.4, "protein": 3.4})
+            send_result(f"{sent}-0", fat=4.4)
             slowest = max(slowest, time.monotonic() - began)
             time.sleep(0.02)
         closing.result()
@@ -68,9 +54,10 @@ def close_while_the_lab_reports(month):
 
 
 with running():
-    psql(MONTHS)
-    psql(HISTORY)
-    timed("a close that states all of the history", lambda: close("2025-11"))
+    insert_months("2023-01", "2025-12", first_open="2025-11")
+    insert_farms_and_tankers(FARMS, tankers=FARMS // 10)
+    psql(MILK_AND_CHARGES)
+    timed("a close that states all of the history", lambda: close("2025-11", price=None, seconds=3600))
     psql("analyze")
     timed("the next month's close", lambda: close_while_the_lab_reports("2025-12"))
     for path in [

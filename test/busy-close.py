@@ -5,37 +5,21 @@ import concurrent.futures
 import itertools
 import threading
 
-from cooperative import await_statements
-from server import call, psql, running
-
-MONTHS = """
-insert into month select to_char(day, 'YYYY-MM'), 7, 4.5, 0.04, false, 0.0035, 4.5
-  from generate_series('2016-01-01'::date, '2026-02-01', '1 month') day;
-update month set is_closed = true where id < '2025-12'
-"""
-
-HISTORY = """
-insert into farm (supplier_number, name) select n, 'Farm' from generate_series(1, 3) n;
-insert into tanker (registration) values ('T1');
-insert into load (tanker_id, driver_id, day)
-  select 1, 1, '2026-01-01'::date - n from generate_series(1, 3650) n;
-insert into collection (load_id, farm_id, liters, sample)
-  select id, 1, 1000, id || '-' || stop from load, generate_series(1, 4) stop order by id, stop;
-insert into lab_result (sample, fat, protein) select sample, 4, 3.3 from collection;
-analyze
-"""
+from cooperative import close, new_load, send_docket, send_result
+from history import insert_farms_and_tankers, insert_milk, insert_months
+from server import call, running
 
 
 def report(turn):
-    call("POST", "/results", {"sample": f"STRAY-{turn}", "fat": 4, "protein": 3.3})
+    send_result(f"STRAY-{turn}")
 
 
 def drive(turn):
-    load = call("POST", "/loads", {"tanker_id": 1, "day": f"2026-02-{turn % 28 + 1:02}"})["id"]
-    call("POST", f"/loads/{load}/collections", {"farm_id": 2 + turn % 2, "liters": 1000, "sample": f"F{turn}"})
+    load = new_load(tanker=1, day=f"2026-02-{turn % 28 + 1:02}")
+    send_docket(load, farm=2 + turn % 2, sample=f"F{turn}")
 
 
-def each_second(work):
+def each_second(work, is_done):
     for turn in itertools.count():
         work(turn)
         if is_done.wait(1):
@@ -43,17 +27,16 @@ def each_second(work):
 
 
 with running(), concurrent.futures.ThreadPoolExecutor() as pool:
-    psql(MONTHS)
-    psql(HISTORY)
-    call("POST", "/months/2025-12/close")
-    await_statements("2025-12", 120)
+    insert_months("2016-01", "2026-02", first_open="2025-12")
+    insert_farms_and_tankers(farms=3)
+    insert_milk("2025-12-31", days=3650, per_day=4, tested_every=1)
+    close("2025-12", price=None)
     call("PUT", "/farms/1/vat", {"registered_from": "2010-01-01"})
 
     is_done = threading.Event()
-    workers = [pool.submit(each_second, work) for work in [report, drive]]
+    workers = [pool.submit(each_second, work, is_done) for work in [report, drive]]
     try:
-        call("POST", "/months/2026-01/close")
-        await_statements("2026-01", 120)
+        close("2026-01", price=None)
         assert call("GET", "/months/2026-01/payments")["items"] == []
     finally:
         is_done.set()

@@ -5,29 +5,12 @@ when VAT corrects every line, or one statement takes or refunds a charge for eac
 with the longest description."""
 import os
 
-from cooperative import await_statements
+from cooperative import FAT_ONLY_PRICE, close, send_result
+from history import insert_farms_and_tankers, insert_milk, insert_months
 from server import call, psql, running
 
 DAYS, PER_DAY = int(os.environ.get("YEARS", 5)) * 365, 10
 LONGEST = "\N{COW}" * 100
-
-# At this price, each point of fat in 1,000 liters is worth 103 euros.
-MONTHS = """
-insert into month select to_char(day, 'YYYY-MM'), 0, 10, 0
-  from generate_series('2010-01-01'::date, '2026-02-01', '1 month') day;
-update month set is_closed = true where id < '2025-11'
-"""
-
-HISTORY = f"""
-insert into farm (supplier_number, name) values ('101', 'Farm');
-insert into tanker (registration) values ('T1');
-insert into load (tanker_id, driver_id, day)
-  select 1, 1, '2025-12-01'::date - n from generate_series(1, {DAYS}) n;
-insert into collection (load_id, farm_id, liters, sample)
-  select id, 1, 1000, id || '-' || stop from load, generate_series(1, {PER_DAY}) stop order by id, stop;
-insert into lab_result (sample, fat, protein) select sample, 4, 3.5 from collection where id % 7 = 0;
-analyze
-"""
 
 CHARGES = f"""
 insert into charge (farm_id, reference, description, amount, from_month)
@@ -37,16 +20,16 @@ analyze
 
 
 def payment_for(month):
-    call("POST", f"/months/{month}/close")
-    await_statements(month, 120)
+    close(month, price=None)
     return call("GET", f"/statements?month={month}")["items"][0]["totals"]["payment"]
 
 
 with running():
-    psql(MONTHS)
-    psql(HISTORY)
+    insert_months("2010-01", "2026-02", first_open="2025-11", price=FAT_ONLY_PRICE)
+    insert_farms_and_tankers()
+    insert_milk("2025-11-30", DAYS, PER_DAY, tested_every=7)
     assert payment_for("2025-11") == f"{DAYS * PER_DAY * 412}.00"
-    call("POST", "/results", {"sample": "1-1", "fat": 5, "protein": 3.5})
+    send_result("1-1", fat=5)
     assert payment_for("2025-12") == "103.00"
 
     # Each collection of 412 euros gains 20.60 of VAT, less a levy of 3.60.
