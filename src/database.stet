@@ -1,4 +1,57 @@
-// The tables, and the rules that the database keeps about them.
+// The tables, and the rules that the database keeps about them, whichever route, job or program
+// writes. The steps below are a history, so some of them make a rule that a later one drops. Each
+// of those is marked "Dropped", with what replaced it.
+//
+// These are the rules in force, apart from the keys and checks in each table's own definition. A
+// star marks one that a trigger now checks, under the name of the rule that it replaced.
+//
+// Closing a month
+//   month_begins_open                   A month is closed only by an update.
+//   month_stays_closed                  It's never reopened or renamed.
+//   closed_month_is_kept                Nor is it deleted.
+//   close_lists_every_farm              Closing it lists every farm as due.
+//   due_farm_stays_listed               An entry on that list keeps its farm and its month.
+//   farm_with_milk_gets_a_statement *   A farm stays listed until its milk is on a statement.
+//   canceled_charge_is_refunded         It also stays until it has its refunds.
+//
+// A statement
+//   statement_is_for_a_closed_month
+//   statements_come_in_order            It comes after its farm's last one.
+//   debt_is_brought_forward             It brings forward what that one carried forward.
+//   no_collection_is_missed *           It leaves out no milk from its month or before.
+//   statement_adds_up                   Its collections and corrections are its lines' sums.
+//   levies_and_vat_add_up               So are its levies and its VAT.
+//   charges_add_up                      Its charges are the sum of its deductions.
+//   payment_adds_up                     Its payment and its debt follow from those totals.
+//   charges_cause_no_debt               It takes for no charge if it carries a debt forward.
+//   statement_never_changes, statement_is_kept
+//
+// A line
+//   line_has_a_known_kind               It's a collection or a correction.
+//   collection_is_stated_once           No collection is introduced twice.
+//   line_adds_each_difference           A collection's lines sum to its value, levy and VAT.
+//   milk_has_its_own_months_rates *     It has its docket's day and liters, and that month's rates.
+//   line_follows_its_own_sample *       Its basis and any test are those of its load and sample.
+//   estimate_averages_own_tests *       An estimate averages the farm's own tests that it names.
+//   levy_and_vat_follow_the_rates       Those follow its rates and the farm's VAT registration.
+//   line_comes_with_its_statement, line_never_changes, line_is_kept
+//
+// A charge, and a deduction, which is what one statement took for it or refunded
+//   charge_keeps_its_place              It keeps its id, farm, reference and first month.
+//   amount_covers_what_was_taken        Its amount is never lowered below what's been taken.
+//   canceled_charge_is_final, charge_is_kept
+//   deduction_fits_its_charge           It's within the amount and the installment, and isn't
+//                                       early. For a canceled charge, it's a whole refund.
+//   deduction_comes_with_its_statement, deduction_is_final, deduction_is_kept
+//
+// A collection
+//   changed_barcode_is_withdrawn        It gives up a barcode only if its docket is remembered.
+//   deleted_docket_is_withdrawn         The same goes for deleting it.
+//   named_collection_is_kept            It isn't deleted if an estimate names it.
+//
+// An account
+//   admin_has_no_stored_token
+
 import server/db
 import server/db_rules
 import server/idempotency_sql
@@ -7,7 +60,7 @@ import server/jobs_sql
 pub type Migrations {}
 
 // At startup the server runs any of these that it hasn't run before. To change a table, add a step
-// at the end, and never edit one that has run.
+// at the end, and never edit or move one that has run.
 pub Migrations is db.Schema {
   steps = [
     db.app_id("8a3d41f8552fd9a2"),
@@ -144,7 +197,7 @@ pub Migrations is db.Schema {
         create index line_by_farm on statement_line (farm_id)
         """,
     ),
-    // The rules in NOTES.md about statements, kept whichever route or job writes them.
+    // `payment_adds_up` has since gained more totals. Today's is in `add_statement_charges`.
     db.step(
       "constrain_statements",
       """
@@ -155,6 +208,7 @@ pub Migrations is db.Schema {
           and carried_forward = least(brought_forward + collections + corrections, 0))
         """,
     ),
+    // Dropped. The trigger in `check_statements_by_trigger` checks the same.
     db_rules.on_insert(
       "no_collection_is_missed",
       "statement",
@@ -168,6 +222,7 @@ pub Migrations is db.Schema {
               where line.collection_id = collection.id and line.kind = 'collection'))
         """,
     ),
+    // Dropped for `line_adds_each_difference`, which also covers the levy and VAT.
     db_rules.on_insert(
       "line_adds_the_difference",
       "statement_line",
@@ -177,6 +232,8 @@ pub Migrations is db.Schema {
           where line.collection_id = new.collection_id and line.statement_id <= new.statement_id)
         """,
     ),
+    // Dropped for `estimate_averages_own_tests`, which also checks the average, and is now in
+    // `check_statements_by_trigger`.
     db_rules.on_insert(
       "estimate_uses_own_tests",
       "statement_line",
@@ -211,9 +268,8 @@ pub Migrations is db.Schema {
       "statement_line",
       "(select issued_at from statement where id = new.statement_id) = now()",
     ),
-    // Together, these six give each farm that has milk a statement for each closed month. The close
-    // lists the farm as due, and it stays listed until it has one. A single `always` can't say
-    // that, since milk that's recorded afterward rightly waits for the next month.
+    // The rules about closing a month give each farm that has milk a statement for it. A single
+    // `always` can't say that, since milk that's recorded afterward rightly waits for the next.
     db_rules.on_insert("month_begins_open", "month", "not new.is_closed"),
     db_rules.on_update(
       "month_stays_closed",
@@ -239,6 +295,7 @@ pub Migrations is db.Schema {
         new.farm_id = old.farm_id and new.month = old.month
         """,
     ),
+    // Dropped. The trigger in `check_due_farms_by_trigger` checks the same.
     db_rules.on_delete(
       "farm_with_milk_gets_a_statement",
       "due_statement",
@@ -280,7 +337,7 @@ pub Migrations is db.Schema {
       "statement",
       "(select is_closed from month where id = new.month)",
     ),
-    // This asks all that `estimate_uses_own_tests` did, and takes its place.
+    // Dropped. The trigger in `check_statements_by_trigger` checks the same.
     db_rules.on_insert(
       "estimate_averages_own_tests",
       "statement_line",
@@ -297,8 +354,8 @@ pub Migrations is db.Schema {
         """,
     ),
     db_rules.drop("estimate_uses_own_tests"),
-    // The proofs begin with a farm's ledger. These two check a line against the rows themselves,
-    // and so catch a slip in reading that.
+    // Dropped for `milk_has_its_own_months_rates`, which also covers the levy and VAT, and is now
+    // in `check_statements_by_trigger`.
     db_rules.on_insert(
       "milk_has_its_own_months_price",
       "statement_line",
@@ -316,6 +373,7 @@ pub Migrations is db.Schema {
             and month.charge_per_liter = new.charge_per_liter)
         """,
     ),
+    // Dropped. The trigger in `check_statements_by_trigger` checks the same.
     db_rules.on_insert(
       "line_follows_its_own_sample",
       "statement_line",
@@ -424,8 +482,7 @@ pub Migrations is db.Schema {
         """,
     ),
     db.step("add_vat_registration", "alter table farm add column registered_from date"),
-    // These two ask all that the rules they replace did. Each rule costs a query for every line,
-    // which is why they aren't added beside those.
+    // A rule about lines costs a query for every line, so this one covers all three sums.
     db_rules.on_insert(
       "line_adds_each_difference",
       "statement_line",
@@ -438,6 +495,7 @@ pub Migrations is db.Schema {
         """,
     ),
     db_rules.drop("line_adds_the_difference"),
+    // Dropped. The trigger in `check_statements_by_trigger` checks the same.
     db_rules.on_insert(
       "milk_has_its_own_months_rates",
       "statement_line",
@@ -523,6 +581,8 @@ pub Migrations is db.Schema {
               = least(brought_forward + collections + corrections + vat - levies - charges, 0))
         """,
     ).block_rollback(),
+    // Dropped once a charge could be mended, for `charge_keeps_its_place`,
+    // `canceled_charge_is_final` and `amount_covers_what_was_taken`.
     db_rules.on_update(
       "charge_is_only_canceled",
       "charge",
@@ -534,6 +594,8 @@ pub Migrations is db.Schema {
         """,
     ),
     db_rules.on_delete("charge_is_kept", "charge", "false"),
+    // Dropped, so that `add_deduction_description` could fill a column. `deduction_is_final` is the
+    // same rule.
     db_rules.on_update("deduction_never_changes", "deduction", "false"),
     db_rules.on_delete("deduction_is_kept", "deduction", "false"),
     db_rules.on_insert(
@@ -592,7 +654,6 @@ pub Migrations is db.Schema {
         """,
     ).block_rollback(),
     db_rules.on_update("deduction_is_final", "deduction", "false"),
-    // These three take the place of `charge_is_only_canceled`, now that a charge can be mended.
     db_rules.on_update(
       "charge_keeps_its_place",
       "charge",
@@ -620,9 +681,13 @@ pub Migrations is db.Schema {
         """,
     ),
     db_rules.drop("charge_is_only_canceled"),
-    // These two triggers ask all that the five rules after them did. Those read loads or results,
-    // which have no farm, so db_rules made every write of milk take turns with every statement.
-    // A trigger takes no lock, and what changes after its check goes on the next statement.
+    // These two triggers check the five rules that are starred at the top of this file. The proofs
+    // begin with a farm's ledger, but these look at the rows themselves, and so catch a slip in
+    // reading it.
+    //
+    // They can't be left to db_rules. They read loads or results, which have no farm, so it would
+    // have every write of milk take turns with every statement. A trigger takes no lock, and what
+    // changes after its check goes on the next statement.
     //
     // Triggers fire in order of name, so this one follows db_rules' own, and has their locks.
     db.step(
@@ -727,6 +792,7 @@ pub Migrations is db.Schema {
           for each row execute function farm_with_milk_gets_a_statement()
         """,
     ),
+    // The two triggers above go on checking these.
     db_rules.drop("no_collection_is_missed"),
     db_rules.drop("estimate_averages_own_tests"),
     db_rules.drop("line_follows_its_own_sample"),
