@@ -1,10 +1,12 @@
 // No route should be able to break these rules, so the tests write to the database themselves.
+import format { Flat }
 import keys { KeyChecks }
 import sql
 import server/scenarios
 import server/test_db
 import ./main
-import ./pricing { Percent, Price }
+import ./pricing { Euros, Percent, Price }
+import ./rows { DeductionRow, LineRow, StatementRow, outcome_of }
 import ./scene {
   close_month, collect_standard, new_load, post_charge, reject, send_result, set_fat_price,
   with_cooperative,
@@ -22,19 +24,6 @@ fn with_january_closed(scene: fn()) {
     set_fat_price("2027-02")
     scene()
   })
-}
-
-// Returns why the transaction failed, or "saved".
-fn outcome_of(statements: [Sql]) -> Text {
-  with db.Pool = db.new_pool(), db.Db = test_db.of_scene() {
-    db.transaction(
-      tx => for statement in statements { tx.execute(db.unchecked(copy statement)) }
-    ) catch e {
-      return "{e.detail()}"
-    }
-  }
-
-  "saved"
 }
 
 const close_february: Sql = "update month set is_closed = true where id = '2027-02'"
@@ -56,7 +45,7 @@ const january_price = Price { protein_per_kg: 0, fat_per_kg: 10, charge_per_lite
 // Farm 1's statement for February, with one line about collection 2, which is now worth €500.
 data Forged {
   kind: Text = "correction",
-  amount: Int = 88,
+  amount: Euros = 88,
   day: Text = "2027-01-10",
   liters: Int = 1000,
   basis: Text = "estimated",
@@ -64,33 +53,48 @@ data Forged {
   protein: Percent = 3.5,
   estimated_from: List<Int> = [1],
   price: Price = january_price,
-  total: Int = 88,
-  payment: Int = 88,
+  total: Euros = 88,
+  payment: Euros = 88,
   levy: Figure = Figure {},
   vat: Figure = Figure {},
 }
 
 // A levy or VAT, as it is on the valuation, on the line and in the statement's totals.
-data Figure { whole: Int = 0, added: Int = 0, total: Int = 0 }
+data Figure { whole: Euros = 0, added: Euros = 0, total: Euros = 0 }
 
-fn throughout(euros: Int) -> Figure { Figure { whole: euros, added: euros, total: euros } }
+fn throughout(euros: Euros) -> Figure { Figure { whole: euros, added: euros, total: euros } }
 
 fn Forged.outcome(self) -> Text {
-  (collections, corrections) = if @kind == "collection" { (@total, 0) } else { (0, @total) }
-  outcome_of([
-    """
-      insert into statement values
-        (9, 1, '2027-02', now(), 0, {collections}, {corrections}, {@payment}, 0,
-          {@vat.total}, {@levy.total})
-      """,
-    """
-      insert into statement_line values (9, 2, 1, {@kind}, {@day}::date, {@amount}, {@liters},
-        {@basis}, {@fat}, {@protein}, {@estimated_from}::bigint[],
-        {@price.protein_per_kg}, {@price.fat_per_kg}, {@price.charge_per_liter}, 500,
-        {@price.levy_per_liter}, {@price.vat_percent},
-        {@levy.whole}, {@vat.whole}, {@levy.added}, {@vat.added})
-      """,
-  ])
+  statement = StatementRow {
+    id: 9,
+    month: "2027-02",
+    collections: if @kind == "collection" { @total } else { 0 },
+    corrections: if @kind == "collection" { 0 } else { @total },
+    vat: @vat.total,
+    levies: @levy.total,
+    payment: @payment,
+  }
+
+  line = LineRow {
+    statement_id: 9,
+    collection_id: 2,
+    kind: @kind,
+    day: @day,
+    amount: @amount,
+    levy_added: @levy.added,
+    vat_added: @vat.added,
+    liters: @liters,
+    basis: @basis,
+    fat: @fat,
+    protein: @protein,
+    estimated_from: @estimated_from,
+    price: Flat(@price),
+    value: 500,
+    levy: @levy.whole,
+    vat: @vat.whole,
+  }
+
+  outcome_of([statement.insert(), line.insert()])
 }
 
 test "the database refuses a statement that breaks a rule" {
@@ -231,13 +235,16 @@ test "the database refuses to change a statement" {
 test "the database refuses a new line on an issued statement, even of €0" {
   with_january_closed(() => {
     _ = new_load("2027-01-11", [(3, "S5")])
-    late_line: Sql = """
-      insert into statement_line
-      select id, 5, 3, 'collection', '2027-01-11', 0, 1000, 'awaiting_test', null, null,
-        array[]::bigint[], 0, 10, 0, 0
-      from statement where farm_id = 3
-      """
-    expect outcome_of([late_line]).contains("line_comes_with_its_statement")
+    late = LineRow {
+      statement_id: scene.statement_of(3, "2027-01").int_at("id"),
+      collection_id: 5,
+      farm_id: 3,
+      day: "2027-01-11",
+      basis: "awaiting_test",
+      price: Flat(january_price),
+    }
+
+    expect outcome_of([late.insert()]).contains("line_comes_with_its_statement")
   })
 }
 
@@ -267,8 +274,11 @@ test "the database refuses any other way into or out of a closed month" {
     // January has no statement, whose foreign key would refuse these first.
     collect_standard("2026-12-10")
     for month in ["2026-12", "2027-01"] { close_month(month) }
-    expect outcome_of(["insert into month values ('2027-02', 0, 10, 0, true)"])
-      .contains("month_begins_open")
+    already_closed: Sql = """
+      insert into month (id, protein_per_kg, fat_per_kg, charge_per_liter, is_closed)
+      values ('2027-02', 0, 10, 0, true)
+      """
+    expect outcome_of([already_closed]).contains("month_begins_open")
     expect outcome_of(["update month set is_closed = false"]).contains("month_stays_closed")
     expect outcome_of(["update month set id = '2027-02' where id = '2027-01'"])
       .contains("month_stays_closed")
@@ -285,9 +295,10 @@ test "the database refuses to free a barcode unless its docket is remembered" {
   with_cooperative(() => {
     _ = new_load("2027-01-10", [(1, "S1")])
     _ = new_load("2027-01-11", [])
-    others: Sql = "insert into withdrawn_docket values (2, 1, 'S1'), (1, 2, 'S1'), (1, 1, 'S2')"
+    remember: Sql = "insert into withdrawn_docket (load_id, farm_id, sample) values"
+    others: Sql = "{remember} (2, 1, 'S1'), (1, 2, 'S1'), (1, 1, 'S2')"
     expect outcome_of([others, freeing]).contains("_is_withdrawn")
-    expect outcome_of(["insert into withdrawn_docket values (1, 1, 'S1')", freeing]) == "saved"
+    expect outcome_of(["{remember} (1, 1, 'S1')", freeing]) == "saved"
   })
 }
 
@@ -304,10 +315,16 @@ test "the database refuses to delete a collection that an estimate names" {
 }
 
 // A statement for farm 1 that only passes on a debt.
-fn outcome_of_bringing(debt: Int, month: Str, id: Int = 9) -> Text {
-  outcome_of([
-    "insert into statement values ({id}, 1, {month}, now(), {-debt}, 0, 0, {max(-debt, 0)}, {min(-debt, 0)})",
-  ])
+fn outcome_of_bringing(debt: Euros, month: Str, id: Int = 9) -> Text {
+  statement = StatementRow {
+    id,
+    month,
+    brought_forward: -debt,
+    payment: max(-debt, 0),
+    carried_forward: min(-debt, 0),
+  }
+
+  outcome_of([statement.insert()])
 }
 
 test "the database refuses a debt that's dropped, changed, made up or another farm's" {
@@ -323,7 +340,8 @@ test "the database refuses a debt that's dropped, changed, made up or another fa
     // Farm 1 owes €206, and gets no statement for January, when farm 2 comes to owe €309.
     send_result("S2", 1)
     for month in ["2027-01", "2027-02"] { close_month(month) }
-    for debt in [-1, 0, 103, 207, 309] {
+    wrong_debts: List<Euros> = [-1, 0, 103, 207, 309]
+    for debt in wrong_debts {
       expect outcome_of_bringing(debt, "2027-02").contains("debt_is_brought_forward")
     }
 
@@ -365,33 +383,52 @@ fn with_charges_due(scene: fn()) {
 }
 
 // Farm 1's statement for February, which has a correction of `earned`, and one charge.
-data Charging { charge_id: Int, taken: Int, owed: Int, earned: Int = 50, total: Int? = none }
+data Charging {
+  charge_id: Int,
+  taken: Euros,
+  owed: Euros,
+  earned: Euros = 50,
+  total: Euros? = none,
+}
 
 fn Charging.outcome(self) -> Text {
-  total = @total else @taken
-  outcome_of([
-    """
-      insert into statement values (9, 1, '2027-02', now(), 0, 0, {@earned},
-        {max(@earned - total, 0)}, {min(@earned - total, 0)}, 0, 0, {total})
-      """,
-    """
-      insert into statement_line values (9, 1, 1, 'correction', '2027-01-10', {@earned}, 1000,
-        'tested', 4, 3.3, array[]::bigint[], 0, 10, 0, {412 + @earned})
-      """,
-    "insert into deduction values (9, {@charge_id}, 1, {@taken}, {@owed}, 'Feed')",
-  ])
+  charges = @total else @taken
+  statement = StatementRow {
+    id: 9,
+    month: "2027-02",
+    corrections: @earned,
+    charges,
+    payment: max(@earned - charges, 0),
+    carried_forward: min(@earned - charges, 0),
+  }
+
+  line = LineRow {
+    statement_id: 9,
+    collection_id: 1,
+    kind: "correction",
+    day: "2027-01-10",
+    amount: @earned,
+    basis: "tested",
+    fat: 4,
+    protein: 3.3,
+    price: Flat(january_price),
+    value: @earned + 412,
+  }
+
+  deduction = DeductionRow { statement_id: 9, charge_id: @charge_id, taken: @taken, owed: @owed }
+  outcome_of([statement.insert(), line.insert(), deduction.insert()])
 }
 
 test "the database refuses to take more than a charge allows, or than a statement would pay" {
   with_charges_due(() => {
-    for (charge_id, taken, owed) in [
-      (1, 41, 0),
-      (1, 30, 0),
-      (1, -60, 100),
-      (3, 6, 94),
-      (4, 5, 95),
+    for charging in [
+      Charging { charge_id: 1, taken: 41, owed: 0 },
+      Charging { charge_id: 1, taken: 30, owed: 0 },
+      Charging { charge_id: 1, taken: -60, owed: 100 },
+      Charging { charge_id: 3, taken: 6, owed: 94 },
+      Charging { charge_id: 4, taken: 5, owed: 95 },
     ] {
-      expect Charging { charge_id, taken, owed }.outcome().contains("deduction_fits_its_charge")
+      expect charging.outcome().contains("deduction_fits_its_charge")
     }
 
     right = Charging { charge_id: 1, taken: 40, owed: 0 }
@@ -409,7 +446,8 @@ test "the database refuses to finish a farm's month without a whole refund for a
     expect scene.admin().delete("/charges/1").status() == 204
     finish: Sql = "delete from due_statement where farm_id = 1"
     expect outcome_of([finish]).contains("canceled_charge_is_refunded")
-    for (taken, owed) in [(40, 0), (-59, 0), (-120, 0), (-60, 100)] {
+    wrong_refunds: List<(Euros, Euros)> = [(40, 0), (-59, 0), (-120, 0), (-60, 100)]
+    for (taken, owed) in wrong_refunds {
       expect Charging { charge_id: 1, taken, owed }.outcome().contains("deduction_fits_its_charge")
     }
 
@@ -450,8 +488,8 @@ test "the database refuses to delete a charge, or change what a statement took f
     expect outcome_of(["update deduction set description = 'X'"]).contains("deduction_is_final")
     expect outcome_of(["delete from deduction"]).contains("deduction_is_kept")
     expect post_charge("F", 10).int_at("id") == 6
-    expect outcome_of(["insert into deduction values (1, 6, 1, 10, 0, 'Feed F')"])
-      .contains("deduction_comes_with_its_statement")
+    late = DeductionRow { statement_id: 1, charge_id: 6, taken: 10, owed: 0 }
+    expect outcome_of([late.insert()]).contains("deduction_comes_with_its_statement")
   })
 }
 
