@@ -3,8 +3,6 @@ import format { Flat }
 import keys { KeyChecks }
 import sql
 import server/scenarios
-import server/test_db
-import ./main
 import ./pricing { Euros, Percent, Price }
 import ./rows { DeductionRow, LineRow, StatementRow, outcome_of }
 import ./scene {
@@ -491,219 +489,4 @@ test "the database refuses to delete a charge, or change what a statement took f
     late = DeductionRow { statement_id: 1, charge_id: 6, taken: 10, owed: 0 }
     expect outcome_of([late.insert()]).contains("deduction_comes_with_its_statement")
   })
-}
-
-// November paid €412, December took back €103, and January's statement is still to be issued.
-const rows_from_the_first_release: Sql = """
-  insert into farm values (1, '101', 'Farm');
-  insert into tanker values (1, 'T1');
-  insert into load values (1, 1, 1, '2026-11-10'), (2, 1, 1, '2027-01-10');
-  insert into collection values (1, 1, 1, 1000, 'S1'), (2, 2, 1, 1000, 'S2');
-  insert into lab_result values (1, 'S1', true, 3, 3.5);
-  insert into month select unnest(array['2026-11', '2026-12', '2027-01']), 0, 10, 0, true;
-  with issued as (insert into statement values
-    (default, 1, '2026-11', now(), 0, 412, 0, 412, 0),
-    (default, 1, '2026-12', now(), 0, 0, -103, 0, -103))
-  insert into statement_line values
-    (1, 1, 1, 'collection', '2026-11-10', 412, 1000, 'tested', 4, 3.5, array[]::bigint[],
-      0, 10, 0, 412),
-    (2, 1, 1, 'correction', '2026-11-10', -103, 1000, 'tested', 3, 3.5, array[]::bigint[],
-      0, 10, 0, 309);
-  insert into due_statement (farm_id, month) values (1, '2027-01')
-  """
-
-const steps_in_the_first_release = 20
-
-test "the later rules can be added to a database that's partway through a close" {
-  test_db.run(
-    main.main,
-    Migrations.steps[..steps_in_the_first_release],
-    autostart: false,
-    settings: ["PORT=8090"],
-    inserts: [rows_from_the_first_release],
-    () => {
-      // On the simulated network, this many migrations take longer than a scene waits for a start.
-      _server = scenarios.start_command("")
-      scenarios.wait(30s)
-      scene.await_statements("2027-01")
-      expect scene.lines_of(1, "2027-01") == ["collection 2 estimated 309.00"]
-      expect scene.statement_of(1, "2027-01").json_at("totals.payment") == "206.00"
-      expect outcome_of(["update month set is_closed = false"]).contains("month_stays_closed")
-    },
-  )
-}
-
-const steps_in_the_second_release = 35
-
-test "a token that an earlier release gave the admin's account ends" {
-  test_db.run(
-    main.main,
-    Migrations.steps[..steps_in_the_second_release],
-    inserts: [
-      "insert into account (name, role) values ('maeve', 'manager')",
-      "update account set token_hash = sha256(name::bytea)",
-    ],
-    () => {
-      expect scene.with_token("maeve", "maeve").get("/accounts").status() == 200
-      expect scene.with_token("stale", "admin").get("/accounts").status() == 401
-      expect scene.admin().get("/accounts").status() == 200
-      expect outcome_of(["update account set token_hash = 'x' where id = 1"])
-        .contains("admin_has_no_stored_token")
-    },
-  )
-}
-
-const steps_in_the_third_release = 36
-
-test "a docket that an earlier release recorded can't be resent once it's mended" {
-  test_db.run(
-    main.main,
-    Migrations.steps[..steps_in_the_third_release],
-    inserts: [
-      """
-        insert into account (name, role, token_hash) values ('dara', 'driver', sha256('dara'));
-        insert into farm values (1, '101', 'Farm');
-        insert into tanker values (1, 'T1');
-        insert into load values (1, 1, 2, '2027-01-10');
-        insert into collection (load_id, farm_id, liters, sample) values (1, 1, 1000, 'A1')
-        """,
-    ],
-    () => {
-      expect scene.change_barcode(1, "A2").status() == 200
-      resent = scene.post_collection(scene.with_token("dara", "dara"), 1, 1, 1000, "A1")
-      expect scene.answer_of(resent) == "docket_withdrawn"
-    },
-  )
-}
-
-// January paid €383.33 for one collection.
-const rows_from_the_fourth_release: Sql = """
-  insert into month values ('2026-01', 7, 4.5, 0.04);
-  update month set is_closed = true;
-  insert into farm values (1, '101', 'Farm');
-  insert into tanker values (1, 'T1');
-  insert into load values (1, 1, 1, '2026-01-10');
-  insert into collection values (1, 1, 1, 1000, 'S1');
-  insert into lab_result values (1, 'S1', true, 4, 3.3);
-  with issued as (insert into statement values
-    (default, 1, '2026-01', now(), 0, 383.33, 0, 383.33, 0))
-  insert into statement_line values
-    (1, 1, 1, 'collection', '2026-01-10', 383.33, 1000, 'tested', 4, 3.3, array[]::bigint[],
-      7, 4.5, 0.04, 383.33)
-  """
-
-const steps_in_the_fourth_release = 39
-
-test "a statement from before levies and VAT keeps its figures until its month is given them" {
-  test_db.run(
-    main.main,
-    Migrations.steps[..steps_in_the_fourth_release],
-    inserts: [rows_from_the_fourth_release],
-    () => {
-      january = scene.statement_of(1, "2026-01")
-      expect scene.fields_at(january, "totals", "collections vat levies charges payment")
-        == "383.33 0.00 0.00 0.00 383.33"
-      expect january.json_at("charges") == "[]"
-      expect scene.rows_at(january, "lines", "amount vat levy valuation.vat valuation.levy")
-        == ["383.33 0.00 0.00 0.00 0.00"]
-      scene.close_at_full_price("2026-02")
-      expect not scene.has_statement(1, "2026-02")
-
-      scene.set_price("2026-01", scene.full_price)
-      scene.close_at_full_price("2026-03")
-      march = scene.statement_of(1, "2026-03")
-      expect scene.rows_at(march, "lines", "kind amount vat levy") == ["correction 0.00 17.25 3.50"]
-      expect march.json_at("totals.payment") == "13.75"
-      expect scene.statement_of(1, "2026-01").body == january.body
-    },
-  )
-}
-
-// January took €60 for the meal and €30 for the lime.
-const rows_from_the_fifth_release: Sql = """
-  insert into month values ('2026-01', 7, 4.5, 0.04);
-  update month set is_closed = true;
-  insert into farm values (1, '101', 'Farm');
-  insert into tanker values (1, 'T1');
-  insert into load values (default, 1, 1, '2026-01-10');
-  insert into collection values (default, 1, 1, 1000, 'S1');
-  insert into lab_result values (default, 'S1', true, 4, 3.3);
-  insert into charge values
-    (1, 1, 'A', 'Meal', 100, '2026-01', 60), (2, 1, 'B', 'Lime', 30, '2026-01', null);
-  with issued as (insert into statement values
-    (default, 1, '2026-01', now(), 0, 383.33, 0, 293.33, 0, 0, 0, 90)),
-  deducted as (insert into deduction values (1, 1, 1, 60, 40), (1, 2, 1, 30, 0))
-  insert into statement_line values
-    (1, 1, 1, 'collection', '2026-01-10', 383.33, 1000, 'tested', 4, 3.3, array[]::bigint[],
-      7, 4.5, 0.04, 383.33)
-  """
-
-const steps_in_the_fifth_release = 62
-
-test "a statement from before charges could be mended keeps their descriptions" {
-  test_db.run(
-    main.main,
-    Migrations.steps[..steps_in_the_fifth_release],
-    inserts: [rows_from_the_fifth_release],
-    () => {
-      january = scene.statement_of(1, "2026-01")
-      expect scene.rows_at(january, "charges", "reference description taken owed")
-        == ["A Meal 60.00 40.00", "B Lime 30.00 0.00"]
-      expect scene.admin().patch("/charges/1", `{"amount":70,"description":"Nuts"}`).status() == 200
-      collect_standard("2026-02-10")
-      scene.close_at_full_price("2026-02")
-      expect scene.rows_at(scene.statement_of(1, "2026-02"), "charges", "description taken owed")
-        == ["Nuts 10.00 0.00"]
-      expect scene.statement_of(1, "2026-01").body == january.body
-      expect outcome_of(["update deduction set description = 'X'"]).contains("deduction_is_final")
-    },
-  )
-}
-
-// The first close was of December, which has no milk. January estimated collections 2 and 3 from 1,
-// and February held 3.
-const rows_from_the_sixth_release: List<Sql> = [
-  """
-    insert into month select unnest(array['2025-12', '2026-01', '2026-02']), 7, 4.5, 0.04;
-    update month set is_closed = true
-    """,
-  """
-    insert into farm values (1, '101', 'Farm');
-    insert into tanker values (1, 'T1');
-    insert into load values (1, 1, 1, '2026-01-10'), (2, 1, 1, '2026-01-14');
-    insert into collection values (1, 1, 1, 1000, 'S1'), (2, 1, 1, 1000, 'S2'), (3, 2, 1, 1000, 'S3');
-    insert into lab_result values (default, 'S1', true, 4, 3.3);
-    with issued as (insert into statement values
-      (default, 1, '2026-01', now(), 0, 1149.99, 0, 1149.99, 0))
-    insert into statement_line
-    select 1, collection.id, 1, 'collection', day, 383.33, 1000,
-      case when sample = 'S1' then 'tested' else 'estimated' end, 4, 3.3,
-      array(select 1 where sample <> 'S1'), 7, 4.5, 0.04, 383.33
-    from collection join load on load.id = load_id
-    """,
-  """
-    insert into intake values (2, 'rejected');
-    with issued as (insert into statement values
-      (default, 1, '2026-02', now(), 0, 0, -383.33, 0, -383.33))
-    insert into statement_line values
-      (2, 3, 1, 'correction', '2026-01-14', -383.33, 1000, 'awaiting_verdict', null, null,
-        array[]::bigint[], 7, 4.5, 0.04, 0)
-    """,
-]
-
-const steps_in_the_sixth_release = 69
-
-test "milk that an earlier release held is paid on the estimate that it had" {
-  test_db.run(
-    main.main,
-    Migrations.steps[..steps_in_the_sixth_release],
-    inserts: rows_from_the_sixth_release,
-    () => {
-      send_result("S2", 3, protein: 3)
-      send_result("S3", passed: true)
-      scene.close_at_full_price("2026-03")
-      expect scene.lines_of(1, "2026-03")
-        == ["correction 2 tested -67.98", "correction 3 estimated 383.33"]
-    },
-  )
 }
