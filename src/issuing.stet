@@ -17,9 +17,10 @@ import server/row
 import ./access { Books }
 import ./deductions { Charge, Deduction }
 import ./history { History }
+import ./ledger { Ledger, Line }
 import ./milk { Collection }
 import ./pricing { Euros, Price }
-import ./settlement { Ledger, Line, Statement }
+import ./settlement { Statement }
 import ./valuation { Valuation }
 
 pub fn run() {

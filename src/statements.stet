@@ -8,9 +8,10 @@ import server/db { Page, Tx }
 import server/http
 import server/verbs { Verbs }
 import ./access { User }
-import ./pricing { Euros }
+import ./ledger { Line }
 import ./paging { Paging }
-import ./settlement { Line, Totals }
+import ./pricing { Euros }
+import ./settlement { Totals }
 
 pub fn add_routes(edit router: http.Router<access.Bearer>) {
   router.query("GET /statements", list_statements)

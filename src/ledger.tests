@@ -1,3 +1,5 @@
+import ./settlement
+
 const march = YearMonth { year: 2027, month: 3 }
 const april = YearMonth { year: 2027, month: 4 }
 
@@ -99,7 +101,8 @@ test "an overpayment is carried forward until it's been earned" {
   var ledger = ledger_of([collected(1, march.first_day(), 4), collected(2, april.first_day(), 0.5)])
   _ = ledger.issue(march)
   ledger.put(collected(1, march.first_day(), 1))
-  expect totals(ledger.lines_through(april.last_day()), [], -6) == Totals {
+  lines = ledger.lines_through(april.last_day())
+  expect settlement.settle(lines, -6, [], april)?.totals == settlement.Totals {
     brought_forward: -6,
     collections: 103,
     corrections: -309,
