@@ -51,7 +51,6 @@ fn issue(_: Text, edit tx: Tx, due_id: Str) {
 
 data Priced is Row { id: YearMonth, price: Price }
 data Stated is Row { collection_id: Int, valuation: Valuation }
-data Withheld is Row { collection_id: Int, estimated_from: List<Int> }
 
 fn read_ledger(edit tx: Tx, books: Books, farm_id: Int) -> Ledger {
   collections = tx.all<Collection>("""
@@ -64,7 +63,25 @@ fn read_ledger(edit tx: Tx, books: Books, farm_id: Int) -> Ledger {
     select distinct on (collection_id) * from {books.lines}
     order by collection_id, statement_id desc
     """)
-  withheld = tx.all<Withheld>("""
+  Ledger {
+    history: History(farm_id, collections),
+    prices: Map.of(prices, month => (month.id, month.price)),
+    stated: Map.of(stated, line => (line.collection_id, copy line.valuation)),
+    tests_before_hold: read_tests_before_holds(edit tx, books),
+  }
+}
+
+data LastPaid is Row { collection_id: Int, estimated_from: List<Int> }
+
+// A line that holds or rejects milk names no tests, so this looks further back for them.
+//
+// `hold` is any such line. It needn't be its collection's latest, which may have gone on to show
+// `awaiting_test`. `paid` is the last line that paid the same collection, so milk that was never
+// paid drops out. The last `where` drops milk that's been paid again since the hold, and `distinct`
+// leaves one row for milk that has several holds. Canceled milk isn't looked for, since it's never
+// paid again.
+fn read_tests_before_holds(edit tx: Tx, books: Books) -> Map<Int, List<Int>> {
+  last_paid = tx.all<LastPaid>("""
     select distinct hold.collection_id, paid.estimated_from
     from (select * from {books.lines} where basis in ('awaiting_verdict', 'rejected')) hold,
       lateral (
@@ -73,12 +90,7 @@ fn read_ledger(edit tx: Tx, books: Books, farm_id: Int) -> Ledger {
         order by statement_id desc limit 1) paid
     where paid.statement_id < hold.statement_id
     """)
-  Ledger {
-    history: History(farm_id, collections),
-    prices: Map.of(prices, month => (month.id, month.price)),
-    stated: Map.of(stated, line => (line.collection_id, copy line.valuation)),
-    withheld: Map.of(withheld, paid => (paid.collection_id, copy paid.estimated_from)),
-  }
+  Map.of(last_paid, paid => (paid.collection_id, copy paid.estimated_from))
 }
 
 data SavedLine is Row { statement_id: Int, farm_id: Int, line: Line }

@@ -43,8 +43,9 @@ pub data Ledger {
   prices: Map<YearMonth, Price>,
   // The valuation on each collection's latest line, by the collection's id.
   stated: Map<Int, Valuation>,
-  // For milk that's been held or rejected since it was last paid, the tests that it was paid on.
-  withheld: Map<Int, List<Int>>,
+  // The `estimated_from` of the line that last paid a collection, by the collection's id. It's here
+  // only if a later line has shown that milk as `awaiting_verdict` or `rejected`.
+  tests_before_hold: Map<Int, List<Int>>,
 }
 
 // Returns the lines of the statement for the month that ends on `last_day`.
@@ -180,7 +181,7 @@ fn Ledger.value_now(self, collection: Collection) -> Valuation {
   claim if @stated.get(collection.id) is some(earlier) and earlier.basis == :estimated {
     result
       == valuation.value_of(collection, @history.collections, result.price, earlier.estimated_from)
-  } else if @withheld.get(collection.id) is some(paid_on) {
+  } else if @tests_before_hold.get(collection.id) is some(paid_on) {
     result == valuation.value_of(collection, @history.collections, result.price, paid_on)
   } else {
     result == valuation.value_of(collection, @history.collections, result.price, [])
@@ -196,11 +197,11 @@ fn Ledger.value_now(self, collection: Collection) -> Valuation {
   valuation.value_of(collection, nearby, price, used_before)
 }
 
-// A line that holds or rejects milk names no tests, so those are found on the last that paid it.
+// Returns the tests that an estimate should keep, if they're recent and still stand.
 fn Ledger.used_before(self, collection_id: Int) -> List<Int> {
   if @stated.get(collection_id) is some(earlier) and earlier.basis == :estimated {
     return earlier.estimated_from
   }
 
-  @withheld.get(collection_id) else []
+  @tests_before_hold.get(collection_id) else []
 }

@@ -13,7 +13,7 @@ fn ledger_of(collections: [Collection]) -> Ledger {
     history: History(1, collections.sorted_by(each => each.day)),
     prices,
     stated: Map(),
-    withheld: Map(),
+    tests_before_hold: Map(),
   }
 }
 

@@ -112,7 +112,7 @@ pub fn value_of(
   claim estimates.are_recent_if_possible(result.estimated_from, collection, history)
 
   liters = collection.liters
-  if reason_to_withhold(collection) is some(basis) { return Valuation { liters, basis, price } }
+  if reason_not_to_pay(collection) is some(basis) { return Valuation { liters, basis, price } }
   if collection.tested_contents() is some(contents) {
     return paid(collection, :tested, contents, price, [])
   }
@@ -128,7 +128,7 @@ spec fn is_due_payment(collection: Collection) -> Bool {
   collection.liters > 0 and (is_cleared or not collection.is_load_rejected)
 }
 
-fn reason_to_withhold(collection: Collection) -> Basis? {
+fn reason_not_to_pay(collection: Collection) -> Basis? {
   if collection.liters == 0 { return :canceled }
   if not collection.is_load_rejected { return none }
   match collection.passed {

@@ -16,7 +16,7 @@ pub proof fn a_hold_costs_no_estimate(before: Ledger, after: Ledger, paid: Colle
   )
 
   require after.stated.get(paid.id) is some(last) and last.basis is :awaiting_verdict | :rejected
-  require after.withheld.get(paid.id) == some(first.estimated_from)
+  require after.tests_before_hold.get(paid.id) == some(first.estimated_from)
 
   claim after.value_now(Collection { ..paid, is_load_rejected: true, passed: true }) == first
   claim if paid.passed is none {
@@ -46,7 +46,7 @@ pub proof fn no_change_means_no_lines(before: Ledger, after: Ledger, last_day: D
   require every each in before.history.collections {
     saved.any(line => line.collection_id == each.id)
       or (after.stated.get(each.id) == before.stated.get(each.id)
-        and after.withheld.get(each.id) == before.withheld.get(each.id))
+        and after.tests_before_hold.get(each.id) == before.tests_before_hold.get(each.id))
   }
 
   // `lines_through` makes these calls itself, so this only leaves out a run that panics.
