@@ -50,10 +50,27 @@ pub data Ledger {
 
 // Returns the lines of the statement for the month that ends on `last_day`.
 pub fn Ledger.lines_through(self, last_day: Date) -> List<Line> {
-  // It introduces just the collections that are due and on no statement yet, and each of them once.
-  claim introduced(result) == @unstated(@history.collections, last_day)
+  // Which collections have a line: each due one that there's news of, once, and no others.
+  claim result.map(line => line.collection_id) == @with_news(@history.collections, last_day)
 
-  // A line adds only the difference from what its collection has been credited.
+  // What a line shows: its collection's day and value now, as a correction if it's been stated.
+  claim every line in result {
+    any each in @history.collections {
+      each.id == line.collection_id and line.day == each.day and line.valuation == @value_now(each)
+    }
+  }
+
+  claim every line in result {
+    (line.kind == :correction) == @stated.has(line.collection_id)
+  }
+
+  // Its price is that of the month that the milk was collected in.
+  claim every line in result {
+    @prices.get(YearMonth { year: line.day.year, month: line.day.month })
+      == some(line.valuation.price)
+  }
+
+  // What a line adds: only the difference from its collection's last value, levy and VAT.
   claim every line in result {
     @credited(line.collection_id) + line.amount == line.valuation.value
   }
@@ -67,32 +84,12 @@ pub fn Ledger.lines_through(self, last_day: Date) -> List<Line> {
     }
   }
 
-  claim every line in result {
-    any each in @history.collections {
-      each.id == line.collection_id and line.day == each.day and line.valuation == @value_now(each)
-    }
-  }
+  // The last three don't use `has_news`, so they'd catch a slip in it. First, no collection that's
+  // due is missed, or introduced twice.
+  claim introduced(result) == @unstated(@history.collections, last_day)
 
-  // It has one line for each due collection that there's news of, and no others.
-  claim result.map(line => line.collection_id) == @with_news(@history.collections, last_day)
-  claim every line in result {
-    (line.kind == :correction) == @stated.has(line.collection_id)
-  }
-
-  // So no collection is corrected twice, and no correction just repeats the last line.
-  claim if has_distinct_ids(@history.collections) {
-    every later in 0..result.size {
-      every earlier in 0..later { result[earlier].collection_id != result[later].collection_id }
-    }
-  }
-
+  // No correction just repeats the last line.
   claim every line in result { @stated.get(line.collection_id) != some(line.valuation) }
-
-  // Milk has the price of the month that it was collected in.
-  claim every line in result {
-    @prices.get(YearMonth { year: line.day.year, month: line.day.month })
-      == some(line.valuation.price)
-  }
 
   // Nothing that's due is left at a value that's out of date.
   claim every each in @history.collections {
