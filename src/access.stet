@@ -456,12 +456,6 @@ pub fn visible_deductions(user: User) -> Rows<Deductions> {
     .read_only()
 }
 
-// After this, the transaction sees all of the farm's statements, and no other is saved until it
-// ends. It waits for one that's being saved, and is run again if it began too early to see one.
-pub fn hold_off_statements(_: Manager, edit tx: Tx, farm_id: Int) {
-  tx.execute("select 1 from {Farms.rows()} where id = {farm_id} for share")
-}
-
 // ## The job that issues statements
 // It has no caller, so package.stet lets only issuing.stet use these.
 
@@ -490,9 +484,4 @@ pub fn books_of(farm_id: Int) -> Books {
     lines: Lines.rows().where("farm_id = {farm_id}"),
     deductions: Deductions.rows().where("farm_id = {farm_id}"),
   }
-}
-
-// The other half of `hold_off_statements`. A mere lock wouldn't make a transaction run again.
-pub fn Books.lock_for_statement(self, edit tx: Tx) {
-  tx.must_change("update {@farm} set name = name")
 }

@@ -13,6 +13,7 @@ import ./labels { Code }
 import ./loads { Measured }
 import ./months
 import ./paging { Paging }
+import ./statement_lock
 
 pub fn add_routes(edit router: http.Router<access.Bearer>) {
   router.query("GET /loads/:load_id/collections", list_on_load)
@@ -96,7 +97,7 @@ fn cancel(manager: Manager, edit tx: Tx, id: Int) {
   withdraw(manager, edit tx, id)
   dockets = access.amendable_collections(manager)
   farm_id = error.found(tx.find<Docket>(dockets, id)).farm_id
-  access.hold_off_statements(manager, edit tx, farm_id)
+  statement_lock.hold_off_statements(manager, edit tx, farm_id)
   mentions = row.required(tx.one<Int>("""
     select count(*) from {access.visible_lines(manager.user)}
     where farm_id = {farm_id} and (collection_id = {id} or {id} = any(estimated_from))

@@ -6,8 +6,8 @@
 // records change so that the statement no longer fits them, the database refuses it
 // (database.stet), and it's made again.
 //
-// So a request isn't run again just because it read statements while one was being saved. If it
-// relies on what they don't have, it needs `access.hold_off_statements`, or a rule in db_rules.
+// So a request isn't run again just because it read statements while one was being saved. See
+// statement_lock.stet for one that has to be.
 
 import settings
 import sql { Row }
@@ -21,6 +21,7 @@ import ./ledger { Ledger, Line }
 import ./milk { Collection }
 import ./pricing { Euros, Price }
 import ./settlement { Statement }
+import ./statement_lock
 import ./valuation { Valuation }
 
 pub fn run() {
@@ -107,7 +108,12 @@ fn save(edit tx: Tx, books: Books, due: Due, statement: Statement) {
       {totals.carried_forward})
     returning id
     """))
-  books.lock_for_statement(edit tx)
+
+  // The lock has to come before the lines, whose foreign key locks their collections. Otherwise a
+  // cancellation could hold the farm and wait for a collection, while this did the opposite. It
+  // comes no sooner, so a cancellation can get through until then. test/docket-cancel-race.py stops
+  // the job at the insert above, and relies on that.
+  statement_lock.hold_off_cancellations(edit tx, books)
   lines = statement.lines.map(line => SavedLine { statement_id, farm_id, line })
   _ = tx.insert_all(books.lines, lines)
   deductions =
