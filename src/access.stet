@@ -234,11 +234,13 @@ fn collections_carried_for(user: User) -> Writable<Collections, Everyone> {
   Collections.rows().where("load_id in (select load.id from {loads_of(user)})")
 }
 
-pub fn editable_collections(driver: Driver) -> Writable<Collections, Everyone> {
+pub fn collections_editable_by_driver(driver: Driver) -> Writable<Collections, Everyone> {
   collections_carried_for(driver.user)
 }
 
-pub fn amendable_collections(_: Manager) -> Writable<Collections, Everyone> { Collections.rows() }
+pub fn collections_editable_by_manager(_: Manager) -> Writable<Collections, Everyone> {
+  Collections.rows()
+}
 
 // These are what the drivers recorded, without the lab's results.
 pub fn collections_on_loads(user: User) -> Rows<Collections> {

@@ -18,7 +18,7 @@ import ./statement_lock
 pub fn add_routes(edit router: http.Router<access.Bearer>) {
   router.query("GET /loads/:load_id/collections", list_on_load)
   router.change("POST /loads/:load_id/collections", record)
-  router.change("PATCH /collections/:id", amend)
+  router.change("PATCH /collections/:id", mend_docket)
   router.change("DELETE /collections/:id", cancel)
 }
 
@@ -54,7 +54,7 @@ fn record(driver: Driver, edit tx: Tx, load_id: Int, new: NewDocket) -> Created<
 
   months.check_can_be_priced(edit tx, load.day)
   docket = tx.execute_one<Docket>("""
-    insert into {access.editable_collections(driver)} (load_id, farm_id, liters, sample)
+    insert into {access.collections_editable_by_driver(driver)} (load_id, farm_id, liters, sample)
     values ({load.id}, {new.farm_id}, {new.liters}, {new.sample})
     on conflict (sample) do nothing returning *
     """)
@@ -69,23 +69,23 @@ fn record(driver: Driver, edit tx: Tx, load_id: Int, new: NewDocket) -> Created<
   Created(docket)
 }
 
-data Amendment { liters: Measured? = none, sample: Code? = none }
-Amendment is Json { null_is_none = false }
+data Mend { liters: Measured? = none, sample: Code? = none }
+Mend is Json { null_is_none = false }
 
 // Mends a slip on a docket. If it's already on a statement, the next one has the difference.
-fn amend(manager: Manager, edit tx: Tx, id: Int, amendment: Amendment) -> Docket {
-  dockets = access.amendable_collections(manager)
+fn mend_docket(manager: Manager, edit tx: Tx, id: Int, mend: Mend) -> Docket {
+  dockets = access.collections_editable_by_manager(manager)
   docket = error.found(tx.find<Docket>(dockets, id))
   if docket.sample is none {
     fail error.conflict("That collection is canceled.", code: "canceled")
   }
 
-  holder = tx.one<Int>("select id from {dockets} where sample = {amendment.sample}")
+  holder = tx.one<Int>("select id from {dockets} where sample = {mend.sample}")
   if holder is some(other) and other != id { fail sample_taken() }
-  if amendment.sample is not none and holder is none { withdraw(manager, edit tx, id) }
+  if mend.sample is not none and holder is none { remember_barcode(manager, edit tx, id) }
   row.required(tx.execute_one<Docket>("""
     update {dockets}
-    set liters = coalesce({amendment.liters}, liters), sample = coalesce({amendment.sample}, sample)
+    set liters = coalesce({mend.liters}, liters), sample = coalesce({mend.sample}, sample)
     where id = {id} returning *
     """))
 }
@@ -94,8 +94,8 @@ fn amend(manager: Manager, edit tx: Tx, id: Int, amendment: Amendment) -> Docket
 // has or names is kept, with no milk, so that the farmer can look it up and the next statement
 // takes back anything that was paid. Either way, its barcode is free for another farm or load.
 fn cancel(manager: Manager, edit tx: Tx, id: Int) {
-  withdraw(manager, edit tx, id)
-  dockets = access.amendable_collections(manager)
+  remember_barcode(manager, edit tx, id)
+  dockets = access.collections_editable_by_manager(manager)
   farm_id = error.found(tx.find<Docket>(dockets, id)).farm_id
   statement_lock.hold_off_statements(manager, edit tx, farm_id)
   mentions = row.required(tx.one<Int>("""
@@ -109,12 +109,12 @@ fn cancel(manager: Manager, edit tx: Tx, id: Int) {
   }
 }
 
-// Remembers the barcode that a collection is about to give up, if it has one.
-fn withdraw(manager: Manager, edit tx: Tx, id: Int) {
+// Call this before a collection gives up its barcode, so that its docket is refused from then on.
+fn remember_barcode(manager: Manager, edit tx: Tx, id: Int) {
   tx.execute("""
     insert into {access.editable_withdrawn_dockets(manager)} (load_id, farm_id, sample)
     select collection.load_id, collection.farm_id, collection.sample
-    from {access.amendable_collections(manager)}
+    from {access.collections_editable_by_manager(manager)}
     where collection.id = {id} and collection.sample is not null
     on conflict do nothing
     """)

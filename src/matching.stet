@@ -59,8 +59,7 @@ fn release(manager: Manager, edit tx: Tx, id: Int) -> Matched {
     fail error.conflict("That collection isn't waiting for a verdict.", code: "not_held")
   }
 
-  tx.must_change(
-    "update {access.amendable_collections(manager)} set is_released = true where id = {id}"
-  )
+  dockets = access.collections_editable_by_manager(manager)
+  tx.must_change("update {dockets} set is_released = true where id = {id}")
   find(manager.user, edit tx, id)
 }
