@@ -224,7 +224,7 @@ test "a day in the year 0, which Postgres doesn't have, is refused" {
       expect admin().get(path).status() == 400
     }
 
-    scene.set_fat_price("0000-01")
-    expect scene.answer_of(admin().post("/months/0000-01/close", "")) == "out_of_order"
+    scene.set_price("0000-01")
+    expect scene.answer_of(scene.post_close("0000-01")) == "out_of_order"
   })
 }

@@ -2,8 +2,8 @@ import keys { KeyChecks }
 import tasks
 import server/scenarios
 import ./scene {
-  admin, answer_of, close_at_full_price, collect_standard, column, has_statement, new_user,
-  post_charge, rows_at, statement_of, totals_of, with_cooperative,
+  admin, answer_of, close_month, collect_standard, column, has_statement, new_user, post_charge,
+  rows_at, statement_of, taxed_price, totals_of, with_cooperative,
 }
 
 with scenarios, Keys, KeyChecks = scene.fake_keys()
@@ -79,7 +79,7 @@ test "charges take turns by their first month and then their id, and don't catch
     _ = post_charge("C", 50, "2025-12")
     _ = post_charge("D", 20, "2026-04")
     for day in ["2026-01-10", "2026-03-10", "2026-04-10"] { collect_standard(day) }
-    for month in 1..=4 { close_at_full_price("2026-0{month}") }
+    for month in 1..=4 { close_month("2026-0{month}", taxed_price) }
 
     expect charged_in("2026-01") == ["C 50.00 0.00", "A 200.00 300.00", "B 147.08 152.92"]
     expect statement_of(1, "2026-01").json_at("charges.0")
@@ -98,16 +98,16 @@ test "what was taken stays taken when the milk is canceled, and the debt comes b
   with_cooperative(() => {
     _ = post_charge("A", 1000)
     for day in ["2026-01-10", "2026-03-10", "2026-03-11"] { collect_standard(day) }
-    close_at_full_price("2026-01")
+    close_month("2026-01", taxed_price)
     expect charged_in("2026-01") == ["A 397.08 602.92"]
 
     expect admin().delete("/collections/1").status() == 204
-    close_at_full_price("2026-02")
+    close_month("2026-02", taxed_price)
     expect totals_of(1, "2026-02", "corrections vat levies charges carried_forward")
       == "-383.33 -17.25 -3.50 0.00 -397.08"
     expect balances() == ["A 397.08 602.92"]
 
-    close_at_full_price("2026-03")
+    close_month("2026-03", taxed_price)
     expect totals_of(1, "2026-03", "charges payment carried_forward") == "397.08 0.00 0.00"
     expect balances() == ["A 794.16 205.84"]
   })
@@ -118,23 +118,23 @@ test "a canceled charge is refunded once, on a statement of its own if need be" 
     collect_standard("2026-01-10")
     _ = post_charge("E", 100)
     _ = post_charge("F", 400)
-    close_at_full_price("2026-01")
+    close_month("2026-01", taxed_price)
     expect charged_in("2026-01") == ["E 100.00 0.00", "F 297.08 102.92"]
     january = statement_of(1, "2026-01")
 
     for _ in 0..2 { expect admin().delete("/charges/1").status() == 204 }
-    close_at_full_price("2026-02")
+    close_month("2026-02", taxed_price)
     expect scene.lines_of(1, "2026-02").is_empty()
     expect charged_in("2026-02") == ["E -100.00 0.00", "F 100.00 2.92"]
     expect totals_of(1, "2026-02", "charges payment") == "0.00 0.00"
 
     for id in 1..=2 { expect admin().delete("/charges/{id}").status() == 204 }
     expect balances() == ["E 0.00 0.00", "F 397.08 0.00"]
-    close_at_full_price("2026-03")
+    close_month("2026-03", taxed_price)
     expect charged_in("2026-03") == ["F -397.08 0.00"]
     expect totals_of(1, "2026-03", "charges payment") == "-397.08 397.08"
 
-    close_at_full_price("2026-04")
+    close_month("2026-04", taxed_price)
     expect not has_statement(1, "2026-04")
     expect statement_of(1, "2026-01").body == january.body
     for farm_id in 1..=2 {
@@ -150,9 +150,9 @@ test "a statement has its refunds by id and then what it took, for its own farm 
     _ = post_charge("B", 20, "2025-12")
     _ = post_charge("C", 30, "2025-11")
     _ = post_charge("D", 40, farm_id: 2)
-    close_at_full_price("2026-01")
+    close_month("2026-01", taxed_price)
     for id in [4, 3, 2] { expect admin().delete("/charges/{id}").status() == 204 }
-    close_at_full_price("2026-02")
+    close_month("2026-02", taxed_price)
     expect charged_in("2026-02") == ["B -20.00 0.00", "C -30.00 0.00", "A 10.00 80.00"]
     expect new_user("aoife", :farmer, 1).get("/statements/2").body
       == statement_of(1, "2026-02").body
@@ -172,7 +172,7 @@ fn mended(body: Str, fields: Str = "amount per_month taken owed") -> Text {
 // Closes a month in which farm 1's milk brings €397.08, and returns its charges and its payment.
 fn milk_month(month: Str) -> (List<Text>, Text) {
   collect_standard("{month}-10")
-  close_at_full_price(month)
+  close_month(month, taxed_price)
   (charged_in(month), totals_of(1, month, "payment"))
 }
 
@@ -219,7 +219,7 @@ test "a charge that was paid off can owe again, and keeps its turn" {
     other = admin().get("/charges/2")
     expect mended(`{"amount":220}`) == "220.00 null 100.00 120.00"
     expect admin().get("/charges/2").body == other.body
-    close_at_full_price("2026-02")
+    close_month("2026-02", taxed_price)
     expect not has_statement(1, "2026-02")
     expect milk_month("2026-03") == (["A 120.00 0.00", "B 277.08 25.84"], "0.00")
   })
@@ -306,7 +306,7 @@ test "a mend changes no statement that's been issued" {
     _ = milk_month("2026-02")
     _ = mended(`{"description":"Seed"}`)
     expect admin().delete("/charges/1").status() == 204
-    close_at_full_price("2026-03")
+    close_month("2026-03", taxed_price)
 
     expect statement_of(1, "2026-01").body == january.body
     expect statement_of(1, "2026-02").text_at("charges.0.description") == "Lime"

@@ -3,8 +3,8 @@ import tasks
 import server/scenarios { TestClient, kill, move_clock, start }
 import server/test_db
 import ./scene {
-  accept, admin, answer_of, change_barcode, close_month, close_month_at, column, lines_of, new_farm,
-  new_load, new_tanker, new_user, post_collection, post_load, send_result, usual_price,
+  accept, admin, answer_of, change_barcode, close_month, column, lines_of, new_farm, new_load,
+  new_tanker, new_user, post_collection, post_load, send_result, taxed_price, untaxed_price,
   with_cooperative, with_server,
 }
 
@@ -92,12 +92,12 @@ test "an estimate follows its test's collection to another barcode" {
     }
 
     send_result("A", 4, protein: 3.3)
-    scene.close_at_full_price("2026-01")
+    close_month("2026-01", taxed_price)
     expect scene.totals_of(1, "2026-01", "payment") == "794.16"
 
     send_result("C", 4.4, protein: 3.3)
     expect change_barcode(1, "C").status() == 200
-    scene.close_at_full_price("2026-02")
+    close_month("2026-02", taxed_price)
     expect lines_of(1, "2026-02") == ["correction 1 tested 18.54", "correction 2 estimated 18.54"]
     expect scene.statement_of(1, "2026-02").json_at("lines.1.valuation.estimated_from") == "[1]"
     expect scene.totals_of(1, "2026-02", "payment") == "38.74"
@@ -108,16 +108,16 @@ test "an estimate follows its test's collection to another barcode" {
 test "a collection is taken back once, however often it's canceled" {
   with_cooperative(() => {
     scene.collect_standard("2026-01-10")
-    scene.close_at_full_price("2026-01")
+    close_month("2026-01", taxed_price)
     bank_list = admin().get("/months/2026-01/payments")
     expect bank_list.json_at("total") == "397.08"
 
     for _ in 0..2 { expect admin().delete("/collections/1").status() == 204 }
-    scene.close_at_full_price("2026-02")
+    close_month("2026-02", taxed_price)
     expect lines_of(1, "2026-02") == ["correction 1 canceled -383.33"]
 
     expect admin().delete("/collections/1").status() == 204
-    scene.close_at_full_price("2026-03")
+    close_month("2026-03", taxed_price)
     expect not scene.has_statement(1, "2026-03")
     expect admin().get("/months/2026-01/payments").body == bank_list.body
   })
@@ -176,7 +176,7 @@ test "a resent docket is refused for every barcode that its collection has had" 
     expect change_barcode(1, "A2").status() == 200
     send_result("A2", 4, protein: 3.3)
     expect answer_of(post_collection(dara, 1, 1, 1000, "A1")) == "docket_withdrawn"
-    close_month_at("2026-01", usual_price)
+    close_month("2026-01", untaxed_price)
     expect lines_of(1, "2026-01") == ["collection 1 tested 383.33"]
 
     expect change_barcode(1, "A3").status() == 200
@@ -206,7 +206,7 @@ test "a resent docket whose barcode has gone to the right farm is told that it's
 
 test "a docket that's canceled after its statement can't be resent, except on another load" {
   with_docket("D1", dara => {
-    close_month_at("2026-01", usual_price)
+    close_month("2026-01", untaxed_price)
     expect admin().delete("/collections/1").status() == 204
     expect answer_of(post_collection(dara, 1, 1, 1000, "D1")) == "docket_withdrawn"
     other_load_id = post_load(dara, 1, "2026-01-10").int_at("id")
@@ -307,8 +307,8 @@ fn Office.take_step(edit self, driver: TestClient, step: Step) {
       expect admin().delete("/collections/{@held.remove(which % @held.size).id}").status() == 204
     }
     :close => if @months_closed == 0 and @held.is_empty() {
-      scene.set_fat_price("2025-01")
-      expect answer_of(admin().post("/months/2025-01/close", "")) == "out_of_order"
+      scene.set_price("2025-01")
+      expect answer_of(scene.post_close("2025-01")) == "out_of_order"
     } else {
       close_month("{2025 + @months_closed / 12}-{(@months_closed % 12 + 1).zero_pad(2)}")
       @months_closed += 1

@@ -6,8 +6,8 @@ import server/scenarios
 import ./pricing { Euros, Percent, Price }
 import ./rows { DeductionRow, LineRow, StatementRow, outcome_of }
 import ./scene {
-  close_month, collect_standard, new_load, post_charge, reject, send_result, set_fat_price,
-  with_cooperative,
+  close_month, collect_standard, fat_only_price, new_load, post_charge, reject, send_result,
+  set_price, with_cooperative,
 }
 
 with scenarios, Keys, KeyChecks = scene.fake_keys()
@@ -19,7 +19,7 @@ fn with_january_closed(scene: fn()) {
     _ = new_load("2027-01-10", [(1, "S1"), (1, "S2"), (2, "S3"), (3, "S4")])
     for sample in ["S1", "S3"] { send_result(sample, 4) }
     close_month("2027-01")
-    set_fat_price("2027-02")
+    set_price("2027-02")
     scene()
   })
 }
@@ -38,8 +38,6 @@ fn with_february_due(scene: fn()) {
   })
 }
 
-const january_price = Price { protein_per_kg: 0, fat_per_kg: 10, charge_per_liter: 0 }
-
 // Farm 1's statement for February, with one line about collection 2, which is now worth €500.
 data Forged {
   kind: Text = "correction",
@@ -50,7 +48,7 @@ data Forged {
   fat: Percent = 4,
   protein: Percent = 3.5,
   estimated_from: List<Int> = [1],
-  price: Price = january_price,
+  price: Price = fat_only_price,
   total: Euros = 88,
   payment: Euros = 88,
   levy: Figure = Figure {},
@@ -110,13 +108,13 @@ test "the database refuses a statement that breaks a rule" {
 
 test "the database refuses a line that isn't its docket's milk at its own month's price" {
   with_february_due(() => {
-    set_fat_price("2027-02", 20)
-    february_price = Price { ..january_price, fat_per_kg: 20 }
+    february_price = Price { ..fat_only_price, fat_per_kg: 20 }
+    set_price("2027-02", february_price)
     for forged in [
       Forged { price: february_price },
       Forged { price: february_price, day: "2027-02-10" },
-      Forged { price: Price { ..january_price, protein_per_kg: 1 } },
-      Forged { price: Price { ..january_price, charge_per_liter: 1 } },
+      Forged { price: Price { ..fat_only_price, protein_per_kg: 1 } },
+      Forged { price: Price { ..fat_only_price, charge_per_liter: 1 } },
       Forged { liters: 999 },
     ] {
       expect forged.outcome().contains("milk_has_its_own_months_rates")
@@ -128,8 +126,8 @@ test "the database refuses a line that isn't its docket's milk at its own month'
 
 test "the database refuses a levy or VAT that's wrong, or doesn't add up" {
   with_february_due(() => {
-    price = Price { ..january_price, levy_per_liter: 0.003, vat_percent: 2 }
-    scene.set_price("2027-01", price)
+    price = Price { ..fat_only_price, levy_per_liter: 0.003, vat_percent: 2 }
+    set_price("2027-01", price)
     right = Forged { price, levy: throughout(3), vat: throughout(10), payment: 95 }
     for forged in [
       Forged { ..right, price: Price { ..price, levy_per_liter: 0 }, levy: Figure {}, payment: 98 },
@@ -239,7 +237,7 @@ test "the database refuses a new line on an issued statement, even of €0" {
       farm_id: 3,
       day: "2027-01-11",
       basis: "awaiting_test",
-      price: Flat(january_price),
+      price: Flat(fat_only_price),
     }
 
     expect outcome_of([late.insert()]).contains("line_comes_with_its_statement")
@@ -351,7 +349,7 @@ test "the database refuses a statement that's early or out of order" {
   with_cooperative(() => {
     collect_standard("2026-11-10", farm_id: 2)
     for month in ["2026-11", "2026-12", "2027-01"] { close_month(month) }
-    set_fat_price("2027-02")
+    set_price("2027-02")
     expect outcome_of_bringing(1, "2026-12").contains("debt_is_brought_forward")
     expect outcome_of_bringing(0, "2026-12", id: 5) == "saved"
 
@@ -374,7 +372,7 @@ fn with_charges_due(scene: fn()) {
     _ = post_charge("D", 100, "2027-03")
     _ = post_charge("E", 100, farm_id: 2)
     close_month("2027-01")
-    set_fat_price("2027-02")
+    set_price("2027-02")
     expect outcome_of([close_february, list_every_farm]) == "saved"
     scene()
   })
@@ -409,7 +407,7 @@ fn Charging.outcome(self) -> Text {
     basis: "tested",
     fat: 4,
     protein: 3.3,
-    price: Flat(january_price),
+    price: Flat(fat_only_price),
     value: @earned + 412,
   }
 

@@ -3,13 +3,11 @@ import tasks
 import server/scenarios { move_clock, wait }
 import server/test_db
 import ./scene {
-  admin, await_statements, close_month, lines_of, new_load, post_collection, send_result,
-  set_fat_price, with_cooperative,
+  admin, await_statements, close_month, lines_of, new_load, post_close, post_collection,
+  send_result, set_price, with_cooperative,
 }
 
 with scenarios, Keys, KeyChecks = scene.fake_keys()
-
-fn close_january() -> scenarios.Reply { admin().post("/months/2027-01/close", "") }
 
 test "whatever fails while a month is closed, each farm gets one statement" {
   set_time_limit(10m)
@@ -17,15 +15,15 @@ test "whatever fails while a month is closed, each farm gets one statement" {
     _ = new_load("2027-01-10", [(1, "S1"), (2, "S2")])
     for sample in ["S1", "S2"] { send_result(sample, 4) }
     _ = scene.post_charge("A", 300, per_month: 100)
-    set_fat_price("2027-01")
+    set_price("2027-01")
     simulate(() => {
-      _ = close_january()
+      _ = post_close("2027-01")
       wait(1s)
     })
 
     // The manager may have had no reply, and tries again.
     was_closed = admin().get("/months/2027-01").json_at("is_closed") == "true"
-    expect close_january().status() == if was_closed { 409 } else { 202 }
+    expect post_close("2027-01").status() == if was_closed { 409 } else { 202 }
     await_statements("2027-01")
     expect admin().get("/statements").int_at("items.size") == 2
     expect admin().get("/charges/1").json_at("taken") == "100.00"
@@ -42,9 +40,9 @@ test "results and dockets that race with a close are each paid once" {
   with_cooperative(() => {
     load_id = new_load("2027-01-10", [(1, "S1"), (1, "S2")])
     send_result("S1", 4)
-    set_fat_price("2027-01")
+    set_price("2027-01")
     statuses = tasks.map_index(4, task => {
-      if task < 2 { return close_january().status() }
+      if task < 2 { return post_close("2027-01").status() }
       wait(delay)
       if task == 2 {
         return post_collection(admin(), load_id, 1, 1000, "S3").status()
@@ -73,10 +71,10 @@ test "the first close and a docket from an earlier month never both succeed" {
   with_cooperative(() => {
     load_id = new_load("2026-12-31", [])
     _ = new_load("2027-01-01", [(2, "S2")])
-    set_fat_price("2027-01")
+    set_price("2027-01")
     simulate(only: [], () => {
       statuses = tasks.map_index(2, task => {
-        if task == 0 { return close_january().status() }
+        if task == 0 { return post_close("2027-01").status() }
         post_collection(admin(), load_id, 1, 1000, "S1").status()
       })
 
@@ -88,10 +86,10 @@ test "the first close and a docket from an earlier month never both succeed" {
 test "a month ends at midnight in Ireland" {
   with_cooperative(() => {
     _ = new_load("2027-03-01", [(1, "S1")])
-    set_fat_price("2027-03")
+    set_price("2027-03")
     move_clock((time.parse("2027-03-31T22:59:00Z") else panic("that's a time")) - Clock.now())
-    expect admin().post("/months/2027-03/close", "").text_at("code") == "not_ended"
+    expect post_close("2027-03").text_at("code") == "not_ended"
     move_clock(2m)
-    expect admin().post("/months/2027-03/close", "").status() == 202
+    expect post_close("2027-03").status() == 202
   })
 }

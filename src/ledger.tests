@@ -1,3 +1,4 @@
+import ./scene { fat_only_price }
 import ./settlement
 
 const march = YearMonth { year: 2027, month: 3 }
@@ -5,10 +6,8 @@ const april = YearMonth { year: 2027, month: 4 }
 
 // At March's price, each point of fat in 1,000 liters is worth €103. April's is twice that.
 fn ledger_of(collections: [Collection]) -> Ledger {
-  prices = Map.of_pairs([
-    (march, Price { protein_per_kg: 0, fat_per_kg: 10, charge_per_liter: 0 }),
-    (april, Price { protein_per_kg: 0, fat_per_kg: 20, charge_per_liter: 0 }),
-  ])
+  april_price = Price { ..fat_only_price, fat_per_kg: 20 }
+  prices = Map.of_pairs([(march, fat_only_price), (april, april_price)])
   Ledger {
     history: History(1, collections.sorted_by(each => each.day)),
     prices,
@@ -84,11 +83,7 @@ test "a long history is settled in good time, wherever its tests are" {
     day = march.first_day().plus_days((id - size) / 10) else panic("that's a date")
     is_tested = first <= id < end and id % step == 0
     collections.push(collected(id, day, if is_tested { some(4) } else { none }))
-    ledger.prices[day.year_month()] = Price {
-      protein_per_kg: 0,
-      fat_per_kg: 10,
-      charge_per_liter: 0,
-    }
+    ledger.prices[day.year_month()] = fat_only_price
   }
 
   ledger.history = History(1, collections)

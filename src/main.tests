@@ -489,7 +489,7 @@ fn compare_with_model(loads: [(Day, Stop, Stop)], months: [Events], bills: [Bill
     var issued = List<(Int, Int, Said?)>()
     for month, events in months {
       for event in events { model.apply(event) }
-      expect admin().post("/months/{month_name(month)}/close", "").status() == 202
+      expect scene.post_close("{month_name(month)}").status() == 202
       await_statements("{month_name(month)}")
       for farm in 1..=2 {
         said = model.close(farm, month)
@@ -638,7 +638,7 @@ test "once its samples pass, a farm has earned what its twin has" (
         }
       }
 
-      scene.close_at_full_price("{month_name(month)}")
+      scene.close_month("{month_name(month)}", scene.taxed_price)
     }
 
     expect earnings(1) == earnings(2)

@@ -1,16 +1,18 @@
 import keys { KeyChecks }
 import time { YearMonth }
 import server/scenarios
+import ./pricing { Price }
 import ./scene {
-  admin, close_month, column, new_load, new_user, post_collection, set_fat_price, with_cooperative,
+  admin, close_month, column, new_load, new_user, post_close, post_collection, taxed_price,
+  with_cooperative,
 }
 
 with scenarios, Keys, KeyChecks = scene.fake_keys()
 
 test "a manager sets a month's price, which farmers can read" {
   with_cooperative(() => {
-    for month in ["2027-01", "2027-02"] { set_fat_price(month) }
-    set_fat_price("2027-01", 4.5123)
+    for month in ["2027-01", "2027-02"] { scene.set_price(month) }
+    scene.set_price("2027-01", Price { ..scene.fat_only_price, fat_per_kg: 4.5123 })
     aoife = new_user("aoife", :farmer, 1)
     expect column(aoife.get("/months"), "id") == ["2027-02", "2027-01"]
     expect aoife.get("/months/2027-01").json_at("price.fat_per_kg") == "4.5123"
@@ -55,24 +57,22 @@ test "a levy is from €0 to €1 with five places, and VAT from 0% to 30% with 
   })
 }
 
-fn refusal_to_close(month: Str) -> Text {
-  admin().post("/months/{month}/close", "").text_at("code")
-}
+fn answer_to_close(month: Str) -> Text { scene.answer_of(post_close(month)) }
 
 test "months close once each, in order, after they've been priced and have ended" {
   with_cooperative(() => {
     _ = new_load("2026-12-31", [(1, "S1")])
-    expect refusal_to_close("2026-12") == "no_price"
-    for month in ["2026-11", "2027-01", "2027-02", "2027-03"] { set_fat_price(month) }
-    expect refusal_to_close("2027-01") == "out_of_order"
+    expect answer_to_close("2026-12") == "no_price"
+    for month in ["2026-11", "2027-01", "2027-02", "2027-03"] { scene.set_price(month) }
+    expect answer_to_close("2027-01") == "out_of_order"
 
     close_month("2026-12")
-    expect refusal_to_close("2026-12") == "already_closed"
-    expect refusal_to_close("2026-11") == "out_of_order"
-    expect refusal_to_close("2027-02") == "out_of_order"
-    expect admin().post("/months/2027-01/close", "").int_at("farms_waiting") == 3
-    expect refusal_to_close("2027-02") == "still_issuing"
-    expect refusal_to_close("2027-03") == "not_ended"
+    expect answer_to_close("2026-12") == "already_closed"
+    expect answer_to_close("2026-11") == "out_of_order"
+    expect answer_to_close("2027-02") == "out_of_order"
+    expect post_close("2027-01").int_at("farms_waiting") == 3
+    expect answer_to_close("2027-02") == "still_issuing"
+    expect answer_to_close("2027-03") == "not_ended"
   })
 }
 
@@ -86,10 +86,6 @@ test "milk from before the first closed month is refused, since it could never b
   })
 }
 
-fn answer_to_close(month: Str) -> Text {
-  scene.answer_of(admin().post("/months/{month}/close", ""))
-}
-
 fn closed_months() -> List<Text> {
   scene.rows_at(admin().get("/months"), "items", "id is_closed")
     .filter_map(row => Text(try row.strip_suffix(" true")))
@@ -98,7 +94,7 @@ fn closed_months() -> List<Text> {
 test "the first close is of the month of the earliest collection" {
   with_cooperative(() => {
     for month in ["2016-10", "2026-09", "2026-10", "2026-11", "2026-12"] {
-      scene.set_price(month, scene.full_price)
+      scene.set_price(month, taxed_price)
     }
 
     expect answer_to_close("2016-10") == "out_of_order"
@@ -108,9 +104,9 @@ test "the first close is of the month of the earliest collection" {
     }
 
     expect closed_months().is_empty()
-    scene.close_at_full_price("2026-10")
+    close_month("2026-10", taxed_price)
     expect scene.totals_of(1, "2026-10", "payment") == "397.08"
-    scene.close_at_full_price("2026-11")
+    close_month("2026-11", taxed_price)
     expect not scene.has_statement(1, "2026-11")
   })
 }
@@ -118,7 +114,7 @@ test "the first close is of the month of the earliest collection" {
 test "a first close is refused for its price or its end before it is for its order" {
   with_cooperative(() => {
     scene.collect_standard("2026-01-10")
-    for month in ["2026-02", "2999-01"] { scene.set_price(month, scene.full_price) }
+    for month in ["2026-02", "2999-01"] { scene.set_price(month, taxed_price) }
     expect answer_to_close("2025-12") == "no_price"
     expect answer_to_close("2999-01") == "not_ended"
     expect answer_to_close("2026-02") == "out_of_order"
@@ -140,7 +136,7 @@ test "whatever a manager tries, the closed months run from the first that has mi
 ) {
   set_time_limit(10m)
   with_cooperative(() => {
-    for nth in 0..=4 { set_fat_price("{nth_month(nth)}") }
+    for nth in 0..=4 { scene.set_price("{nth_month(nth)}") }
     for at, round in rounds {
       month = nth_month(round.month)
       day = if round.is_on_last_day { month.last_day() } else { month.first_day() }

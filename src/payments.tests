@@ -1,6 +1,6 @@
 import keys { KeyChecks }
 import server/scenarios
-import ./scene { admin, answer_of, close_at_full_price, rows_at, with_cooperative }
+import ./scene { admin, answer_of, close_month, rows_at, taxed_price, with_cooperative }
 
 with scenarios, Keys, KeyChecks = scene.fake_keys()
 
@@ -9,9 +9,9 @@ test "the bank's list waits until every farm has been issued" {
     scene.collect_standard("2026-01-10", farm_id: 2)
     path = "/months/2026-01/payments"
     expect answer_of(admin().get(path)) == "not_issued"
-    scene.set_price("2026-01", scene.full_price)
+    scene.set_price("2026-01", scene.taxed_price)
     expect answer_of(admin().get(path)) == "not_issued"
-    expect admin().post("/months/2026-01/close", "").status() == 202
+    expect scene.post_close("2026-01").status() == 202
     expect answer_of(admin().get(path)) == "not_issued"
 
     scene.await_statements("2026-01")
@@ -32,7 +32,7 @@ test "the bank's list has the payments above €0, and the month's total on ever
 
     _ = scene.post_charge("A", 500)
     expect answer_of(admin().get("/months/2026-01/payments")) == "not_issued"
-    for month in ["2026-01", "2026-02"] { close_at_full_price(month) }
+    for month in ["2026-01", "2026-02"] { close_month(month, taxed_price) }
 
     first = admin().get("/months/2026-01/payments")
     second = admin().get("/months/2026-01/payments?after={first.text_at("next")}")

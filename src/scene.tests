@@ -8,7 +8,7 @@ import server/test_db
 import ./access { Role }
 import ./database
 import ./main
-import ./pricing { Euros, Percent, Price, Rate }
+import ./pricing { Euros, Percent, Price }
 
 const admin_token: Str = "the admin's token for tests"
 
@@ -110,39 +110,33 @@ pub fn column(page: Reply, field: Str) -> List<Text> {
   List.filled_by(page.int_at("items.size"), at => page.text_at("items.{at}.{field}"))
 }
 
-pub fn set_price(month: Str, price: Price) {
+// Each point of fat in 1,000 liters is worth €103, and nothing else counts.
+pub const fat_only_price = Price { protein_per_kg: 0, fat_per_kg: 10, charge_per_liter: 0 }
+
+// 1,000 liters with 4% fat and 3.3% protein are worth €383.33, and bring just that.
+pub const untaxed_price = Price { protein_per_kg: 7, fat_per_kg: 4.5, charge_per_liter: 0.04 }
+
+// Those liters also have €17.25 of VAT and a levy of €3.50, so they bring €397.08.
+pub const taxed_price = Price { ..untaxed_price, levy_per_liter: 0.0035, vat_percent: 4.5 }
+
+pub fn set_price(month: Str, price: Price = fat_only_price) {
   expect admin().put("/months/{month}/price", json.encode(price)).status() == 200
 }
 
-// At €10, each point of fat in 1,000 liters is worth €103.
-pub fn set_fat_price(month: Str, fat_per_kg: Rate = 10) {
-  set_price(month, Price { protein_per_kg: 0, fat_per_kg, charge_per_liter: 0 })
-}
+pub fn post_close(month: Str) -> Reply { admin().post("/months/{month}/close", "") }
 
 pub fn await_statements(month: Str) {
   expect becomes_true(5m, () => admin().get("/months/{month}").int_at("farms_waiting") == 0)
 }
 
 // Prices the month, closes it, and waits for its statements.
-pub fn close_month(month: Str, fat_per_kg: Rate = 10) {
-  close_month_at(month, Price { protein_per_kg: 0, fat_per_kg, charge_per_liter: 0 })
-}
-
-// At this price, 1,000 liters with 4% fat and 3.3% protein are worth €383.33.
-pub const usual_price = Price { protein_per_kg: 7, fat_per_kg: 4.5, charge_per_liter: 0.04 }
-
-pub fn close_month_at(month: Str, price: Price) {
+pub fn close_month(month: Str, price: Price = fat_only_price) {
   set_price(month, price)
-  expect admin().post("/months/{month}/close", "").status() == 202
+  expect post_close(month).status() == 202
   await_statements(month)
 }
 
-// At this price those liters also have €17.25 of VAT and a levy of €3.50, so they bring €397.08.
-pub const full_price = Price { ..usual_price, levy_per_liter: 0.0035, vat_percent: 4.5 }
-
-pub fn close_at_full_price(month: Str) { close_month_at(month, full_price) }
-
-// Records and tests those liters, on a load of their own.
+// Records 1,000 liters with 4% fat and 3.3% protein, on a load of their own.
 pub fn collect_standard(day: Str, farm_id: Int = 1) {
   sample: Text = "{farm_id}-{day}"
   _ = new_load(day, [(farm_id, sample)])

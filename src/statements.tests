@@ -2,9 +2,8 @@ import keys { KeyChecks }
 import server/scenarios
 import ./pricing { Price }
 import ./scene {
-  admin, close_month, close_month_at, column, lines_of, new_load, new_user, reject, send_result,
-  close_at_full_price, collect_standard, full_price, has_statement, rows_at, totals_of,
-  statement_of, usual_price, with_cooperative,
+  admin, close_month, collect_standard, column, has_statement, lines_of, new_load, new_user, reject,
+  rows_at, send_result, statement_of, taxed_price, totals_of, untaxed_price, with_cooperative,
 }
 
 with scenarios, Keys, KeyChecks = scene.fake_keys()
@@ -24,7 +23,7 @@ test "a missing test is paid on an estimate, and the late result adds the differ
     expect january.json_at("totals.payment") == "824.00"
 
     send_result("S3", 4.5)
-    close_month("2027-02", fat_per_kg: 20)
+    close_month("2027-02", Price { ..scene.fat_only_price, fat_per_kg: 20 })
     expect lines_of(1, "2027-02") == ["collection 4 tested 1030.00", "correction 3 tested 51.50"]
     expect statement_of(1, "2027-02").json_at("totals.payment") == "1081.50"
     expect statement_of(1, "2027-01").body == january.body
@@ -74,7 +73,7 @@ fn collect_on(days: [Str]) {
 
 // Closes the month, and returns farm 1's lines, with the collections that each is estimated from.
 fn lines_at_close(month: Str) -> List<Text> {
-  close_month_at(month, usual_price)
+  close_month(month, untaxed_price)
   if admin().get("/statements?month={month}").int_at("items.size") == 0 { return [] }
   statement = statement_of(1, month)
   var lines = lines_of(1, month)
@@ -158,7 +157,7 @@ test "an estimate keeps a test from 29 days before, but not one from 30" {
 test "a stand-in that moves to a test with the same figures has a correction of €0" {
   with_dry_december(() => {
     collect_on(["2026-01-29", "2026-01-31"])
-    close_month_at("2026-01", usual_price)
+    close_month("2026-01", untaxed_price)
     send_result("2026-01-31", 6, protein: 4.2)
     expect lines_at_close("2026-02")
       == ["correction 2 estimated 0.00 [3]", "correction 3 tested 0.00 []"]
@@ -174,11 +173,11 @@ test "a late result corrects VAT at the rate for the month of collection" {
   with_cooperative(() => {
     collect_standard("2025-12-30")
     collect_on(["2025-12-31"])
-    close_month_at("2025-12", Price { ..full_price, vat_percent: 5.1 })
+    close_month("2025-12", Price { ..taxed_price, vat_percent: 5.1 })
     expect totals_of(1, "2025-12", "collections vat levies payment") == "766.66 39.10 7.00 798.76"
 
     send_result("2025-12-31", 4.4, protein: 3.3)
-    close_at_full_price("2026-01")
+    close_month("2026-01", taxed_price)
     expect additions(1, "2026-01") == ["correction 2025-12-31 18.54 0.95 0.00"]
     expect totals_of(1, "2026-01", "payment") == "19.49"
     expect scene.fields_at(statement_of(1, "2026-01"), "lines.0.valuation", "value vat levy")
@@ -196,7 +195,7 @@ test "only milk that's paid for has VAT and a levy" {
     for sample in ["S1", "S2", "S3", "S4"] { send_result(sample, 4, protein: 3.3) }
     send_result("S1", passed: true)
     send_result("S2", passed: false)
-    close_at_full_price("2026-01")
+    close_month("2026-01", taxed_price)
     expect [1, 2, 3, 4].map(farm => totals_of(farm, "2026-01", "collections vat levies payment"))
       == [
         "383.33 17.25 3.50 397.08",
@@ -206,7 +205,7 @@ test "only milk that's paid for has VAT and a levy" {
       ]
 
     expect admin().post("/collections/3/release", "").status() == 200
-    close_at_full_price("2026-02")
+    close_month("2026-02", taxed_price)
     expect totals_of(3, "2026-02", "payment") == "397.08"
   })
 }
@@ -214,16 +213,16 @@ test "only milk that's paid for has VAT and a levy" {
 test "a new levy or VAT rate for a closed month is a correction only if it changes a cent" {
   with_cooperative(() => {
     collect_standard("2026-01-10")
-    close_at_full_price("2026-01")
-    scene.set_price("2026-01", Price { ..full_price, vat_percent: 5.1 })
-    close_at_full_price("2026-02")
+    close_month("2026-01", taxed_price)
+    scene.set_price("2026-01", Price { ..taxed_price, vat_percent: 5.1 })
+    close_month("2026-02", taxed_price)
     expect additions(1, "2026-02") == ["correction 2026-01-10 0.00 2.30 0.00"]
 
     expect admin().patch("/collections/1", `{"liters":1}`).status() == 200
-    close_at_full_price("2026-03")
+    close_month("2026-03", taxed_price)
     expect additions(1, "2026-03") == ["correction 2026-01-10 -382.95 -19.53 -3.50"]
-    scene.set_price("2026-01", Price { ..full_price, levy_per_liter: 0.0045 })
-    close_at_full_price("2026-04")
+    scene.set_price("2026-01", Price { ..taxed_price, levy_per_liter: 0.0045 })
+    close_month("2026-04", taxed_price)
     expect not has_statement(1, "2026-04")
   })
 }
@@ -232,28 +231,28 @@ test "a VAT registration and a new levy each correct milk that's already on a st
   with_cooperative(() => {
     for day in ["2026-01-14", "2026-01-15"] { collect_standard(day) }
     collect_standard("2026-01-15", farm_id: 2)
-    close_at_full_price("2026-01")
+    close_month("2026-01", taxed_price)
     expect totals_of(1, "2026-01", "payment") == "794.16"
 
     expect admin().put("/farms/1/vat", `{"registered_from":"2026-01-15"}`).status() == 200
-    close_at_full_price("2026-02")
+    close_month("2026-02", taxed_price)
     expect additions(1, "2026-02") == ["correction 2026-01-15 0.00 -17.25 0.00"]
     expect totals_of(1, "2026-02", "payment carried_forward") == "0.00 -17.25"
     expect not has_statement(2, "2026-02")
 
     expect admin().put("/farms/1/vat", `{"registered_from":null}`).status() == 200
-    close_at_full_price("2026-03")
+    close_month("2026-03", taxed_price)
     expect additions(1, "2026-03") == ["correction 2026-01-15 0.00 17.25 0.00"]
     expect totals_of(1, "2026-03", "payment carried_forward") == "0.00 0.00"
 
     old_fields = `{"protein_per_kg":7,"fat_per_kg":4.5,"charge_per_liter":0.04`
     expect admin().put("/months/2026-01/price", old_fields + `}`).status() == 200
-    close_at_full_price("2026-04")
+    close_month("2026-04", taxed_price)
     expect not has_statement(1, "2026-04")
 
     expect admin().put("/months/2026-01/price", old_fields + `,"levy_per_liter":0.0045}`).status()
       == 200
-    close_at_full_price("2026-05")
+    close_month("2026-05", taxed_price)
     expect additions(1, "2026-05")
       == ["correction 2026-01-14 0.00 0.00 1.00", "correction 2026-01-15 0.00 0.00 1.00"]
     expect totals_of(1, "2026-05", "payment carried_forward") == "0.00 -2.00"
@@ -271,7 +270,7 @@ fn with_estimate_rejected(scene: fn()) {
       _ = new_load("2026-01-14", [(farm_id, "THIRD-{farm_id}")])
     }
 
-    close_at_full_price("2026-01")
+    close_month("2026-01", taxed_price)
     expect [1, 2].map(farm_id => totals_of(farm_id, "2026-01", "payment")) == ["1191.24", "1191.24"]
     reject(3)
     for farm_id in 1..=2 { send_result("SECOND-{farm_id}", 3, protein: 3) }
@@ -292,7 +291,7 @@ test "milk that was held or rejected is paid again on the estimate that it had" 
   with_estimate_rejected(() => {
     has_failed = clearing == :fails_and_then_passes
     if has_failed { send_result("THIRD-1", passed: false) }
-    close_at_full_price("2026-02")
+    close_month("2026-02", taxed_price)
     withheld = if has_failed { "rejected" } else { "awaiting_verdict" }
     expect sourced_lines("2026-02")
       == ["correction 2 tested -67.98 []", "correction 3 {withheld} -383.33 []"]
@@ -307,7 +306,7 @@ test "milk that was held or rejected is paid again on the estimate that it had" 
     }
 
     send_result("THIRD-2", passed: true)
-    close_at_full_price("2026-03")
+    close_month("2026-03", taxed_price)
     expect sourced_lines("2026-03") == ["correction 3 estimated 383.33 [1]"]
     expect totals_of(1, "2026-03", "carried_forward") == "-71.04"
     expect not has_statement(2, "2026-03")
@@ -316,10 +315,10 @@ test "milk that was held or rejected is paid again on the estimate that it had" 
 
 test "held milk is estimated afresh if the test that it was paid on is withdrawn" {
   with_estimate_rejected(() => {
-    close_at_full_price("2026-02")
+    close_month("2026-02", taxed_price)
     expect admin().delete("/results/1-2026-01-10").status() == 204
     send_result("THIRD-1", passed: true)
-    close_at_full_price("2026-03")
+    close_month("2026-03", taxed_price)
     expect sourced_lines("2026-03")
       == ["correction 1 estimated -67.98 [2]", "correction 3 estimated 315.35 [2]"]
   })
@@ -330,16 +329,16 @@ test "a release counts again once a failed result is withdrawn" {
     collect_standard("2026-01-10")
     reject(new_load("2026-01-12", [(1, "B")]))
     expect admin().post("/collections/2/release", "").status() == 200
-    close_at_full_price("2026-01")
+    close_month("2026-01", taxed_price)
     expect totals_of(1, "2026-01", "payment") == "794.16"
 
     send_result("B", passed: false)
-    close_at_full_price("2026-02")
+    close_month("2026-02", taxed_price)
     expect lines_of(1, "2026-02") == ["correction 2 rejected -383.33"]
     expect totals_of(1, "2026-02", "carried_forward") == "-397.08"
 
     expect admin().delete("/results/B").status() == 204
-    close_at_full_price("2026-03")
+    close_month("2026-03", taxed_price)
     expect sourced_lines("2026-03") == ["correction 2 estimated 383.33 [1]"]
     expect totals_of(1, "2026-03", "payment carried_forward") == "0.00 0.00"
   })
@@ -350,13 +349,13 @@ test "the test of milk that's waiting for a verdict counts toward estimates unti
     reject(new_load("2026-01-10", [(1, "A")]))
     send_result("A", 2, protein: 2)
     collect_on(["2026-01-12"])
-    close_at_full_price("2026-01")
+    close_month("2026-01", taxed_price)
     expect sourced_lines("2026-01")
       == ["collection 1 awaiting_verdict 0.00 []", "collection 2 estimated 196.90 [1]"]
     expect totals_of(1, "2026-01", "payment") == "202.26"
 
     send_result("A", passed: false)
-    close_at_full_price("2026-02")
+    close_month("2026-02", taxed_price)
     expect lines_of(1, "2026-02")
       == ["correction 1 rejected 0.00", "correction 2 awaiting_test -196.90"]
     expect totals_of(1, "2026-02", "carried_forward") == "-202.26"
@@ -368,7 +367,7 @@ test "a canceled collection that an estimate names is kept, and stated once" {
     collect_on(["2026-10-31"])
     collect_standard("2026-11-02")
     collect_on(["2026-11-04"])
-    close_at_full_price("2026-10")
+    close_month("2026-10", taxed_price)
     expect sourced_lines("2026-10") == ["collection 1 estimated 383.33 [2]"]
     expect totals_of(1, "2026-10", "payment") == "397.08"
 
@@ -378,11 +377,11 @@ test "a canceled collection that an estimate names is kept, and stated once" {
     expect aoife.get("/collections/2").int_at("liters") == 0
     expect aoife.get("/collections/3").status() == 404
 
-    close_at_full_price("2026-11")
+    close_month("2026-11", taxed_price)
     expect lines_of(1, "2026-11")
       == ["collection 2 canceled 0.00", "correction 1 awaiting_test -383.33"]
     expect totals_of(1, "2026-11", "payment carried_forward") == "0.00 -397.08"
-    close_at_full_price("2026-12")
+    close_month("2026-12", taxed_price)
     expect not has_statement(1, "2026-12")
   })
 }

@@ -9,7 +9,10 @@ import ./database { Migrations }
 import ./main
 import ./pricing { Percent, Price }
 import ./rows { DeductionRow, LineRow, StatementRow, outcome_of }
-import ./scene { admin, lines_of, rows_at, send_result, statement_of, with_token }
+import ./scene {
+  admin, close_month, fat_only_price, lines_of, rows_at, send_result, statement_of, taxed_price,
+  untaxed_price, with_token,
+}
 
 with scenarios, Keys, KeyChecks = scene.fake_keys()
 
@@ -82,7 +85,6 @@ fn add_statement(statement: StatementRow, lines: [LineRow], deductions: [Deducti
 }
 
 test "the later rules can be added to a database that's partway through a close" {
-  price = Price { protein_per_kg: 0, fat_per_kg: 10, charge_per_liter: 0 }
   november = LineRow {
     statement_id: 1,
     collection_id: 1,
@@ -91,7 +93,7 @@ test "the later rules can be added to a database that's partway through a close"
     basis: "tested",
     fat: 4,
     protein: 3.5,
-    price: Flat(price),
+    price: Flat(fat_only_price),
     value: 412,
   }
 
@@ -105,7 +107,7 @@ test "the later rules can be added to a database that's partway through a close"
   }
 
   with_database_from(:before_rules_on_closing, () => {
-    add_closed_months(["2026-11", "2026-12", "2027-01"], price)
+    add_closed_months(["2026-11", "2026-12", "2027-01"], fat_only_price)
     add_farm_and_tanker()
     add_collection("2026-11-10", "S1")
     add_collection("2027-01-10", "S2")
@@ -171,13 +173,13 @@ const first_line = LineRow {
   basis: "tested",
   fat: 4,
   protein: 3.3,
-  price: Flat(scene.usual_price),
+  price: Flat(untaxed_price),
   value: 383.33,
 }
 
 test "a statement from before levies and VAT keeps its figures until its month is given them" {
   with_database_from(:before_levies_and_vat, () => {
-    add_closed_months(["2026-01"], scene.usual_price)
+    add_closed_months(["2026-01"], untaxed_price)
     add_first_collection()
     add_statement(StatementRow { id: 1, month: "2026-01", collections: 383.33, payment: 383.33 }, [
       first_line,
@@ -190,11 +192,11 @@ test "a statement from before levies and VAT keeps its figures until its month i
     expect january.json_at("charges") == "[]"
     expect rows_at(january, "lines", "amount vat levy valuation.vat valuation.levy")
       == ["383.33 0.00 0.00 0.00 0.00"]
-    scene.close_at_full_price("2026-02")
+    close_month("2026-02", taxed_price)
     expect not scene.has_statement(1, "2026-02")
 
-    scene.set_price("2026-01", scene.full_price)
-    scene.close_at_full_price("2026-03")
+    scene.set_price("2026-01", taxed_price)
+    close_month("2026-03", taxed_price)
     march = statement_of(1, "2026-03")
     expect rows_at(march, "lines", "kind amount vat levy") == ["correction 0.00 17.25 3.50"]
     expect march.json_at("totals.payment") == "13.75"
@@ -204,7 +206,7 @@ test "a statement from before levies and VAT keeps its figures until its month i
 
 test "a statement from before charges could be mended keeps their descriptions" {
   with_database_from(:before_charge_mends, () => {
-    add_closed_months(["2026-01"], scene.usual_price)
+    add_closed_months(["2026-01"], untaxed_price)
     add_first_collection()
     save([
       """
@@ -227,7 +229,7 @@ test "a statement from before charges could be mended keeps their descriptions" 
       == ["A Meal 60.00 40.00", "B Lime 30.00 0.00"]
     expect admin().patch("/charges/1", `{"amount":70,"description":"Nuts"}`).status() == 200
     scene.collect_standard("2026-02-10")
-    scene.close_at_full_price("2026-02")
+    close_month("2026-02", taxed_price)
     expect rows_at(statement_of(1, "2026-02"), "charges", "description taken owed")
       == ["Nuts 10.00 0.00"]
     expect statement_of(1, "2026-01").body == january.body
@@ -247,11 +249,11 @@ test "milk that an earlier release held is paid on the estimate that it had" {
     day: "2026-01-14",
     amount: -383.33,
     basis: "awaiting_verdict",
-    price: Flat(scene.usual_price),
+    price: Flat(untaxed_price),
   }
 
   with_database_from(:before_held_estimates, () => {
-    add_closed_months(["2025-12", "2026-01", "2026-02"], scene.usual_price)
+    add_closed_months(["2025-12", "2026-01", "2026-02"], untaxed_price)
     add_first_collection()
     add_collection("2026-01-10", "S2")
     add_collection("2026-01-14", "S3")
@@ -268,7 +270,7 @@ test "milk that an earlier release held is paid on the estimate that it had" {
     upgrade()
     send_result("S2", 3, protein: 3)
     send_result("S3", passed: true)
-    scene.close_at_full_price("2026-03")
+    close_month("2026-03", taxed_price)
     expect lines_of(1, "2026-03") == ["correction 2 tested -67.98", "correction 3 estimated 383.33"]
   })
 }
