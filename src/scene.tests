@@ -166,9 +166,10 @@ pub fn totals_of(farm_id: Int, month: Str, fields: Str) -> Text {
   fields_at(statement_of(farm_id, month), "totals", fields)
 }
 
-// Returns each line as its kind, its collection's id, its basis and its amount.
-pub fn lines_of(farm_id: Int, month: Str) -> List<Text> {
-  rows_at(statement_of(farm_id, month), "lines", "kind collection_id valuation.basis amount")
+pub const line_summary: Str = "kind collection_id valuation.basis amount"
+
+pub fn lines_of(farm_id: Int, month: Str, fields: Str = line_summary) -> List<Text> {
+  rows_at(statement_of(farm_id, month), "lines", fields)
 }
 
 data NewCharge is json.Json {

@@ -8,6 +8,10 @@ import ./scene {
 
 with scenarios, Keys, KeyChecks = scene.fake_keys()
 
+// Other fields for `lines_of` to show.
+const with_sources: Text = "{scene.line_summary} valuation.estimated_from"
+const with_vat_and_levy: Text = "kind day amount vat levy"
+
 test "a missing test is paid on an estimate, and the late result adds the difference" {
   with_cooperative(() => {
     _ = new_load("2027-01-29", [(1, "S1"), (2, "S2")])
@@ -71,26 +75,15 @@ fn collect_on(days: [Str]) {
   for day in days { _ = new_load(day, [(1, day)]) }
 }
 
-// Closes the month, and returns farm 1's lines, with the collections that each is estimated from.
-fn lines_at_close(month: Str) -> List<Text> {
-  close_month(month, untaxed_price)
-  if admin().get("/statements?month={month}").int_at("items.size") == 0 { return [] }
-  statement = statement_of(1, month)
-  var lines = lines_of(1, month)
-  for at, edit line in lines {
-    line.add(" {statement.json_at("lines.{at}.valuation.estimated_from")}")
-  }
-
-  lines
-}
-
 // Collection 1 is the farm's last before it dries off, and is rich.
 fn with_dry_december(scene: fn()) {
   with_cooperative(() => {
     collect_on(["2025-11-28"])
     send_result("2025-11-28", 6, protein: 4.2)
-    expect lines_at_close("2025-11") == ["collection 1 tested 540.92 []"]
-    expect lines_at_close("2025-12").is_empty()
+    close_month("2025-11", untaxed_price)
+    expect lines_of(1, "2025-11", with_sources) == ["collection 1 tested 540.92 []"]
+    close_month("2025-12", untaxed_price)
+    expect admin().get("/statements?month=2025-12").int_at("items.size") == 0
     scene()
   })
 }
@@ -98,25 +91,29 @@ fn with_dry_december(scene: fn()) {
 test "an estimate on last autumn's test moves to a nearer one when that comes" {
   with_dry_december(() => {
     collect_on(["2026-01-29", "2026-01-31"])
-    expect lines_at_close("2026-01")
+    close_month("2026-01", untaxed_price)
+    expect lines_of(1, "2026-01", with_sources)
       == ["collection 2 estimated 540.92 [1]", "collection 3 estimated 540.92 [1]"]
     january = statement_of(1, "2026-01")
 
     send_result("2026-01-31", 4, protein: 3.3)
-    expect lines_at_close("2026-02")
+    close_month("2026-02", untaxed_price)
+    expect lines_of(1, "2026-02", with_sources)
       == ["correction 2 estimated -157.59 [3]", "correction 3 tested -157.59 []"]
     february = statement_of(1, "2026-02")
     expect february.json_at("totals.payment") == "0.00"
     expect february.json_at("totals.carried_forward") == "-315.18"
     expect statement_of(1, "2026-01").body == january.body
-    expect lines_at_close("2026-03").is_empty()
+    close_month("2026-03", untaxed_price)
+    expect admin().get("/statements?month=2026-03").int_at("items.size") == 0
   })
 }
 
 test "a stand-in moves to the farm's recent tests, and then keeps them" {
   with_dry_december(() => {
     collect_on(["2026-01-25", "2026-01-27", "2026-01-31"])
-    expect lines_at_close("2026-01") == [
+    close_month("2026-01", untaxed_price)
+    expect lines_of(1, "2026-01", with_sources) == [
       "collection 2 estimated 540.92 [1]",
       "collection 3 estimated 540.92 [1]",
       "collection 4 estimated 540.92 [1]",
@@ -125,7 +122,8 @@ test "a stand-in moves to the farm's recent tests, and then keeps them" {
     send_result("2026-01-25", 4, protein: 3.3)
     collect_on(["2026-02-01"])
     send_result("2026-02-01", 5, protein: 3.3)
-    expect lines_at_close("2026-02") == [
+    close_month("2026-02", untaxed_price)
+    expect lines_of(1, "2026-02", with_sources) == [
       "collection 5 tested 429.68 []",
       "correction 2 tested -157.59 []",
       "correction 3 estimated -157.59 [2]",
@@ -133,7 +131,8 @@ test "a stand-in moves to the farm's recent tests, and then keeps them" {
     ]
 
     send_result("2026-01-27", 4.4, protein: 3.3)
-    expect lines_at_close("2026-03") == ["correction 3 tested 18.54 []"]
+    close_month("2026-03", untaxed_price)
+    expect lines_of(1, "2026-03", with_sources) == ["correction 3 tested 18.54 []"]
   })
 }
 
@@ -141,7 +140,8 @@ test "an estimate keeps a test from 29 days before, but not one from 30" {
   with_cooperative(() => {
     collect_on(["2026-01-01", "2026-01-20", "2026-01-30", "2026-01-31"])
     send_result("2026-01-01", 4, protein: 3.3)
-    expect lines_at_close("2026-01") == [
+    close_month("2026-01", untaxed_price)
+    expect lines_of(1, "2026-01", with_sources) == [
       "collection 1 tested 383.33 []",
       "collection 2 estimated 383.33 [1]",
       "collection 3 estimated 383.33 [1]",
@@ -149,7 +149,8 @@ test "an estimate keeps a test from 29 days before, but not one from 30" {
     ]
 
     send_result("2026-01-20", 4.4, protein: 3.3)
-    expect lines_at_close("2026-02")
+    close_month("2026-02", untaxed_price)
+    expect lines_of(1, "2026-02", with_sources)
       == ["correction 2 tested 18.54 []", "correction 4 estimated 18.54 [2]"]
   })
 }
@@ -159,14 +160,10 @@ test "a stand-in that moves to a test with the same figures has a correction of 
     collect_on(["2026-01-29", "2026-01-31"])
     close_month("2026-01", untaxed_price)
     send_result("2026-01-31", 6, protein: 4.2)
-    expect lines_at_close("2026-02")
+    close_month("2026-02", untaxed_price)
+    expect lines_of(1, "2026-02", with_sources)
       == ["correction 2 estimated 0.00 [3]", "correction 3 tested 0.00 []"]
   })
-}
-
-// Returns each line's kind and day, and what it adds in value, VAT and levy.
-fn additions(farm_id: Int, month: Str) -> List<Text> {
-  rows_at(statement_of(farm_id, month), "lines", "kind day amount vat levy")
 }
 
 test "a late result corrects VAT at the rate for the month of collection" {
@@ -178,7 +175,7 @@ test "a late result corrects VAT at the rate for the month of collection" {
 
     send_result("2025-12-31", 4.4, protein: 3.3)
     close_month("2026-01", taxed_price)
-    expect additions(1, "2026-01") == ["correction 2025-12-31 18.54 0.95 0.00"]
+    expect lines_of(1, "2026-01", with_vat_and_levy) == ["correction 2025-12-31 18.54 0.95 0.00"]
     expect totals_of(1, "2026-01", "payment") == "19.49"
     expect scene.fields_at(statement_of(1, "2026-01"), "lines.0.valuation", "value vat levy")
       == "401.87 20.50 3.50"
@@ -216,11 +213,12 @@ test "a new levy or VAT rate for a closed month is a correction only if it chang
     close_month("2026-01", taxed_price)
     scene.set_price("2026-01", Price { ..taxed_price, vat_percent: 5.1 })
     close_month("2026-02", taxed_price)
-    expect additions(1, "2026-02") == ["correction 2026-01-10 0.00 2.30 0.00"]
+    expect lines_of(1, "2026-02", with_vat_and_levy) == ["correction 2026-01-10 0.00 2.30 0.00"]
 
     expect admin().patch("/collections/1", `{"liters":1}`).status() == 200
     close_month("2026-03", taxed_price)
-    expect additions(1, "2026-03") == ["correction 2026-01-10 -382.95 -19.53 -3.50"]
+    expect lines_of(1, "2026-03", with_vat_and_levy)
+      == ["correction 2026-01-10 -382.95 -19.53 -3.50"]
     scene.set_price("2026-01", Price { ..taxed_price, levy_per_liter: 0.0045 })
     close_month("2026-04", taxed_price)
     expect not has_statement(1, "2026-04")
@@ -236,13 +234,13 @@ test "a VAT registration and a new levy each correct milk that's already on a st
 
     expect admin().put("/farms/1/vat", `{"registered_from":"2026-01-15"}`).status() == 200
     close_month("2026-02", taxed_price)
-    expect additions(1, "2026-02") == ["correction 2026-01-15 0.00 -17.25 0.00"]
+    expect lines_of(1, "2026-02", with_vat_and_levy) == ["correction 2026-01-15 0.00 -17.25 0.00"]
     expect totals_of(1, "2026-02", "payment carried_forward") == "0.00 -17.25"
     expect not has_statement(2, "2026-02")
 
     expect admin().put("/farms/1/vat", `{"registered_from":null}`).status() == 200
     close_month("2026-03", taxed_price)
-    expect additions(1, "2026-03") == ["correction 2026-01-15 0.00 17.25 0.00"]
+    expect lines_of(1, "2026-03", with_vat_and_levy) == ["correction 2026-01-15 0.00 17.25 0.00"]
     expect totals_of(1, "2026-03", "payment carried_forward") == "0.00 0.00"
 
     old_fields = `{"protein_per_kg":7,"fat_per_kg":4.5,"charge_per_liter":0.04`
@@ -253,7 +251,7 @@ test "a VAT registration and a new levy each correct milk that's already on a st
     expect admin().put("/months/2026-01/price", old_fields + `,"levy_per_liter":0.0045}`).status()
       == 200
     close_month("2026-05", taxed_price)
-    expect additions(1, "2026-05")
+    expect lines_of(1, "2026-05", with_vat_and_levy)
       == ["correction 2026-01-14 0.00 0.00 1.00", "correction 2026-01-15 0.00 0.00 1.00"]
     expect totals_of(1, "2026-05", "payment carried_forward") == "0.00 -2.00"
   })
@@ -278,12 +276,6 @@ fn with_estimate_rejected(scene: fn()) {
   })
 }
 
-// Returns farm 1's lines, with the collections that each is estimated from.
-fn sourced_lines(month: Str) -> List<Text> {
-  fields = "kind collection_id valuation.basis amount valuation.estimated_from"
-  rows_at(statement_of(1, month), "lines", fields)
-}
-
 type Clearing = passes | is_released | fails_and_then_passes | load_is_accepted
 
 test "milk that was held or rejected is paid again on the estimate that it had" {
@@ -293,7 +285,7 @@ test "milk that was held or rejected is paid again on the estimate that it had" 
     if has_failed { send_result("THIRD-1", passed: false) }
     close_month("2026-02", taxed_price)
     withheld = if has_failed { "rejected" } else { "awaiting_verdict" }
-    expect sourced_lines("2026-02")
+    expect lines_of(1, "2026-02", with_sources)
       == ["correction 2 tested -67.98 []", "correction 3 {withheld} -383.33 []"]
     expect lines_of(2, "2026-02") == ["correction 5 tested -67.98"]
     expect [1, 2].map(farm_id => totals_of(farm_id, "2026-02", "carried_forward"))
@@ -307,7 +299,7 @@ test "milk that was held or rejected is paid again on the estimate that it had" 
 
     send_result("THIRD-2", passed: true)
     close_month("2026-03", taxed_price)
-    expect sourced_lines("2026-03") == ["correction 3 estimated 383.33 [1]"]
+    expect lines_of(1, "2026-03", with_sources) == ["correction 3 estimated 383.33 [1]"]
     expect totals_of(1, "2026-03", "carried_forward") == "-71.04"
     expect not has_statement(2, "2026-03")
   })
@@ -319,7 +311,7 @@ test "held milk is estimated afresh if the test that it was paid on is withdrawn
     expect admin().delete("/results/1-2026-01-10").status() == 204
     send_result("THIRD-1", passed: true)
     close_month("2026-03", taxed_price)
-    expect sourced_lines("2026-03")
+    expect lines_of(1, "2026-03", with_sources)
       == ["correction 1 estimated -67.98 [2]", "correction 3 estimated 315.35 [2]"]
   })
 }
@@ -339,7 +331,7 @@ test "a release counts again once a failed result is withdrawn" {
 
     expect admin().delete("/results/B").status() == 204
     close_month("2026-03", taxed_price)
-    expect sourced_lines("2026-03") == ["correction 2 estimated 383.33 [1]"]
+    expect lines_of(1, "2026-03", with_sources) == ["correction 2 estimated 383.33 [1]"]
     expect totals_of(1, "2026-03", "payment carried_forward") == "0.00 0.00"
   })
 }
@@ -350,7 +342,7 @@ test "the test of milk that's waiting for a verdict counts toward estimates unti
     send_result("A", 2, protein: 2)
     collect_on(["2026-01-12"])
     close_month("2026-01", taxed_price)
-    expect sourced_lines("2026-01")
+    expect lines_of(1, "2026-01", with_sources)
       == ["collection 1 awaiting_verdict 0.00 []", "collection 2 estimated 196.90 [1]"]
     expect totals_of(1, "2026-01", "payment") == "202.26"
 
@@ -368,7 +360,7 @@ test "a canceled collection that an estimate names is kept, and stated once" {
     collect_standard("2026-11-02")
     collect_on(["2026-11-04"])
     close_month("2026-10", taxed_price)
-    expect sourced_lines("2026-10") == ["collection 1 estimated 383.33 [2]"]
+    expect lines_of(1, "2026-10", with_sources) == ["collection 1 estimated 383.33 [2]"]
     expect totals_of(1, "2026-10", "payment") == "397.08"
 
     for id in [2, 3] { expect admin().delete("/collections/{id}").status() == 204 }

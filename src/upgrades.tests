@@ -190,16 +190,15 @@ test "a statement from before levies and VAT keeps its figures until its month i
     expect scene.fields_at(january, "totals", "collections vat levies charges payment")
       == "383.33 0.00 0.00 0.00 383.33"
     expect january.json_at("charges") == "[]"
-    expect rows_at(january, "lines", "amount vat levy valuation.vat valuation.levy")
+    expect lines_of(1, "2026-01", "amount vat levy valuation.vat valuation.levy")
       == ["383.33 0.00 0.00 0.00 0.00"]
     close_month("2026-02", taxed_price)
     expect not scene.has_statement(1, "2026-02")
 
     scene.set_price("2026-01", taxed_price)
     close_month("2026-03", taxed_price)
-    march = statement_of(1, "2026-03")
-    expect rows_at(march, "lines", "kind amount vat levy") == ["correction 0.00 17.25 3.50"]
-    expect march.json_at("totals.payment") == "13.75"
+    expect lines_of(1, "2026-03", "kind amount vat levy") == ["correction 0.00 17.25 3.50"]
+    expect scene.totals_of(1, "2026-03", "payment") == "13.75"
     expect statement_of(1, "2026-01").body == january.body
   })
 }
