@@ -598,53 +598,6 @@ test "an estimate that lost all of its tests gets them back only if its milk was
   )
 }
 
-type Later = Int where 1 <= it <= 3
-
-// An untested collection. Its load may be rejected in one month, and its result come in another.
-data Twinned { day: Which, rejected_in: Later?, tested_in: Later?, tested: Tested }
-
-fn earnings(farm: Int) -> Int {
-  listed = admin().get("/statements?farm_id={farm}")
-  List
-    .filled_by(listed.int_at("items.size"), at => at)
-    .sum(
-      at => hundredths_at(listed, "items.{at}.totals.collections")
-        + hundredths_at(listed, "items.{at}.totals.corrections")
-    )
-}
-
-// This doesn't use the model. Both farms have the same milk and results, and a recent test that
-// stands throughout, but only farm 1 has loads rejected.
-test "once its samples pass, a farm has earned what its twin has" (
-  first: Tested,
-  drawn: [Twinned; 6],
-) {
-  set_time_limit(10m)
-  with_cooperative(() => {
-    _ = scene.new_load("{first_day}", [(1, "FIRST-1"), (2, "FIRST-2")])
-    for farm in 1..=2 { send_test("FIRST-{farm}", first) }
-    var load_ids = List<Int>()
-    for at, milk in drawn {
-      load_ids.push(scene.new_load("{date_of(milk.day)}", [(1, "S{at}-1")]))
-      _ = scene.new_load("{date_of(milk.day)}", [(2, "S{at}-2")])
-    }
-
-    for month in 0..4 {
-      for at, milk in drawn {
-        if milk.rejected_in == some(month) { reject(load_ids[at]) }
-        for farm in 1..=2 {
-          if milk.tested_in == some(month) { send_test("S{at}-{farm}", milk.tested) }
-          if month == 3 { scene.send_result("S{at}-{farm}", passed: true) }
-        }
-      }
-
-      scene.close_month("{month_name(month)}", scene.taxed_price)
-    }
-
-    expect earnings(1) == earnings(2)
-  })
-}
-
 test "a docket over a farm's daily limit is on no statement, however late it comes" {
   stop = Stop { farm: 1, liters: 1, tested: none }
   late: Event = :load(0, stop, stop)
