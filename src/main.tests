@@ -82,7 +82,7 @@ data Milk {
   told: Told? = none,
   // The tests that the last line which paid it named, and whether a later one held or rejected it.
   paid_on: List<Int> = [],
-  was_withheld: Bool = false,
+  was_held: Bool = false,
   // A statement has had an estimate from its test.
   is_named: Bool = false,
 }
@@ -113,7 +113,7 @@ fn Model.tests_for(self, milk: Milk) -> List<Milk> {
   recent = own.filter(it => milk.day - 29 <= it.day <= milk.day)
   kept = recent.filter(
     it => (milk.told is some(told) and told.averaged.has(it.id))
-      or (milk.was_withheld and milk.paid_on.has(it.id))
+      or (milk.was_held and milk.paid_on.has(it.id))
   )
   if not kept.is_empty() { return kept }
   if not recent.is_empty() { return recent }
@@ -151,6 +151,129 @@ fn Model.worth(self, milk: Milk) -> Told {
     levy: min(rounded(liters * price.levy, 1000), cents),
     vat: if is_registered { 0 } else { rounded(cents * price.vat, 10_000) },
   }
+}
+
+// What a line adds to its collection's value, levy and VAT, and what it tells the farmer.
+data Line { collection_id: Int, cents: Int, levy: Int, vat: Int, told: Told }
+
+// `taken` is negative for a refund.
+data Charged { charge_id: Int, taken: Int, owed: Int, description: Text }
+
+data Totals {
+  brought_forward: Int,
+  collections: Int,
+  corrections: Int,
+  vat: Int,
+  levies: Int,
+  charges: Int,
+  payment: Int,
+  carried_forward: Int,
+}
+
+// What a farm's statement says. Its lines are in the order of their collections' ids.
+data Said { new: List<Line>, corrections: List<Line>, charges: List<Charged>, totals: Totals }
+
+// Returns none if the farm gets no statement.
+fn Model.close(edit self, farm: Int, month: Int) -> Said? {
+  (new, corrections) = @state_milk(farm, month)
+  refunds = @refund_charges(farm)
+  lines = new + corrections
+  if lines.is_empty() and refunds.is_empty() { return none }
+
+  brought_forward = -@debts[farm]
+  earned = lines.sum(line => line.cents + line.vat - line.levy)
+  available = brought_forward + earned - refunds.sum(refund => refund.taken)
+  taken = @take_charges(farm, month, available)
+  balance = available - taken.sum(charged => charged.taken)
+  @debts[farm] = max(-balance, 0)
+
+  charges = refunds + taken
+  totals = Totals {
+    brought_forward,
+    collections: new.sum(line => line.cents),
+    corrections: corrections.sum(line => line.cents),
+    vat: lines.sum(line => line.vat),
+    levies: lines.sum(line => line.levy),
+    charges: charges.sum(charged => charged.taken),
+    payment: max(balance, 0),
+    carried_forward: min(balance, 0),
+  }
+
+  Said { new, corrections, charges, totals }
+}
+
+// Returns the lines for new collections, and the corrections.
+fn Model.state_milk(edit self, farm: Int, month: Int) -> (List<Line>, List<Line>) {
+  var new = List<Line>(), corrections = List<Line>()
+  for at in 0..@milk.size {
+    milk = copy @milk[at]
+    if milk.farm != farm or milk.day >= month_ends[month] or milk.is_deleted() { continue }
+    now = @worth(milk)
+    if milk.told is none {
+      new.push(milk.line_for(now))
+    } else if milk.told != some(now) {
+      corrections.push(milk.line_for(now))
+    }
+
+    @milk[at].remember(now)
+    for edit source in @milk {
+      if now.averaged.has(source.id) { source.is_named = true }
+    }
+  }
+
+  (new, corrections)
+}
+
+fn Milk.line_for(self, now: Told) -> Line {
+  Line {
+    collection_id: @id,
+    cents: now.cents - (@told?.cents else 0),
+    levy: now.levy - (@told?.levy else 0),
+    vat: now.vat - (@told?.vat else 0),
+    told: now,
+  }
+}
+
+fn Milk.remember(edit self, now: Told) {
+  if now.basis is "tested" | "estimated" {
+    @paid_on = now.averaged
+    @was_held = false
+  }
+
+  if now.basis is "awaiting_verdict" | "rejected" { @was_held = true }
+  @told = now
+}
+
+fn Model.refund_charges(edit self, farm: Int) -> List<Charged> {
+  var refunds = List<Charged>()
+  for edit charge in @charges {
+    if charge.bill.farm != farm or not charge.is_canceled or charge.taken == 0 { continue }
+    refunds.push(charge.shown(-charge.taken))
+    charge.taken = 0
+  }
+
+  refunds
+}
+
+fn Model.take_charges(edit self, farm: Int, month: Int, available: Int) -> List<Charged> {
+  var charged = List<Charged>(), left = available
+  for from_month in -1..=month {
+    for edit charge in @charges {
+      if charge.bill.farm != farm or charge.bill.from_month != from_month { continue }
+      if left <= 0 or charge.owed == 0 { continue }
+      taken = min(min(charge.owed, left), charge.bill.per_month else left)
+      charge.taken += taken
+      charge.owed -= taken
+      left -= taken
+      charged.push(charge.shown(taken))
+    }
+  }
+
+  charged
+}
+
+fn Charge.shown(self, taken: Int) -> Charged {
+  Charged { charge_id: @id, taken, owed: @owed, description: @description }
 }
 
 fn date_of(day: Int) -> Date { first_day.plus_days(day) else panic("that's a date") }
@@ -334,78 +457,6 @@ fn Milk.apply(edit self, event: Event) {
   }
 }
 
-// What a farm's statement says. A line has its collection's id, and the cents that it adds in
-// value, levy and VAT. The totals are in the order of `total_names`.
-data Said {
-  new: List<(Int, List<Int>, Told)> = [],
-  corrections: List<(Int, List<Int>, Told)> = [],
-  // Each is a charge's id, what's taken for it, what it then owes and its description.
-  charges: List<(Int, Int, Int, Text)> = [],
-  totals: List<Int> = [],
-}
-
-const total_names: List<Text> = [
-  "brought_forward", "collections", "corrections", "vat", "levies", "charges", "payment",
-  "carried_forward",
-]
-
-// Returns none if the farm gets no statement.
-fn Model.close(edit self, farm: Int, month: Int) -> Said? {
-  var said = Said {}
-  for at in 0..@milk.size {
-    milk = copy @milk[at]
-    if milk.farm != farm or milk.day >= month_ends[month] or milk.is_deleted() { continue }
-    now = @worth(milk)
-    match milk.told {
-      none => said.new.push((milk.id, [now.cents, now.levy, now.vat], now))
-      some(before) => if now != before {
-        added: List<Int> = [now.cents - before.cents, now.levy - before.levy, now.vat - before.vat]
-        said.corrections.push((milk.id, added, now))
-      }
-    }
-
-    if now.contents is not none {
-      @milk[at].paid_on = now.averaged
-      @milk[at].was_withheld = false
-    }
-
-    if now.basis is "awaiting_verdict" | "rejected" { @milk[at].was_withheld = true }
-    for edit source in @milk {
-      if now.averaged.has(source.id) { source.is_named = true }
-    }
-
-    @milk[at].told = now
-  }
-
-  for edit charge in @charges {
-    if charge.bill.farm != farm or not charge.is_canceled or charge.taken == 0 { continue }
-    said.charges.push((charge.id, -charge.taken, 0, charge.description))
-    charge.taken = 0
-  }
-
-  if said == Said {} { return none }
-  (earned, corrected) = (said.new.sum(it => it.1[0]), said.corrections.sum(it => it.1[0]))
-  lines = said.new + said.corrections
-  (levies, vat) = (lines.sum(it => it.1[1]), lines.sum(it => it.1[2]))
-  var owed = earned + corrected + vat - levies - @debts[farm] - said.charges.sum(it => it.1)
-  for from_month in -1..=month {
-    for edit charge in @charges {
-      if charge.bill.farm != farm or charge.bill.from_month != from_month { continue }
-      if owed <= 0 or charge.owed == 0 { continue }
-      taken = min(min(charge.owed, owed), charge.bill.per_month else owed)
-      charge.taken += taken
-      charge.owed -= taken
-      owed -= taken
-      said.charges.push((charge.id, taken, charge.owed, charge.description))
-    }
-  }
-
-  charged = said.charges.sum(it => it.1)
-  said.totals = [-@debts[farm], earned, corrected, vat, levies, charged, max(owed, 0), min(owed, 0)]
-  @debts[farm] = max(-owed, 0)
-  said
-}
-
 fn hundredths_at(reply: Reply, path: Str) -> Int {
   (Two.read(reply.json_at(path)) else panic("that's a number")).units
 }
@@ -430,16 +481,44 @@ fn told_at(statement: Reply, path: Str) -> Told {
   told
 }
 
-fn charges_at(reply: Reply, path: Str, id_field: Str) -> List<(Int, Int, Int, Text)> {
-  List.filled_by(
-    reply.int_at("{path}.size"),
-    at => (
-      reply.int_at("{path}.{at}.{id_field}"),
-      hundredths_at(reply, "{path}.{at}.taken"),
-      hundredths_at(reply, "{path}.{at}.owed"),
-      reply.text_at("{path}.{at}.description"),
-    ),
-  )
+fn line_at(statement: Reply, path: Str) -> Line {
+  Line {
+    collection_id: statement.int_at("{path}.collection_id"),
+    cents: hundredths_at(statement, "{path}.amount"),
+    levy: hundredths_at(statement, "{path}.levy"),
+    vat: hundredths_at(statement, "{path}.vat"),
+    told: told_at(statement, "{path}.valuation"),
+  }
+}
+
+fn lines_in(statement: Reply, kind: Str) -> List<Line> {
+  List
+    .filled_by(statement.int_at("lines.size"), at => Text("lines.{at}"))
+    .filter(path => statement.text_at("{path}.kind") == kind)
+    .map(path => line_at(statement, path))
+    .sorted_by(line => line.collection_id)
+}
+
+fn charges_at(reply: Reply, path: Str, id_field: Str) -> List<Charged> {
+  List.filled_by(reply.int_at("{path}.size"), at => Charged {
+    charge_id: reply.int_at("{path}.{at}.{id_field}"),
+    taken: hundredths_at(reply, "{path}.{at}.taken"),
+    owed: hundredths_at(reply, "{path}.{at}.owed"),
+    description: reply.text_at("{path}.{at}.description"),
+  })
+}
+
+fn totals_in(statement: Reply) -> Totals {
+  Totals {
+    brought_forward: hundredths_at(statement, "totals.brought_forward"),
+    collections: hundredths_at(statement, "totals.collections"),
+    corrections: hundredths_at(statement, "totals.corrections"),
+    vat: hundredths_at(statement, "totals.vat"),
+    levies: hundredths_at(statement, "totals.levies"),
+    charges: hundredths_at(statement, "totals.charges"),
+    payment: hundredths_at(statement, "totals.payment"),
+    carried_forward: hundredths_at(statement, "totals.carried_forward"),
+  }
 }
 
 fn said_to(farmer: TestClient, month: Int) -> Said? {
@@ -447,23 +526,14 @@ fn said_to(farmer: TestClient, month: Int) -> Said? {
   if listed.int_at("items.size") == 0 { return none }
   expect listed.int_at("items.size") == 1
   statement = farmer.get("/statements/{listed.int_at("items.0.id")}")
-  var said = Said { totals: total_names.map(name => hundredths_at(statement, "totals.{name}")) }
-  for at in 0..statement.int_at("lines.size") {
-    line = (
-      statement.int_at("lines.{at}.collection_id"),
-      ["amount", "levy", "vat"].map(name => hundredths_at(statement, "lines.{at}.{name}")),
-      told_at(statement, "lines.{at}.valuation"),
-    )
-    if statement.text_at("lines.{at}.kind") == "collection" {
-      said.new.push(line)
-    } else {
-      said.corrections.push(line)
-    }
+  said = Said {
+    new: lines_in(statement, "collection"),
+    corrections: lines_in(statement, "correction"),
+    charges: charges_at(statement, "charges", "charge_id"),
+    totals: totals_in(statement),
   }
 
-  said.charges = charges_at(statement, "charges", "charge_id")
-  said.new.sort_by(it => it.0)
-  said.corrections.sort_by(it => it.0)
+  expect said.new.size + said.corrections.size == statement.int_at("lines.size")
   said
 }
 
@@ -497,8 +567,8 @@ fn compare_with_model(loads: [(Day, Stop, Stop)], months: [Events], bills: [Bill
         issued.push((farm, month, said))
         expect charges_at(farmers[farm - 1].get("/charges"), "items", "id")
           == model.charges
-            .filter(it => it.bill.farm == farm)
-            .map(it => (it.id, it.taken, it.owed, copy it.description))
+            .filter(charge => charge.bill.farm == farm)
+            .map(charge => charge.shown(charge.taken))
       }
     }
 
