@@ -11,6 +11,8 @@ import ./scene {
 
 with scenarios, Keys, KeyChecks = scene.fake_keys()
 
+// ## What's generated
+
 // The model counts months and days from 2026-11-01. The four months have all ended.
 const first_day = Date { year: 2026, month: 11, day: 1 }
 const month_ends = [30, 61, 92, 120]
@@ -45,7 +47,7 @@ type Event =
   | withdraw(Which)
   | intake(Which, is_rejected: Bool)
   | release(Which)
-  | amend(Which, Liters)
+  | mend_docket(Which, Liters)
   | cancel(Which)
   | reprice(Which, Prices)
   | register(Farm, Day?)
@@ -55,6 +57,9 @@ type Event =
   | crash
 
 type Events = List<Event> where it.size <= 11
+
+// ## The model
+// Its sums of money are in cents.
 
 // What a line tells a farmer of one collection. `averaged` is in the order of ids.
 data Told {
@@ -74,7 +79,7 @@ data Milk {
   farm: Int,
   day: Int,
   liters: Int,
-  tested: Tested?,
+  tested: Tested? = none,
   passed: Bool? = none,
   is_rejected: Bool = false,
   is_released: Bool = false,
@@ -101,8 +106,9 @@ data Charge {
 data Model {
   milk: List<Milk> = [],
   prices: List<Prices>,
-  debts: List<Int> = [0, 0, 0],
   charges: List<Charge> = [],
+  // These two go by the farm's id.
+  debts: List<Int> = [0, 0, 0],
   registered_from: List<Day?> = [none, none, none],
 }
 
@@ -276,6 +282,8 @@ fn Charge.shown(self, taken: Int) -> Charged {
   Charged { charge_id: @id, taken, owed: @owed, description: @description }
 }
 
+// ## Events, which each happen to both the server and the model
+
 fn date_of(day: Int) -> Date { first_day.plus_days(day) else panic("that's a date") }
 
 fn month_name(month: Int) -> YearMonth {
@@ -292,95 +300,97 @@ fn send_price(month: Int, price: Prices) {
   expect admin().put("/months/{month_name(month)}/price", body.finish()).status() == 200
 }
 
-fn send_test(sample: Str, tested: Tested) {
-  body = json.object()
-    .put("sample", sample)
-    .put("fat", Two.units(tested.fat))
-    .put("protein", Two.units(tested.protein))
-  expect admin().post("/results", body.finish()).status() == 200
-}
-
 fn Model.apply(edit self, event: Event) {
-  live = List.filled_by(@milk.size, at => at).filter(at => @milk[at].liters > 0)
   match event {
-    :load(day, first, second) => {
-      load_id = post_load(admin(), 1, "{date_of(day)}").int_at("id")
-      for stop in [first, second] {
-        sample: Text = "S{@milk.size}"
-        reply = post_collection(admin(), load_id, stop.farm, stop.liters, sample)
-        if @milk.count(it => it.farm == stop.farm and it.day == day and it.liters > 0) == 10 {
-          expect reply.text_at("code") == "too_many_collections"
-          continue
-        }
-
-        @milk.push(Milk {
-          id: reply.int_at("id"),
-          sample,
-          load_id,
-          farm: stop.farm,
-          day,
-          liters: stop.liters,
-          tested: stop.tested,
-        })
-
-        if stop.tested is some(tested) { send_test(sample, tested) }
-      }
+    :load(day, first, second) => @load(day, [first, second])
+    :test(which, tested) => if @live_milk(which) is some(at) { @milk[at].take_test(tested) }
+    :verdict(which, passed) => if @live_milk(which) is some(at) { @milk[at].take_verdict(passed) }
+    :withdraw(which) => if @live_milk(which) is some(at) { @milk[at].withdraw_result() }
+    :intake(which, is_rejected) => if @live_milk(which) is some(at) {
+      @take_in(@milk[at].load_id, is_rejected)
     }
-    :reprice(which, price) => {
-      @prices[which % 4] = price
-      send_price(which % 4, price)
-    }
-    :register(farm, day) => {
-      @registered_from[farm] = day
-      date: Text = if day is some(first) { json.quote("{date_of(first)}") } else { "null" }
-      expect admin().put("/farms/{farm}/vat", `{"registered_from":` + date + `}`).status() == 200
-    }
-    :charge(bill) => {
-      reply = scene.post_charge(
-        "C{@charges.size}",
-        Euros.units(bill.cents),
-        "{month_name(bill.from_month)}",
-        bill.per_month.map(cents => Euros.units(cents)),
-        bill.farm,
-      )
-      description = "Feed C{@charges.size}"
-      @charges.push(Charge { id: reply.int_at("id"), bill, description, owed: bill.cents })
-    }
-    :mend_charge(which, mend) => if not @charges.is_empty() {
-      edit charge = @charges[which % @charges.size]
-      charge.apply(mend)
-    }
-    :cancel_charge(which) => if not @charges.is_empty() {
-      edit charge = @charges[which % @charges.size]
-      expect admin().delete("/charges/{charge.id}").status() == 204
-      charge.is_canceled = true
-      charge.owed = 0
-    }
+    :release(which) => if @live_milk(which) is some(at) { @milk[at].release() }
+    :mend_docket(which, liters) => if @live_milk(which) is some(at) { @milk[at].mend(liters) }
+    :cancel(which) => if @live_milk(which) is some(at) { @milk[at].cancel() }
+    :reprice(which, price) => @reprice(which % 4, price)
+    :register(farm, day) => @register(farm, day)
+    :charge(bill) => @charge(bill)
+    :mend_charge(which, mend) => if @any_charge(which) is some(at) { @charges[at].mend(mend) }
+    :cancel_charge(which) => if @any_charge(which) is some(at) { @charges[at].cancel() }
     :crash => {
       kill()
       start([])
     }
-    :intake(which, is_rejected) => if not live.is_empty() {
-      load_id = @milk[live[which % live.size]].load_id
-      if is_rejected { reject(load_id) } else { accept(load_id, 5000) }
-      for edit milk in @milk {
-        if milk.load_id == load_id { milk.is_rejected = is_rejected }
-      }
-    }
-    :test(which, _)
-        | :verdict(which, _)
-        | :withdraw(which)
-        | :release(which)
-        | :amend(which, _)
-        | :cancel(which) => {
-      if not live.is_empty() { @milk[live[which % live.size]].apply(event) }
-    }
   }
+}
+
+// Returns the position of a collection that isn't canceled, if there is one.
+fn Model.live_milk(self, which: Which) -> Int? {
+  live = List.filled_by(@milk.size, at => at).filter(at => @milk[at].liters > 0)
+  if live.is_empty() { none } else { live[which % live.size] }
+}
+
+fn Model.any_charge(self, which: Which) -> Int? {
+  if @charges.is_empty() { none } else { which % @charges.size }
+}
+
+fn Model.load(edit self, day: Day, stops: [Stop]) {
+  load_id = post_load(admin(), 1, "{date_of(day)}").int_at("id")
+  for stop in stops {
+    sample: Text = "S{@milk.size}"
+    reply = post_collection(admin(), load_id, stop.farm, stop.liters, sample)
+    if @milk.count(it => it.farm == stop.farm and it.day == day and it.liters > 0) == 10 {
+      expect reply.text_at("code") == "too_many_collections"
+      continue
+    }
+
+    var milk = Milk {
+      id: reply.int_at("id"),
+      sample,
+      load_id,
+      farm: stop.farm,
+      day,
+      liters: stop.liters,
+    }
+
+    if stop.tested is some(tested) { milk.take_test(tested) }
+    @milk.push(milk)
+  }
+}
+
+fn Model.take_in(edit self, load_id: Int, is_rejected: Bool) {
+  if is_rejected { reject(load_id) } else { accept(load_id, 5000) }
+  for edit milk in @milk {
+    if milk.load_id == load_id { milk.is_rejected = is_rejected }
+  }
+}
+
+fn Model.reprice(edit self, month: Int, price: Prices) {
+  send_price(month, price)
+  @prices[month] = price
+}
+
+fn Model.register(edit self, farm: Farm, day: Day?) {
+  date: Text = if day is some(first) { json.quote("{date_of(first)}") } else { "null" }
+  expect admin().put("/farms/{farm}/vat", `{"registered_from":` + date + `}`).status() == 200
+  @registered_from[farm] = day
+}
+
+fn Model.charge(edit self, bill: Bill) {
+  reply = scene.post_charge(
+    "C{@charges.size}",
+    Euros.units(bill.cents),
+    "{month_name(bill.from_month)}",
+    bill.per_month.map(cents => Euros.units(cents)),
+    bill.farm,
+  )
+  description = "Feed C{@charges.size}"
+  @charges.push(Charge { id: reply.int_at("id"), bill, description, owed: bill.cents })
 }
 
 data MendBody is json.Json { amount: Two?, per_month: Two??, description: Text? }
 
-fn Charge.apply(edit self, mend: Mend) {
+fn Charge.mend(edit self, mend: Mend) {
   cents: BillCents? = match mend.amount {
     none => none
     some(:exactly(sum)) => some(sum)
@@ -414,48 +424,49 @@ fn Charge.apply(edit self, mend: Mend) {
   }
 }
 
-fn Milk.apply(edit self, event: Event) {
-  match event {
-    :test(_, tested) => {
-      send_test(@sample, tested)
-      @tested = tested
-    }
-    :verdict(_, passed) => {
-      scene.send_result(@sample, passed: passed)
-      @passed = passed
-    }
-    :withdraw(_) => {
-      has_result = @tested is not none or @passed is not none
-      expect admin().delete("/results/{@sample}").status() == if has_result { 204 } else { 404 }
-      @tested = none
-      @passed = none
-    }
-    :release(_) => {
-      is_held = @is_rejected and @passed is none
-      expect admin().post("/collections/{@id}/release", "").status()
-        == if is_held { 200 } else { 409 }
-      if is_held { @is_released = true }
-    }
-    :amend(_, liters) => {
-      body = json.object().put("liters", liters).finish()
-      expect admin().patch("/collections/{@id}", body).status() == 200
-      @liters = liters
-    }
-    :cancel(_) => {
-      expect admin().delete("/collections/{@id}").status() == 204
-      @liters = 0
-      @tested = none
-    }
-    :load(_, _, _)
-      | :reprice(_, _)
-      | :register(_, _)
-      | :charge(_)
-      | :mend_charge(_, _)
-      | :cancel_charge(_)
-      | :crash
-      | :intake(_, _) => panic("that isn't about one collection")
-  }
+fn Charge.cancel(edit self) {
+  expect admin().delete("/charges/{@id}").status() == 204
+  @is_canceled = true
+  @owed = 0
 }
+
+fn Milk.take_test(edit self, tested: Tested) {
+  (fat, protein) = (pricing.Hundredths.units(tested.fat), pricing.Hundredths.units(tested.protein))
+  scene.send_result(@sample, fat, protein: protein)
+  @tested = tested
+}
+
+fn Milk.take_verdict(edit self, passed: Bool) {
+  scene.send_result(@sample, passed: passed)
+  @passed = passed
+}
+
+fn Milk.withdraw_result(edit self) {
+  has_result = @tested is not none or @passed is not none
+  expect admin().delete("/results/{@sample}").status() == if has_result { 204 } else { 404 }
+  @tested = none
+  @passed = none
+}
+
+fn Milk.release(edit self) {
+  is_held = @is_rejected and @passed is none
+  expect admin().post("/collections/{@id}/release", "").status() == if is_held { 200 } else { 409 }
+  if is_held { @is_released = true }
+}
+
+fn Milk.mend(edit self, liters: Liters) {
+  body = json.object().put("liters", liters).finish()
+  expect admin().patch("/collections/{@id}", body).status() == 200
+  @liters = liters
+}
+
+fn Milk.cancel(edit self) {
+  expect admin().delete("/collections/{@id}").status() == 204
+  @liters = 0
+  @tested = none
+}
+
+// ## Reading what the server said
 
 fn hundredths_at(reply: Reply, path: Str) -> Int {
   (Two.read(reply.json_at(path)) else panic("that's a number")).units
@@ -536,6 +547,8 @@ fn said_to(farmer: TestClient, month: Int) -> Said? {
   expect said.new.size + said.corrections.size == statement.int_at("lines.size")
   said
 }
+
+// ## The tests
 
 fn compare_with_model(loads: [(Day, Stop, Stop)], months: [Events], bills: [Bill] = []) {
   with_cooperative(() => {
