@@ -92,12 +92,13 @@ pub Creamery is verbs.Caller<Bearer> {
   }
 }
 
-pub check Lab { pub readonly user: User }
+pub check Lab {}
 
 pub Lab is verbs.Caller<Bearer> {
   checks = ["lab or manager"]
   fn admit(take by: SignedIn<Bearer>, _: (), edit tx: Tx) -> Lab {
-    Lab { user: admit_any_of(edit tx, by, [:lab, :manager]) }
+    _ = admit_any_of(edit tx, by, [:lab, :manager])
+    Lab {}
   }
 }
 
