@@ -681,6 +681,24 @@ test "an estimate that lost all of its tests gets them back only if its milk was
   )
 }
 
+test "a hold no longer counts once its milk has been paid again" {
+  untested = Stop { farm: 1, liters: 1000, tested: none }
+  (thin, rich) = (Tested { fat: 401, protein: 330 }, Tested { fat: 450, protein: 361 })
+  compare_with_model(
+    [],
+    [
+      [
+        :load(5, Stop { ..untested, tested: thin }, untested),
+        :load(7, untested, untested),
+        :intake(3, true),
+      ],
+      [:verdict(3, true)],
+      [:withdraw(0)],
+      [:test(0, thin), :test(1, rich)],
+    ],
+  )
+}
+
 test "a docket over a farm's daily limit is on no statement, however late it comes" {
   stop = Stop { farm: 1, liters: 1, tested: none }
   late: Event = :load(0, stop, stop)
