@@ -1,6 +1,6 @@
 // A dairy cooperative's service, which matches farm collections to tanker intakes and lab results,
 // and gives each farm a monthly statement. Any number of copies can share the database. NOTES.md
-// lists the rules that must always hold, and README.md says what checks each.
+// lists the rules that must always hold, and README.md says what's proved and what's tested.
 
 import cores
 import keys
